@@ -1,0 +1,23 @@
+# Notes
+
+## Open questions
+SPEC.md is a short brief. These are the choices that its owner may want to change.
+
+- **Where does "small" end?** A group of up to 32 members is small. The store's threshold can be
+  changed at any time.
+- **What does "read" mean?** Each person has one saved position, and all of their messages up to it
+  are read. There's no flag on each message, and looking at a page marks nothing.
+- **Does someone who has left keep their old messages?** Yes: they were sent while that person
+  belonged. Nothing is ever deleted.
+
+## Rules that must always hold
+1. I see every message that was sent to one of my groups while I belonged to it, and no other.
+2. I see each message once, in the order of sending, even if it went to several of my groups.
+3. A group's size decides how it's delivered to: a small one by pointers in its members' inboxes,
+   and a large one by its own log.
+4. Nobody's joining or leaving, and no switch of method, changes my inbox or my unread count.
+5. If I resume from the position that a page gave me, I miss nothing and see nothing twice. My
+   unread count is the number of my messages after my saved position.
+6. A change that was acknowledged survives a crash or a power cut, and any other is made completely
+   or not at all.
+7. A damaged file is reported. It never shows me a wrong inbox.
