@@ -1,0 +1,133 @@
+// Who belongs to which group, and who once did. Time here is counted in messages: they're numbered
+// from 1, and a join or a leave falls between two of them.
+
+// A person was in a group for the messages above `after`, up to and including `through`.
+pub data Stay { person: Text, group: Text, after: Size, through: Size }
+
+pub spec fn Stay.covers(self, number: Size) -> Bool { @after < number <= @through }
+
+pub type Method = inboxes | log
+
+pub type Roster {
+  // The number of the latest message, or 0 if there's none.
+  pub readonly latest: Size = 0,
+  // The size of the largest group that counts as small.
+  pub readonly threshold: Size,
+  // Each group's members, with what `latest` was when they joined. An empty group stays listed.
+  pub readonly groups: Map<Text, Map<Text, Size>> = Map(),
+  ended: List<Stay> = [],
+}
+  claim every _, members in @groups {
+    every _, joined in members { joined <= @latest }
+  }
+  claim every stay in @ended { stay.through <= @latest }
+
+pub spec fn Roster.is_member(self, group: Str, person: Str) -> Bool {
+  @groups.get(group) is some(members) and members.has(person)
+}
+
+// Whether the person was in the group when this message was sent.
+pub spec fn Roster.belonged(self, group: Str, person: Str, number: Size) -> Bool {
+  (@groups.get(group) is some(members)
+      and members.get(person) is some(joined)
+      and joined < number <= @latest)
+    or any stay in @ended {
+      stay.group == group and stay.person == person and stay.covers(number)
+    }
+}
+
+pub spec fn Roster.has_same_past(self, other: Roster) -> Bool {
+  @latest == other.latest and every group: Text, person: Text, number: Size {
+    @belonged(group, person, number) == other.belonged(group, person, number)
+  }
+}
+
+pub fn Roster.new(threshold: Size) -> Roster {
+  claim result.latest == 0 and result.threshold == threshold and result.groups.is_empty()
+
+  Roster { threshold }
+}
+
+pub fn Roster.size_of(self, group: Str) -> Size { @groups.get(group)?.size else 0 }
+
+pub fn Roster.method(self, group: Str) -> Method {
+  claim (result == :inboxes) == (not @groups.has(group) or @groups[group].size <= @threshold)
+
+  if @size_of(group) <= @threshold { :inboxes } else { :log }
+}
+
+pub fn Roster.set_threshold(edit self, threshold: Size) {
+  claim identical(self, Roster { ..old self, threshold })
+  claim @has_same_past(old self)
+
+  @threshold = threshold
+}
+
+// Creates the group if it's new. It does nothing if the person is already a member.
+pub fn Roster.join(edit self, group: Str, person: Str) {
+  claim @has_same_past(old self) and @threshold == old @threshold
+  claim every g: Text, p: Text {
+    @is_member(g, p) == ((old self).is_member(g, p) or (g == group and p == person))
+  }
+
+  edit members = @groups.get_or_insert(group, Map())
+  if not members.has(person) { members[person] = @latest }
+}
+
+// It does nothing if the person isn't a member.
+pub fn Roster.leave(edit self, group: Str, person: Str) {
+  claim @has_same_past(old self) and @threshold == old @threshold
+  claim every g: Text, p: Text {
+    @is_member(g, p) == ((old self).is_member(g, p) and not (g == group and p == person))
+  }
+
+  edit members = @groups.get(group) else return
+  joined = members.swap_remove(person) else return
+  @ended.push(Stay { person, group, after: joined, through: @latest })
+}
+
+// Moves on by one message, whose number is then `latest`.
+pub fn Roster.count_message(edit self) {
+  claim identical(self, Roster { ..old self, latest: @latest }) and @latest == old @latest + 1
+  claim every group: Text, person: Text, number: Size {
+    @belonged(group, person, number)
+      == if number == @latest {
+        @is_member(group, person)
+      } else {
+        (old self).belonged(group, person, number)
+      }
+  }
+
+  @latest += 1
+}
+
+// All of a person's stays. One that's still going on is given as far as the latest message.
+pub fn Roster.stays_of(self, person: Str) -> List<Stay> {
+  claim every group: Text, number: Size {
+    @belonged(group, person, number)
+      == any stay in result { stay.group == group and stay.covers(number) }
+  }
+
+  var stays = @ended.filter(stay => stay.person == person)
+  for group, members in @groups {
+    invariant every stay in @ended { stay.person != person or stays.has(stay) }
+    invariant every name, listed in @groups {
+      if not _rest.has(name) and listed.get(person) is some(after) {
+        any stay in stays {
+          stay.group == name and stay.after == after and stay.through == @latest
+        }
+      }
+    }
+
+    invariant every stay in stays {
+      every number: Size {
+        not stay.covers(number) or @belonged(stay.group, person, number)
+      }
+    }
+
+    joined = members.get(person) else continue
+    stays.push(Stay { person, group, after: joined, through: @latest })
+  }
+
+  stays
+}

@@ -1,0 +1,41 @@
+fn spans(roster: Roster, person: Str) -> List<Text> {
+  roster.stays_of(person).map(stay => "{stay.group} {stay.after}..{stay.through}")
+}
+
+test "someone who leaves and comes back has two stays, with a gap between them" {
+  var roster = Roster.new(threshold: 2)
+  roster.count_message()
+  roster.join("deck", "ann")
+  roster.count_message()
+  roster.leave("deck", "ann")
+  roster.count_message()
+  roster.join("deck", "ann")
+  roster.count_message()
+  expect spans(roster, "ann") == ["deck 1..2", "deck 3..4"]
+}
+
+test "joining or leaving twice does nothing more" {
+  var roster = Roster.new(threshold: 2)
+  roster.join("deck", "ann")
+  roster.count_message()
+  roster.join("deck", "ann")
+  roster.leave("deck", "ann")
+  roster.count_message()
+  roster.leave("deck", "ann")
+  expect spans(roster, "ann") == ["deck 0..1"]
+}
+
+test "a group switches method as it crosses the threshold" {
+  var roster = Roster.new(threshold: 2)
+  for person in ["ann", "bo"] { roster.join("deck", person) }
+  expect roster.method("deck") == :inboxes
+
+  roster.join("deck", "cy")
+  expect roster.method("deck") == :log
+
+  roster.leave("deck", "ann")
+  expect roster.method("deck") == :inboxes
+
+  roster.set_threshold(1)
+  expect roster.method("deck") == :log
+}
