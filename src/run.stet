@@ -1,0 +1,129 @@
+// A run has the pointers to a stretch of consecutive messages: in people's inboxes for what went to
+// small groups, and in groups' logs for what went to large ones. A pointer stays where it was first
+// written, so a group that switches method has nothing to move.
+import ./pointers { Lists, is_rising }
+import ./roster { Roster, Stay }
+
+pub data Run { inboxes: Lists, logs: Lists }
+
+pub fn Run.new() -> Run { Run { inboxes: Lists.new(), logs: Lists.new() } }
+
+// Whether this run puts a message in front of a person.
+pub spec fn Run.reaches(self, roster: Roster, person: Str, number: Size) -> Bool {
+  @inboxes.holds(person, number) or any group: Text {
+    @logs.holds(group, number) and roster.belonged(group, person, number)
+  }
+}
+
+// Delivers the roster's latest message to one group, by the method that its size calls for.
+pub fn Run.deliver(edit self, roster: Roster, group: Str) {
+  proved require @inboxes.newest <= roster.latest and @logs.newest <= roster.latest
+  claim @inboxes.newest <= roster.latest and @logs.newest <= roster.latest
+  claim every person: Text, number: Size {
+    @inboxes.holds(person, number)
+      == ((old @inboxes).holds(person, number)
+        or (number == roster.latest
+          and roster.method(group) == :inboxes
+          and roster.is_member(group, person)))
+  }
+
+  claim every name: Text, number: Size {
+    @logs.holds(name, number)
+      == ((old @logs).holds(name, number)
+        or (number == roster.latest and roster.method(group) == :log and name == group))
+  }
+
+  members = roster.groups.get(group) else return
+  match roster.method(group) {
+    :log => @logs.add(group, roster.latest)
+    :inboxes => for member, _ in members {
+      invariant @inboxes.newest <= roster.latest
+      invariant every person: Text, number: Size {
+        @inboxes.holds(person, number)
+          == ((old @inboxes).holds(person, number)
+            or (number == roster.latest and members.has(person) and not _rest.has(person)))
+      }
+
+      @inboxes.add(member, roster.latest)
+    }
+  }
+}
+
+// A person's messages above `after`: their own pointers, merged with the part of each log that was
+// written during one of their stays.
+pub fn Run.inbox(self, person: Str, stays: [Stay], after: Size) -> List<Size> {
+  claim is_rising(result)
+  claim every number: Size {
+    result.has(number) == (number > after and @offers(person, stays, number))
+  }
+
+  var numbers = copy pointers.between(@inboxes.get(person), after, @inboxes.newest)
+  for at, stay in stays {
+    invariant is_rising(numbers)
+    invariant every number: Size {
+      numbers.has(number) == (number > after and @offers(person, stays[..at], number))
+    }
+
+    logged = pointers.between(@logs.get(stay.group), max(after, stay.after), stay.through)
+    if not logged.is_empty() { numbers = pointers.merge(numbers, logged) }
+  }
+
+  numbers
+}
+
+pub spec fn Run.offers(self, person: Str, stays: [Stay], number: Size) -> Bool {
+  @inboxes.holds(person, number)
+    or any stay in stays { @logs.holds(stay.group, number) and stay.covers(number) }
+}
+
+// What `inbox` lists is just what reaches the person.
+pub proof fn inbox_is_exact(run: Run, roster: Roster, person: Str, after: Size, number: Size) {
+  claim run.inbox(person, roster.stays_of(person), after).has(number)
+    == (number > after and run.reaches(roster, person, number))
+}
+
+// Joining, leaving and setting the threshold keep the roster's past. So whichever groups they
+// switch, they leave every inbox as it was, in any run and from any position.
+pub proof fn switching_changes_no_inbox(
+  run: Run,
+  earlier: Roster,
+  later: Roster,
+  person: Str,
+  after: Size,
+) {
+  require later.has_same_past(earlier)
+  claim run.inbox(person, later.stays_of(person), after)
+    == run.inbox(person, earlier.stays_of(person), after)
+
+  same_members_sorted(
+    run.inbox(person, later.stays_of(person), after),
+    run.inbox(person, earlier.stays_of(person), after),
+    (a, b) => a < b,
+  )
+}
+
+test "an inbox merges its own pointers with the logs, within the stays" {
+  var run = Run.new()
+  for number in [2, 6] { run.inboxes.add("ann", Size(number)) }
+  for number in [1, 2, 3, 4, 5] { run.logs.add("all", Size(number)) }
+  stays = [
+    Stay { person: "ann", group: "all", after: 1, through: 3 },
+    Stay { person: "ann", group: "all", after: 4, through: 6 },
+  ]
+
+  expect run.inbox("ann", stays, after: 0) == [2, 3, 5, 6]
+  expect run.inbox("ann", stays, after: 3) == [5, 6]
+  expect run.inbox("bo", [], after: 0).is_empty()
+}
+
+test "a small group gets pointers, and a large one a log entry" {
+  var run = Run.new(), roster = Roster.new(threshold: 1)
+  for person in ["ann", "bo"] {
+    roster.join("deck", person)
+    roster.count_message()
+    run.deliver(roster, "deck")
+  }
+
+  expect run.inboxes.get("ann") == [1] and run.inboxes.get("bo").is_empty()
+  expect run.logs.get("deck") == [2]
+}
