@@ -1,0 +1,151 @@
+// The rules of the store, with no files: the changes that can be made, and what each one does.
+import ./roster { Roster }
+import ./run { Run }
+
+pub data Message { groups: List<Text>, text: Text }
+
+pub type Change =
+  | join(group: Text, people: List<Text>)
+  | leave(group: Text, people: List<Text>)
+  | send(Message)
+  | set_threshold(Size)
+
+pub type Refusal = unknown_group(Text) | unknown_person(Text)
+
+pub type Mailroom {
+  pub readonly roster: Roster,
+  // How far each person has read. Everyone who has ever joined a group is here.
+  pub readonly positions: Map<Text, Size> = Map(),
+  // The run that new messages are delivered to.
+  pub readonly open_run: Run = Run.new(),
+}
+  claim @open_run.inboxes.newest <= @roster.latest and @open_run.logs.newest <= @roster.latest
+
+pub fn Mailroom.new(threshold: Size) -> Mailroom { Mailroom { roster: Roster.new(threshold) } }
+
+// A name that nobody has used is most likely mistyped, so only a join can bring in a new one.
+pub fn Mailroom.refusal(self, change: Change) -> Refusal? {
+  match change {
+    :join(_, _) | :set_threshold(_) => none
+    :leave(group, people) => {
+      if not @roster.groups.has(group) { return :unknown_group(group) }
+      :unknown_person(try people.first_where(person => not @positions.has(person)))
+    }
+    :send(message) => {
+      :unknown_group(try message.groups.first_where(group => not @roster.groups.has(group)))
+    }
+  }
+}
+
+pub fn Mailroom.apply(edit self, change: Change) {
+  claim fails == ((old self).refusal(change) is not none)
+  claim if fails { identical(self, old self) }
+
+  // Nothing but a message changes what anyone can see.
+  claim if change is not :send(_) {
+    @roster.has_same_past(old @roster) and identical(@open_run, old @open_run)
+  }
+
+  // A message reaches the members that its groups have now, and nobody else.
+  claim if succeeds and change is :send(message) {
+    @roster.latest == old @roster.latest + 1 and every person: Text {
+      @open_run.reaches(@roster, person, @roster.latest)
+        == any group in message.groups { (old @roster).is_member(group, person) }
+    }
+  }
+
+  // Who can see an earlier message is settled, in the open run and in any other.
+  claim every person: Text, number: Size {
+    number > old @roster.latest
+      or @open_run.reaches(@roster, person, number)
+        == (old @open_run).reaches(old @roster, person, number)
+  }
+
+  claim every run: Run, person: Text, number: Size {
+    number > old @roster.latest
+      or run.reaches(@roster, person, number) == run.reaches(old @roster, person, number)
+  }
+
+  // People come and go just as the change says.
+  claim if succeeds {
+    every group: Text, person: Text {
+      @roster.is_member(group, person) == is_member_after(change, old @roster, group, person)
+    }
+  }
+
+  if @refusal(change) is some(refusal) { fail refusal }
+  match change {
+    :join(group, people) => @join(group, people)
+    :leave(group, people) => @leave(group, people)
+    :send(message) => @send(message.groups)
+    :set_threshold(threshold) => @roster.set_threshold(threshold)
+  }
+}
+
+spec fn is_member_after(change: Change, roster: Roster, group: Str, person: Str) -> Bool {
+  was_member = roster.is_member(group, person)
+  match change {
+    :join(joined, people) => was_member or (group == joined and people.has(person))
+    :leave(left, people) => was_member and not (group == left and people.has(person))
+    else => was_member
+  }
+}
+
+fn Mailroom.join(edit self, group: Str, people: [Text]) {
+  for at, person in people {
+    invariant @roster.has_same_past(old @roster)
+    invariant every g: Text, p: Text {
+      @roster.is_member(g, p)
+        == ((old @roster).is_member(g, p) or (g == group and people[..at].has(p)))
+    }
+
+    @roster.join(group, person)
+    if not @positions.has(person) { @positions[person] = 0 }
+  }
+}
+
+fn Mailroom.leave(edit self, group: Str, people: [Text]) {
+  for at, person in people {
+    invariant @roster.has_same_past(old @roster)
+    invariant every g: Text, p: Text {
+      @roster.is_member(g, p)
+        == ((old @roster).is_member(g, p) and not (g == group and people[..at].has(p)))
+    }
+
+    @roster.leave(group, person)
+  }
+}
+
+fn Mailroom.send(edit self, groups: [Text]) {
+  // Only small groups cost a pointer for each member, and only large ones a log entry.
+  claim every person: Text {
+    @open_run.inboxes.holds(person, @roster.latest) == any group in groups {
+      @roster.method(group) == :inboxes and @roster.is_member(group, person)
+    }
+  }
+
+  claim every group: Text {
+    @open_run.logs.holds(group, @roster.latest)
+      == (groups.has(group) and @roster.method(group) == :log)
+  }
+
+  @roster.count_message()
+  for at, group in groups {
+    invariant @open_run.inboxes.newest <= @roster.latest and @open_run.logs.newest <= @roster.latest
+    invariant every person: Text, number: Size {
+      @open_run.inboxes.holds(person, number)
+        == ((old @open_run).inboxes.holds(person, number)
+          or (number == @roster.latest and any done in groups[..at] {
+            @roster.method(done) == :inboxes and @roster.is_member(done, person)
+          }))
+    }
+
+    invariant every name: Text, number: Size {
+      @open_run.logs.holds(name, number)
+        == ((old @open_run).logs.holds(name, number)
+          or (number == @roster.latest and groups[..at].has(name) and @roster.method(name) == :log))
+    }
+
+    @open_run.deliver(@roster, group)
+  }
+}

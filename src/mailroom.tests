@@ -1,0 +1,48 @@
+import ./model { Model, Person, Step }
+
+fn inbox(room: Mailroom, person: Str, after: Size = 0) -> List<Int> {
+  room.open_run.inbox(person, room.roster.stays_of(person), after).map(number => Int(number))
+}
+
+fn notice(groups: List<Text>) -> Change { :send(Message { groups, text: "notice" }) }
+
+fn change_for(step: Step) -> Change {
+  match step {
+    :join(group, person) => :join(group.name, [person.name])
+    :leave(group, person) => :leave(group.name, [person.name])
+    :send(group) => notice([group.name])
+    :send_to_two(first, second) => notice([first.name, second.name])
+    :threshold(threshold) => :set_threshold(threshold)
+  }
+}
+
+test "every inbox matches the model's, from every position" (steps: List<Step>) {
+  var room = Mailroom.new(threshold: 2), expected = Model {}
+  for step in model.first_steps() + steps {
+    room.apply(change_for(step))
+    expected.apply(step)
+  }
+
+  for person in Person.all {
+    for after in 0..=room.roster.latest {
+      expect inbox(room, person.name, after) == expected.inbox(person, after)
+    }
+  }
+}
+
+test "a message to a small and a large group is seen once" {
+  var room = Mailroom.new(threshold: 1)
+  room.apply(:join("cabins", ["ann"]))
+  room.apply(:join("all", ["ann", "bo"]))
+  room.apply(notice(["cabins", "all", "all"]))
+  expect inbox(room, "ann") == [1] and inbox(room, "bo") == [1]
+}
+
+test "unknown names are refused" {
+  var room = Mailroom.new(threshold: 1)
+  room.apply(:join("deck", ["ann"]))
+  expect room.apply(notice(["deck", "dekc"])) fails :unknown_group("dekc")
+  expect room.apply(:leave("dekc", ["ann"])) fails :unknown_group("dekc")
+  expect room.apply(:leave("deck", ["ann", "nan"])) fails :unknown_person("nan")
+  expect room.roster.latest == 0 and room.roster.size_of("deck") == 1
+}

@@ -1,0 +1,47 @@
+// A slow and obvious store, written from SPEC.md: it hands each message to everyone who belongs to
+// one of its groups, and knows nothing of pointers, logs or runs. It calls none of the real code.
+
+// With so few names, generated steps keep meeting the same people and groups.
+pub type Person = ann | bo | cy
+pub type Group = deck | galley
+pub type Threshold = Int where 0 <= it <= 3
+
+pub type Step =
+  | join(Group, Person)
+  | leave(Group, Person)
+  | send(Group)
+  | send_to_two(Group, Group)
+  | threshold(Threshold)
+
+pub data Model {
+  members: Set<(Group, Person)> = Set(),
+  // The groups of each message.
+  sent: List<List<Group>> = [],
+  delivered: List<(Person, Int)> = [],
+}
+
+// Steps that make every name known, so that no later one is refused.
+pub fn first_steps() -> List<Step> {
+  [:join(:deck, :ann), :join(:deck, :bo), :join(:galley, :bo), :join(:galley, :cy)]
+}
+
+pub fn Model.apply(edit self, step: Step) {
+  match step {
+    :join(group, person) => _ = @members.add((group, person))
+    :leave(group, person) => _ = @members.swap_remove((group, person))
+    :send(group) => @send([group])
+    :send_to_two(first, second) => @send([first, second])
+    :threshold(_) => {}
+  }
+}
+
+fn Model.send(edit self, groups: [Group]) {
+  @sent.push(copy groups)
+  for person in Person.all {
+    if groups.any(group => @members.has((group, person))) { @delivered.push((person, @sent.size)) }
+  }
+}
+
+pub fn Model.inbox(self, person: Person, after: Int) -> List<Int> {
+  @delivered.filter(((to, number)) => to == person and number > after).map(((_, number)) => number)
+}
