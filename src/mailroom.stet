@@ -1,4 +1,5 @@
 // The rules of the store, with no files: the changes that can be made, and what each one does.
+import bytes { Bytes }
 import ./roster { Roster }
 import ./run { Run }
 
@@ -9,6 +10,8 @@ pub type Change =
   | leave(group: Text, people: List<Text>)
   | send(Message)
   | set_threshold(Size)
+
+pub Change is Bytes { is_saved = true }
 
 pub type Refusal = unknown_group(Text) | unknown_person(Text)
 

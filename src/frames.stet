@@ -1,0 +1,76 @@
+// Everything in the store's files is in a frame: the size of a value's bytes in 8 bytes, a CRC-32C
+// of that size and those bytes in 4, and then the bytes. The numbers are little-endian.
+import bytes { Anywhere, Bytes }
+import crc
+import io
+
+pub const header_size = 12
+
+// A file doesn't hold what the store wrote there.
+pub data Damaged { path: Text }
+
+pub fn put<T: Bytes<Anywhere>>(edit out: List<u8>, value: T) {
+  start = out.size
+  out.grow_by(header_size, 0)
+  bytes.encode_to(value, edit out)
+  out.store_le64(start, u64(out.size - start - header_size))
+  out.store_le32(start + 8, checksum(out[start..]))
+}
+
+fn checksum(frame: [u8]) -> u32 { crc.crc32c(crc.crc32c(0, frame[..8]), frame[header_size..]) }
+
+// The size of the whole frame that `start` is the start of, or none if it wouldn't fit in `room`.
+pub fn size_of(start: [u8], room: Int) -> Size? {
+  claim if result is some(size) { header_size <= size <= room }
+
+  payload_size = try Size.of(try start.le64(0))
+  if payload_size + header_size > room { return none }
+  Size.of(payload_size + header_size)
+}
+
+// Returns none unless these bytes are exactly one sound frame of a T.
+pub fn decode<T: Bytes<Anywhere> + Owned>(frame: [u8]) -> T? {
+  if size_of(frame, frame.size) != frame.size { return none }
+  if frame.le32(8) != checksum(frame) { return none }
+  bytes.try_decode<T>(frame[header_size..])
+}
+
+// Reads the frame at `at`, which has to be over by `end`.
+pub fn read_at<T: Bytes<Anywhere> + Owned>(file: io.File, at: Size, end: Size) -> T {
+  header = file.read_exact(at, header_size) else fail Damaged { path: file.name }
+  size = size_of(header, room: end - at) else fail Damaged { path: file.name }
+  frame = file.read_exact(at, size) else fail Damaged { path: file.name }
+  decode<T>(frame) else fail Damaged { path: file.name }
+}
+
+// Replaces a file, atomically and durably, with one frame.
+pub fn save<T: Bytes<Anywhere>>(path: Path, value: T) {
+  var frame = List<u8>()
+  put(edit frame, value)
+  io.save(path, frame)
+}
+
+// Reads what `save` wrote, or returns none if there's no such file.
+pub fn load<T: Bytes<Anywhere> + Owned>(path: Path) -> T? {
+  file = io.open(path) catch io.Error { reason: :missing, .. } { return none }
+  value = decode<T>(file.read_all()) else fail Damaged { path: file.name }
+  value
+}
+
+test "a frame reads back, but not if it's cut short or a byte has changed" (
+  text: Text,
+  at: u16,
+  flip: u8,
+) {
+  var frame = List<u8>()
+  put(edit frame, text)
+  expect decode<Text>(frame) == text
+
+  index = Int(at) % frame.size
+  expect decode<Text>(frame[..index]) is none
+
+  frame[index] ^= flip
+  expect flip == 0 or decode<Text>(frame) is none
+}
+
+expect decode<Text>([u8(0); 12]) is none

@@ -1,0 +1,62 @@
+import system { FakeDisk }
+
+with Fs, Disk, FileInfo, FileControl = FakeDisk.new()
+
+fn notice(text: Str) -> Change { :send(Message { groups: ["deck"], text }) }
+
+fn commit(texts: [Str]) -> List<Size> {
+  var turn = Turn.wait_for("ship")
+  offsets = texts.map(text => turn.add(notice(text)))
+  turn.commit()
+  offsets
+}
+
+fn replayed() -> List<Change> {
+  var changes = List<Change>()
+  Journal.open("ship").replay(0, (change, _) => changes.push(change))
+  changes
+}
+
+fn create_ship() { create("ship", Settings { threshold: 2 }) }
+
+test "changes read back in order, and a message by its offset" {
+  create_ship()
+  _ = commit(["one"])
+  offsets = commit(["two", "three"])
+  expect replayed() == [notice("one"), notice("two"), notice("three")]
+  expect Journal.open("ship").message_at(offsets[1]).text == "three"
+}
+
+test "what lies beyond the head is ignored, and then written over" {
+  create_ship()
+  _ = commit(["one"])
+  var contents = io.read("ship/journal")
+  frames.put(edit contents, notice("never acknowledged"))
+  io.save("ship/journal", contents)
+  expect replayed() == [notice("one")]
+
+  _ = commit(["two"])
+  expect replayed() == [notice("one"), notice("two")]
+}
+
+test "a committed change that's damaged or cut off isn't taken for a torn write" {
+  create_ship()
+  _ = commit(["one"])
+  Fs.files["ship/journal"][20] ^= 1
+  expect replayed() fails Damaged { .. }
+
+  Fs.files["ship/journal"].truncate(20)
+  expect replayed() fails Damaged { .. }
+  expect commit(["two"]) fails Damaged { .. }
+}
+
+test "a store is only made in an empty folder, and only on request" {
+  expect commit(["one"]) fails FolderProblem.no_store
+
+  create_ship()
+  expect create_ship() fails FolderProblem.not_empty
+
+  _ = commit(["one"])
+  io.remove("ship/head")
+  expect create_ship() fails FolderProblem.not_empty
+}
