@@ -26,6 +26,10 @@ pub type Mailroom {
 
 pub fn Mailroom.new(threshold: Size) -> Mailroom { Mailroom { roster: Roster.new(threshold) } }
 
+pub fn Mailroom.position_of(self, person: Str) -> Size {
+  @positions.get(person) else fail Refusal.unknown_person(person)
+}
+
 // A name that nobody has used is most likely mistyped, so only a join can bring in a new one.
 pub fn Mailroom.refusal(self, change: Change) -> Refusal? {
   match change {
