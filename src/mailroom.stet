@@ -10,10 +10,11 @@ pub type Change =
   | leave(group: Text, people: List<Text>)
   | send(Message)
   | set_threshold(Size)
+  | mark_read(person: Text, position: Size)
 
 pub Change is Bytes { is_saved = true }
 
-pub type Refusal = unknown_group(Text) | unknown_person(Text)
+pub type Refusal = unknown_group(Text) | unknown_person(Text) | not_sent_yet(Size)
 
 pub type Mailroom {
   pub readonly roster: Roster,
@@ -23,6 +24,8 @@ pub type Mailroom {
   pub readonly open_run: Run = Run.new(),
 }
   claim @open_run.inboxes.newest <= @roster.latest and @open_run.logs.newest <= @roster.latest
+  // Nobody can have read a message before it's sent.
+  claim every _, position in @positions { position <= @roster.latest }
 
 pub fn Mailroom.new(threshold: Size) -> Mailroom { Mailroom { roster: Roster.new(threshold) } }
 
@@ -40,6 +43,10 @@ pub fn Mailroom.refusal(self, change: Change) -> Refusal? {
     }
     :send(message) => {
       :unknown_group(try message.groups.first_where(group => not @roster.groups.has(group)))
+    }
+    :mark_read(person, position) => {
+      if not @positions.has(person) { return :unknown_person(person) }
+      if position > @roster.latest { :not_sent_yet(position) } else { none }
     }
   }
 }
@@ -80,12 +87,25 @@ pub fn Mailroom.apply(edit self, change: Change) {
     }
   }
 
+  // Only marking moves a saved position, and only that person's, and only forward.
+  claim every person, position in old @positions {
+    @positions.get(person)
+      == if succeeds and change is :mark_read(reader, marked) and reader == person {
+        max(position, marked)
+      } else {
+        position
+      }
+  }
+
+  claim every person, position in @positions { (old @positions).has(person) or position == 0 }
+
   if @refusal(change) is some(refusal) { fail refusal }
   match change {
     :join(group, people) => @join(group, people)
     :leave(group, people) => @leave(group, people)
     :send(message) => @send(message.groups)
     :set_threshold(threshold) => @roster.set_threshold(threshold)
+    :mark_read(person, position) => @positions[person] = max(@positions[person], position)
   }
 }
 
@@ -101,6 +121,8 @@ spec fn is_member_after(change: Change, roster: Roster, group: Str, person: Str)
 fn Mailroom.join(edit self, group: Str, people: [Text]) {
   for at, person in people {
     invariant @roster.has_same_past(old @roster)
+    invariant every p, position in old @positions { @positions.get(p) == position }
+    invariant every p, position in @positions { position == ((old @positions).get(p) else 0) }
     invariant every g: Text, p: Text {
       @roster.is_member(g, p)
         == ((old @roster).is_member(g, p) or (g == group and people[..at].has(p)))

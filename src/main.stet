@@ -7,6 +7,7 @@ import system
 import ./frames
 import ./journal
 import ./mailroom { Change, Refusal }
+import ./page
 import ./report
 import ./store { Store, Writer }
 import ./syntax
@@ -21,6 +22,9 @@ type Command =
   | join(group: Text, people: People)  // add people to a group, and create it if it's new
   | leave(group: Text, people: People)  // take people out of a group
   | send(groups: Text, text: cli.AnyText)  // send a message to groups, as in deck,galley
+  | inbox(person: Text, Paging)  // print a page of a person's messages
+  | unread(person: Text)  // count a person's unread messages
+  | mark(person: Text, position: Size)  // mark a person's messages as read, up to a position
   | threshold(members: Size)  // set the size of the largest group that counts as small
   | groups(person: Text?)  // list all groups, or one person's, with their sizes and methods
 
@@ -28,6 +32,11 @@ type People = List<Text> where it.size > 0
 
 data Init {
   threshold: Size = default_threshold,  // the size of the largest group that counts as small
+}
+
+data Paging {
+  after: Size?,            // the position to resume from, instead of the person's saved one
+  limit: page.Limit = 20,  // the most messages to print
 }
 
 Options is cli.Cli { folder as "STORE", command as "COMMAND" }
@@ -43,6 +52,10 @@ fn run(folder: Path, command: Command) -> Text {
     :leave(group, people) => write(folder, :leave(syntax.name(group), syntax.names(people)))
     :send(groups, text) =>
       write(folder, :send(syntax.message(groups, system.raw_name_bytes(text.text()))))
+    :inbox(person, paging) =>
+      report.page(Store.open(folder).read_page(person, paging.after, paging.limit))
+    :unread(person) => "{Store.open(folder).count_unread(person)}\n"
+    :mark(person, position) => write(folder, :mark_read(person, position))
     :threshold(members) => write(folder, :set_threshold(members))
     :groups(person) => list_groups(folder, person)
   }

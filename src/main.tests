@@ -53,3 +53,48 @@ test "a store has to be made first, and only once" with scenarios {
     expect_failure("init", 1, "ship isn't empty")
   })
 }
+
+test "an inbox has what was sent while its owner belonged, by either method" with scenarios {
+  with_ship(() => {
+    for command in [
+      "join deck bo",
+      "send deck before",
+      "join deck ann",
+      "send deck small",
+      "join deck cy",
+      "join bar ann",
+      "send deck,bar 'both\nways'",
+      "leave deck ann",
+      "send deck away",
+      "join deck ann",
+      "send deck back",
+    ] {
+      _ = crew(command)
+    }
+
+    expect crew("inbox ann")
+      == "2 deck small\n3 deck,bar both\\nways\n5 deck back\nposition 5, 3 unread, end\n"
+  })
+}
+
+test "a page resumes from a position, and only marking changes the unread count" with scenarios {
+  with_ship(() => {
+    _ = crew("join deck ann")
+    for text in ["a", "b", "c"] { _ = crew("send deck {text}") }
+    expect crew("inbox ann --limit 2") == "1 deck a\n2 deck b\nposition 2, 3 unread, more\n"
+    expect crew("inbox ann --after 2") == "3 deck c\nposition 3, 3 unread, end\n"
+
+    expect crew("mark ann 2") == "ann: read through 2\n"
+    expect crew("mark ann 1") == "ann: read through 2\n"
+    expect crew("unread ann") == "1\n"
+    expect crew("inbox ann") == "3 deck c\nposition 3, 1 unread, end\n"
+    expect crew("inbox ann --after 0 --limit 1") == "1 deck a\nposition 1, 1 unread, more\n"
+    expect crew("inbox ann --after 3") == "position 3, 1 unread, end\n"
+
+    expect_failure("mark ann 4", 1, "message 4 hasn't been sent yet")
+    expect_failure("inbox ann --after 4", 1, "message 4 hasn't been sent yet")
+    expect_failure("inbox zed", 1, "nobody called zed has ever joined a group")
+    expect_failure("mark zed 1", 1, "nobody called zed has ever joined a group")
+    expect run_command("ship inbox ann --limit 0").exit_code == 2
+  })
+}

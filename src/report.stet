@@ -1,6 +1,7 @@
 // What the command prints. Each result is one or more whole lines.
 import ./mailroom { Change, Mailroom, Refusal }
 import ./roster { Roster }
+import ./store { Reading }
 
 // Acknowledges a change, given the mailroom just after it.
 pub fn receipt(room: Mailroom, change: Change) -> Text {
@@ -8,6 +9,7 @@ pub fn receipt(room: Mailroom, change: Change) -> Text {
     :join(group, _) | :leave(group, _) => group_line(room.roster, group)
     :send(_) => "sent {room.roster.latest}\n"
     :set_threshold(threshold) => "threshold {threshold}\n"
+    :mark_read(person, _) => "{person}: read through {room.positions[person]}\n"
   }
 }
 
@@ -26,9 +28,39 @@ pub fn groups(roster: Roster, person: Str?) -> Text {
   text
 }
 
+// A line for each message, and then one that says where to resume.
+pub fn page(reading: Reading) -> Text {
+  var text = ""
+  for index, message in reading.messages {
+    text.add("{reading.page.numbers[index]} {message.groups.join(",")} {escape(message.text)}\n")
+  }
+
+  ending = if reading.page.has_more { "more" } else { "end" }
+  text + "position {reading.page.position}, {reading.unread} unread, {ending}\n"
+}
+
+// Keeps a message on one line, so that it can't pass for another or send codes to a terminal.
+fn escape(text: Str) -> Text {
+  var escaped = ""
+  for c in text.chars {
+    match c {
+      '\\' => escaped.add(`\\`)
+      '\n' => escaped.add(`\n`)
+      '\t' => escaped.add(`\t`)
+      _ if c.is_unsafe_to_print() => escaped.add("\\u\{{Int(c).hex(1)}}")
+      else => escaped.push_char(c)
+    }
+  }
+
+  escaped
+}
+
+expect escape("é\\n\n\t\u{1b}[2J") == `é\\n\n\t\u{1b}[2J`
+
 pub fn refusal(reason: Refusal) -> Text {
   match reason {
     :unknown_group(group) => "there's no group called {group}"
     :unknown_person(person) => "nobody called {person} has ever joined a group"
+    :not_sent_yet(number) => "message {number} hasn't been sent yet"
   }
 }
