@@ -27,6 +27,7 @@ type Command =
   | mark(person: Text, position: Size)  // mark a person's messages as read, up to a position
   | threshold(members: Size)  // set the size of the largest group that counts as small
   | groups(person: Text?)  // list all groups, or one person's, with their sizes and methods
+  | batch  // make the changes on standard input, one on each line: all of them, or none
 
 type People = List<Text> where it.size > 0
 
@@ -58,6 +59,7 @@ fn run(folder: Path, command: Command) -> Text {
     :mark(person, position) => write(folder, :mark_read(person, position))
     :threshold(members) => write(folder, :set_threshold(members))
     :groups(person) => list_groups(folder, person)
+    :batch => write_batch(folder, io.read_stdin())
   }
 }
 
@@ -70,6 +72,31 @@ fn write(folder: Path, change: Change) -> Text {
   receipt = report.receipt(writer.room(), change)
   writer.commit()
   receipt
+}
+
+data BadLine { number: Int, exit: Exit, message: Text }
+
+// The input is read beforehand, so that a slow sender doesn't hold up other writers.
+fn write_batch(folder: Path, input: [u8]) -> Text {
+  claim if succeeds { journal.Turn.commit returned _ }
+  claim journal.Turn.commit.calls.size <= 1
+
+  var writer = Writer.open(folder), receipts = ""
+  for index, line in input.lines() {
+    parsed = syntax.change(line) catch mistake {
+      fail BadLine { number: index + 1, exit: :misused, message: mistake.message }
+    }
+
+    change = parsed else continue
+    writer.apply(change) catch reason {
+      fail BadLine { number: index + 1, exit: :refused, message: report.refusal(reason) }
+    }
+
+    receipts.add(report.receipt(writer.room(), change))
+  }
+
+  writer.commit()
+  receipts
 }
 
 fn list_groups(folder: Path, person: Str?) -> Text {
@@ -95,6 +122,7 @@ fn main() -> u8 {
   output = run(options.folder.path(), options.command) catch e {
     return match e {
       Refusal(reason) => stop(:refused, report.refusal(reason))
+      BadLine(line) => stop(line.exit, "line {line.number}: {line.message}")
       syntax.Mistake(mistake) => stop(:misused, mistake.message)
       journal.FolderProblem(:no_store) =>
         stop(:refused, "there's no store in {options.folder.text()}")

@@ -98,3 +98,25 @@ test "a page resumes from a position, and only marking changes the unread count"
     expect run_command("ship inbox ann --limit 0").exit_code == 2
   })
 }
+
+test "a batch acknowledges each line, and one bad line undoes them all" with scenarios {
+  with_ship(() => {
+    expect crew("batch", input: "join deck ann\r\n\nsend deck Drill at ten\nmark ann 1")
+      == "deck: 1 member, by inboxes\nsent 1\nann: read through 1\n"
+    expect crew("batch") == ""
+
+    expect_failure(
+      "batch",
+      1,
+      "line 2: there's no group called bar",
+      input: "send deck a\nsend bar b",
+    )
+    expect_failure(
+      "batch",
+      2,
+      "line 3: a message can't be blank",
+      input: "send deck a\n\nsend deck",
+    )
+    expect crew("inbox ann --after 0") == "1 deck Drill at ten\nposition 1, 0 unread, end\n"
+  })
+}

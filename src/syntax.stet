@@ -1,5 +1,5 @@
-// How names and messages are written by the people who use the command.
-import ./mailroom { Message }
+// How names, messages and the lines of a batch are written by the people who use the command.
+import ./mailroom { Change, Message }
 
 pub const name_rule = "a name can't be empty, or have a space, a comma or a control character"
 
@@ -13,6 +13,8 @@ pub table Mistake | message: Str {
   bad_name        | name_rule
   not_utf8        | "the text isn't UTF-8"
   no_text         | "a message can't be blank"
+  bad_line        | "expected join GROUP PERSON..., leave GROUP PERSON..., send GROUPS TEXT, mark PERSON POSITION or threshold MEMBERS"
+  bad_number      | "expected a whole number that isn't negative"
 }
 
 pub fn name(word: Str) -> Text {
@@ -29,8 +31,51 @@ pub fn message(groups: Str, typed: [u8]) -> Message {
   Message { groups: Set.of(names(groups.split(',').list())).keys(), text }
 }
 
+// Reads a line of a batch, or returns none if it's blank. A message's text is the rest of its line,
+// just as it stands.
+pub fn change(line: [u8]) -> Change? {
+  text = line.utf8() else fail Mistake.not_utf8
+  (verb, rest) = first_word(text)
+  if verb == "send" {
+    (groups, body) = first_word(rest)
+    return :send(message(groups, body))
+  }
+
+  words = rest.words().list()
+  match (verb, words.size) {
+    ("", _) => none
+    ("join", 2..) => :join(name(words[0]), names(words[1..]))
+    ("leave", 2..) => :leave(name(words[0]), names(words[1..]))
+    ("mark", 2) => :mark_read(name(words[0]), number(words[1]))
+    ("threshold", 1) => :set_threshold(number(words[0]))
+    else => fail Mistake.bad_line
+  }
+}
+
+const blanks = ascii_set(" \t")
+
+fn first_word(text: Str) -> (Str, Str) {
+  trimmed = text.trim_start()
+  end = trimmed.find_in(blanks) else trimmed.size
+  (trimmed[..end], trimmed[end..].trim_start())
+}
+
+fn number(word: Str) -> Size {
+  digits = word.parse_digits(10) else fail Mistake.bad_number
+  Size.of(digits) else fail Mistake.bad_number
+}
+
 expect is_name("zoë") and not is_name(each("", "a b", "a,b", "a\nb", "a\u{a0}b"))
 expect message("deck,all,deck", "Drill") == Message { groups: ["deck", "all"], text: "Drill" }
 expect message("deck,", "Drill") fails :bad_name
 expect message("deck", " ") fails :no_text
 expect message("deck", [0xff]) fails :not_utf8
+expect change(" join  deck\tann bo ") == :join("deck", ["ann", "bo"])
+expect change("send deck it's  10 ") == :send(Message { groups: ["deck"], text: "it's  10 " })
+expect change(" ") is none
+expect change(each("join deck", "mark ann", "inbox ann", "threshold 1 2")) fails :bad_line
+expect change(each("mark ann -1", "threshold 99999999999999999999")) fails :bad_number
+
+test "no line makes the parser panic" (verb: Bool, line: Text) {
+  _ = change(if verb { "send {line}" } else { line }) catch _ { none }
+}
