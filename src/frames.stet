@@ -35,11 +35,15 @@ pub fn decode<T: Bytes<Anywhere> + Owned>(frame: [u8]) -> T? {
   bytes.try_decode<T>(frame[header_size..])
 }
 
+// The size of the frame at `at`, which has to be over by `end`.
+pub fn size_at(file: io.File, at: Size, end: Size) -> Size {
+  header = file.read_exact(at, header_size) else fail Damaged { path: file.name }
+  size_of(header, room: end - at) else fail Damaged { path: file.name }
+}
+
 // Reads the frame at `at`, which has to be over by `end`.
 pub fn read_at<T: Bytes<Anywhere> + Owned>(file: io.File, at: Size, end: Size) -> T {
-  header = file.read_exact(at, header_size) else fail Damaged { path: file.name }
-  size = size_of(header, room: end - at) else fail Damaged { path: file.name }
-  frame = file.read_exact(at, size) else fail Damaged { path: file.name }
+  frame = file.read_exact(at, size_at(file, at, end)) else fail Damaged { path: file.name }
   decode<T>(frame) else fail Damaged { path: file.name }
 }
 

@@ -1,7 +1,10 @@
 // Lists of pointers to messages. A pointer is a message's number, and every list here rises, so it
 // is in the order of sending and has no repeats.
+import bytes { Bytes }
 
-pub spec fn is_rising(numbers: [Size]) -> Bool { numbers.strictly_sorted((a, b) => a < b) }
+pub spec fn is_rising(numbers: [Size]) -> Bool {
+  every i in 1..numbers.size { numbers[i - 1] < numbers[i] }
+}
 
 // Merges two lists. A number that is in both comes out once.
 pub fn merge(left: [Size], right: [Size]) -> List<Size> {
@@ -53,6 +56,8 @@ pub type Lists { by_name: Map<Text, List<Size>> = Map(), pub readonly newest: Si
     every number in numbers { number <= @newest }
   }
 
+pub Lists is Bytes { is_saved = true }
+
 pub fn Lists.new() -> Lists {
   claim result.newest == 0
   claim every name: Text, number: Size { not result.holds(name, number) }
@@ -82,6 +87,24 @@ pub fn Lists.add(edit self, name: Str, number: Size) {
   @newest = number
   edit numbers = @by_name.get_or_insert(name, [])
   if numbers.last() != number { numbers.push(number) }
+}
+
+pub fn Lists.pointer_count(self) -> Int {
+  var count = 0
+  for _, numbers in @by_name { count += numbers.size }
+  count
+}
+
+// Deals the lists out to `count` parts. `choose` gives the index of the part for a name.
+pub fn Lists.split(self, count: Size, choose: fn(Str) -> Size) -> List<Lists> {
+  var parts = List.filled(count, Lists { newest: @newest })
+  for name, numbers in @by_name {
+    invariant every part in parts { part.newest == @newest }
+
+    parts[choose(name)].by_name[name] = numbers
+  }
+
+  parts
 }
 
 expect merge([1, 3, 4], [2, 3, 9]) == [1, 2, 3, 4, 9]

@@ -1,0 +1,69 @@
+// A full run is saved in a file of its own, which never changes. It has a frame of `Contents`, and
+// then one for the messages' offsets, one for the logs, and one for each bucket of inboxes. People
+// are spread over the buckets by a hash of their names, so a reader fetches little but their own.
+import bytes { Bytes }
+import crc
+import io
+import ./frames { Damaged }
+import ./pointers { Lists }
+import ./run { Run }
+
+const pointers_per_bucket = 1024
+
+// `index` counts the store's runs from 0, and `offsets` says where each message is in the journal.
+pub data FullRun { index: Size, run: Run, offsets: List<Size> }
+
+// Where each of the other frames starts, counting from the end of this one.
+data Contents { index: Size, offsets_at: Size, logs_at: Size, buckets_at: Starts }
+Contents is Bytes { is_saved = true }
+
+type Starts = List<Size> where it.size > 0
+
+data Offsets { offsets: List<Size> }
+Offsets is Bytes { is_saved = true }
+
+fn path_of(folder: Path, index: Size) -> Path { "{folder}/run-{index.zero_pad(6)}" }
+
+fn bucket_of(person: Str, bucket_count: Size) -> Size {
+  Size(Int(crc.crc32c(0, person)) % bucket_count)
+}
+
+fn append<T: Bytes<bytes.Anywhere>>(edit body: List<u8>, value: T) -> Size {
+  start = body.size
+  frames.put(edit body, value)
+  start
+}
+
+pub fn save(folder: Path, full: FullRun) {
+  bucket_count = Size(full.run.inboxes.pointer_count() / pointers_per_bucket + 1)
+  buckets = full.run.inboxes.split(bucket_count, person => bucket_of(person, bucket_count))
+
+  var body = List<u8>(), start = List<u8>()
+  offsets_at = append(edit body, Offsets { offsets: full.offsets })
+  logs_at = append(edit body, full.run.logs)
+  buckets_at = buckets.map(bucket => append(edit body, bucket))
+  frames.put(edit start, Contents { index: full.index, offsets_at, logs_at, buckets_at })
+  io.save(path_of(folder, full.index), start + body)
+}
+
+pub type RunFile { file: io.File, size: Size, body_start: Size, contents: Contents }
+
+pub fn RunFile.open(folder: Path, index: Size) -> RunFile {
+  file = io.open(path_of(folder, index))
+  size = file.size()
+  contents = frames.read_at<Contents>(file, 0, size)
+  if contents.index != index { fail Damaged { path: file.name } }
+  RunFile { body_start: frames.size_at(file, 0, size), file, size, contents }
+}
+
+// The part of the run that one person needs. Most other people's inboxes are left out.
+pub fn RunFile.run_for(self, person: Str) -> Run {
+  bucket_at = @contents.buckets_at[bucket_of(person, @contents.buckets_at.size)]
+  Run { inboxes: @part<Lists>(bucket_at), logs: @part<Lists>(@contents.logs_at) }
+}
+
+pub fn RunFile.offsets(self) -> List<Size> { @part<Offsets>(@contents.offsets_at).offsets }
+
+fn RunFile.part<T: Bytes<bytes.Anywhere> + Owned>(self, at: Size) -> T {
+  frames.read_at<T>(@file, @body_start + at, @size)
+}

@@ -1,0 +1,36 @@
+import system { FakeDisk }
+
+with Fs, Disk, FileInfo, FileControl = FakeDisk.new()
+
+// Each of 100 people gets a different share of 300 messages.
+fn sample() -> FullRun {
+  var run = Run.new()
+  for number in 1..=300 {
+    run.logs.add("all", number)
+    for person in 1..=100 {
+      if number % person < 10 { run.inboxes.add("p{person}", number) }
+    }
+  }
+
+  FullRun { index: 3, run, offsets: List.filled_by(300, i => Size(i * 50)) }
+}
+
+test "each person's part of a run reads back, from a file with many buckets" {
+  full = sample()
+  save(".", full)
+  opened = RunFile.open(".", 3)
+  expect opened.contents.buckets_at.size > 5 and opened.offsets() == full.offsets
+
+  for number in 0..=100 {
+    person = "p{number}"
+    loaded = opened.run_for(person)
+    expect loaded.inboxes.get(person) == full.run.inboxes.get(person)
+    expect loaded.logs.get("all") == full.run.logs.get("all")
+  }
+}
+
+test "one run's file can't pass for another's" {
+  save(".", sample())
+  io.rename("run-000003", "run-000004")
+  expect RunFile.open(".", 4) fails Damaged { .. }
+}
