@@ -6,8 +6,11 @@ import io
 import ./frames { Damaged }
 import ./mailroom { Change, Message }
 
+// The number of messages in a full run.
+pub type RunSize = Size where it >= 1, "must be at least 1"
+
 // What a store was created with.
-pub data Settings { threshold: Size }
+pub data Settings { threshold: Size, run_size: RunSize }
 
 pub data Head { settings: Settings, journal_size: Size }
 Head is Bytes { is_saved = true }
@@ -78,7 +81,12 @@ pub fn Journal.message_at(self, offset: Size) -> Message {
 }
 
 // One run's turn at writing. Other writers wait until it's dropped.
-pub type Turn { folder: Path, appender: io.Appender, head: Head, pending: List<u8> = [] }
+pub type Turn {
+  folder: Path,
+  appender: io.Appender,
+  pub readonly head: Head,
+  pending: List<u8> = [],
+}
 
 pub fn Turn.wait_for(folder: Path) -> Turn {
   _ = read_head(folder)  // Opening the journal would create one in a folder that isn't a store.

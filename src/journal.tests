@@ -17,7 +17,7 @@ fn replayed() -> List<Change> {
   changes
 }
 
-fn create_ship() { create("ship", Settings { threshold: 2 }) }
+fn create_ship() { create("ship", Settings { threshold: 2, run_size: 3 }) }
 
 test "changes read back in order, and a message by its offset" {
   create_ship()

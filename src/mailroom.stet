@@ -27,6 +27,8 @@ pub type Mailroom {
   // Nobody can have read a message before it's sent.
   claim every _, position in @positions { position <= @roster.latest }
 
+pub Mailroom is Bytes
+
 pub fn Mailroom.new(threshold: Size) -> Mailroom { Mailroom { roster: Roster.new(threshold) } }
 
 pub fn Mailroom.position_of(self, person: Str) -> Size {
@@ -116,6 +118,15 @@ spec fn is_member_after(change: Change, roster: Roster, group: Str, person: Str)
     :leave(left, people) => was_member and not (group == left and people.has(person))
     else => was_member
   }
+}
+
+// Hands over the open run, and starts an empty one, so that no message is in two runs.
+pub fn Mailroom.close_run(edit self) -> Run {
+  claim identical(result, old @open_run)
+  claim identical(self, Mailroom { ..old self, open_run: @open_run })
+  claim every person: Text, number: Size { not @open_run.reaches(@roster, person, number) }
+
+  replace(edit @open_run, Run.new())
 }
 
 fn Mailroom.join(edit self, group: Str, people: [Text]) {

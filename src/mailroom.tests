@@ -6,20 +6,10 @@ fn inbox(room: Mailroom, person: Str, after: Size = 0) -> List<Int> {
 
 fn notice(groups: List<Text>) -> Change { :send(Message { groups, text: "notice" }) }
 
-fn change_for(step: Step) -> Change {
-  match step {
-    :join(group, person) => :join(group.name, [person.name])
-    :leave(group, person) => :leave(group.name, [person.name])
-    :send(group) => notice([group.name])
-    :send_to_two(first, second) => notice([first.name, second.name])
-    :threshold(threshold) => :set_threshold(threshold)
-  }
-}
-
 test "every inbox matches the model's, from every position" (steps: List<Step>) {
   var room = Mailroom.new(threshold: 2), expected = Model {}
   for step in model.first_steps() + steps {
-    room.apply(change_for(step))
+    room.apply(step.as_change(expected.sent + 1))
     expected.apply(step)
   }
 

@@ -13,6 +13,7 @@ import ./store { Store, Writer }
 import ./syntax
 
 const default_threshold = 32
+const default_run_size = 8192
 
 // Keeps a crew's notices in the folder STORE, and gives each person an inbox.
 data Options { folder: cli.File, command: Command }
@@ -33,6 +34,7 @@ type People = List<Text> where it.size > 0
 
 data Init {
   threshold: Size = default_threshold,  // the size of the largest group that counts as small
+  run_size: journal.RunSize = default_run_size,  // the number of messages in each run's file
 }
 
 data Paging {
@@ -46,7 +48,11 @@ Options is cli.Cli { folder as "STORE", command as "COMMAND" }
 fn run(folder: Path, command: Command) -> Text {
   match command {
     :init(init) => {
-      journal.create(folder, journal.Settings { threshold: init.threshold })
+      journal.create(folder, journal.Settings {
+        threshold: init.threshold,
+        run_size: init.run_size,
+      })
+
       ""
     }
     :join(group, people) => write(folder, :join(syntax.name(group), syntax.names(people)))

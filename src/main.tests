@@ -13,10 +13,10 @@ fn expect_failure(arguments: Str, exit_code: Int, message: Str, input: Str = "")
     == CommandResult { exit_code, stderr: "crew: {message}\n" }
 }
 
-// A store in which a group of three is large.
+// A store in which a group of three is large, and a run is full at two messages.
 fn with_ship(scene: fn()) {
   scenarios.run(main, autostart: false, () => {
-    _ = crew("init --threshold 2")
+    _ = crew("init --threshold 2 --run-size 2")
     scene()
   })
 }

@@ -1,5 +1,7 @@
 // A slow and obvious store, written from SPEC.md: it hands each message to everyone who belongs to
-// one of its groups, and knows nothing of pointers, logs or runs. It calls none of the real code.
+// one of its groups, and knows nothing of pointers, logs or runs.
+
+import ./mailroom { Change, Message }
 
 // With so few names, generated steps keep meeting the same people and groups.
 pub type Person = ann | bo | cy
@@ -13,10 +15,21 @@ pub type Step =
   | send_to_two(Group, Group)
   | threshold(Threshold)
 
+// The same step, for the real store. A message's text is its number. The model doesn't use this.
+pub fn Step.as_change(self, next_number: Int) -> Change {
+  match self {
+    :join(group, person) => :join(group.name, [person.name])
+    :leave(group, person) => :leave(group.name, [person.name])
+    :send(group) => :send(Message { groups: [group.name], text: "{next_number}" })
+    :send_to_two(first, second) =>
+      :send(Message { groups: [first.name, second.name], text: "{next_number}" })
+    :threshold(threshold) => :set_threshold(threshold)
+  }
+}
+
 pub data Model {
   members: Set<(Group, Person)> = Set(),
-  // The groups of each message.
-  sent: List<List<Group>> = [],
+  sent: Int = 0,
   delivered: List<(Person, Int)> = [],
 }
 
@@ -36,9 +49,9 @@ pub fn Model.apply(edit self, step: Step) {
 }
 
 fn Model.send(edit self, groups: [Group]) {
-  @sent.push(copy groups)
+  @sent += 1
   for person in Person.all {
-    if groups.any(group => @members.has((group, person))) { @delivered.push((person, @sent.size)) }
+    if groups.any(group => @members.has((group, person))) { @delivered.push((person, @sent)) }
   }
 }
 

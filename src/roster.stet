@@ -1,5 +1,6 @@
 // Who belongs to which group, and who once did. Time here is counted in messages: they're numbered
 // from 1, and a join or a leave falls between two of them.
+import bytes { Bytes }
 
 // A person was in a group for the messages above `after`, up to and including `through`.
 pub data Stay { person: Text, group: Text, after: Size, through: Size }
@@ -21,6 +22,8 @@ pub type Roster {
     every _, joined in members { joined <= @latest }
   }
   claim every stay in @ended { stay.through <= @latest }
+
+pub Roster is Bytes
 
 pub spec fn Roster.is_member(self, group: Str, person: Str) -> Bool {
   @groups.get(group) is some(members) and members.has(person)

@@ -1,33 +1,72 @@
-// A store is a folder. Opening one replays its journal into a mailroom.
+// A store is a folder. The journal is the truth, and the other files are an index that's made from
+// it: a file for each full run, and a checkpoint with the rest of the state. Opening a store loads
+// the checkpoint, and replays the little of the journal that came after it.
+import bytes { Bytes }
+import ./frames
 import ./journal { Journal, Turn }
 import ./mailroom { Change, Mailroom, Message, Refusal }
 import ./page { Limit, Page }
+import ./run_file { FullRun, RunFile }
 
-// What the journal's changes add up to.
+// A writer saves a new checkpoint once there's this much journal to replay.
+const checkpoint_interval_bytes = 256 * 1024
+
+// What the journal adds up to, apart from the full runs.
 data State {
   room: Mailroom,
-  offsets: List<Size> = [],  // Where each message is in the journal.
+  full_runs: Size = 0,
+  offsets: List<Size> = [],  // Where the open run's messages are in the journal.
 }
 
-fn State.apply(edit self, change: Change, offset: Size) {
-  @room.apply(change)
-  if change is :send(_) { @offsets.push(offset) }
-}
+data Checkpoint { state: State, journal_size: Size }
+Checkpoint is Bytes { is_saved = true }
 
 // The store as it was when it was opened. Later changes by others don't show in it.
-pub type Store { journal: Journal, state: State }
+pub type Store {
+  folder: Path,
+  journal: Journal,
+  state: State,
+  checkpointed_size: Size,
+  // The runs that have filled up since the checkpoint, and so may have no files, by index.
+  unsaved: Map<Size, FullRun> = Map(),
+}
 
 pub fn Store.open(folder: Path) -> Store {
+  // Writers save the head and then the checkpoint, so reading them the other way round needs no
+  // lock.
+  checkpoint = frames.load<Checkpoint>("{folder}/checkpoint")
   log = Journal.open(folder)
-  var state = State { room: Mailroom.new(log.head.settings.threshold) }
-  log.replay(0, (change, offset) => {
-    state.apply(change, offset) catch _ { fail log.damage() }  // A refused change is never written.
+  start = checkpoint else Checkpoint {
+    state: State { room: Mailroom.new(log.head.settings.threshold) },
+    journal_size: 0,
+  }
+
+  if start.journal_size > log.head.journal_size { fail log.damage() }
+
+  var state = start.state, unsaved = Map<Size, FullRun>()
+  log.replay(start.journal_size, (change, offset) => {
+    // A refused change is never written.
+    filled = state.apply(change, offset, log.head.settings.run_size) catch _ { fail log.damage() }
+    if filled is some(full) { unsaved[full.index] = full }
   })
 
-  Store { journal: log, state }
+  Store { folder, journal: log, state, checkpointed_size: start.journal_size, unsaved }
+}
+
+// Returns the open run if this change filled it.
+fn State.apply(edit self, change: Change, offset: Size, run_size: Size) -> FullRun? {
+  @room.apply(change)
+  if change is :send(_) { @offsets.push(offset) }
+  if @offsets.size < run_size { return none }
+
+  full = FullRun { index: @full_runs, run: @room.close_run(), offsets: replace(edit @offsets, []) }
+  @full_runs += 1
+  full
 }
 
 pub fn Store.room(self) -> read Mailroom { @state.room }
+
+fn Store.run_size(self) -> journal.RunSize { @journal.head.settings.run_size }
 
 pub data Reading { page: Page, messages: List<Message>, unread: Size }
 
@@ -37,32 +76,97 @@ pub fn Store.read_page(self, person: Str, position: Size?, limit: Limit) -> Read
   after = position else saved
   if after > @state.room.roster.latest { fail Refusal.not_sent_yet(after) }
 
-  shown = Page.of(@inbox(person, after), after, limit)
-  messages = shown.numbers.map(number => @journal.message_at(@state.offsets[number - 1]))
-  Reading { page: shown, messages, unread: @count_unread(person) }
+  var waiting = List<Size>()
+  @scan_inbox(person, after, numbers => {
+    waiting.extend(numbers)
+    waiting.size <= limit
+  })
+
+  shown = Page.of(waiting, after, limit)
+  Reading { messages: @messages(shown.numbers), page: shown, unread: @count_unread(person) }
 }
 
 pub fn Store.count_unread(self, person: Str) -> Size {
-  @inbox(person, @state.room.position_of(person)).size
+  var count: Size = 0
+  @scan_inbox(person, @state.room.position_of(person), numbers => {
+    count += numbers.size
+    true
+  })
+
+  count
 }
 
-fn Store.inbox(self, person: Str, after: Size) -> List<Size> {
-  @state.room.open_run.inbox(person, @state.room.roster.stays_of(person), after)
+// Passes on a person's messages above `after`, a run at a time, for as long as `wants_more` is
+// true.
+fn Store.scan_inbox(self, person: Str, after: Size, wants_more: fn([Size]) -> Bool) {
+  stays = @state.room.roster.stays_of(person)
+  for index in after / @run_size()..=@state.full_runs {
+    numbers = if index == @state.full_runs {
+      @state.room.open_run.inbox(person, stays, after)
+    } else if @unsaved.get(index) is some(full) {
+      full.run.inbox(person, stays, after)
+    } else {
+      RunFile.open(@folder, index).run_for(person).inbox(person, stays, after)
+    }
+
+    if not wants_more(numbers) { return }
+  }
+}
+
+fn Store.messages(self, numbers: [Size]) -> List<Message> {
+  run_size = @run_size()
+  var found = List<Message>()
+  for in_one_run in numbers.chunks_by(number => (number - 1) / run_size) {
+    offsets = @offsets_in((in_one_run[0] - 1) / run_size)
+    for number in in_one_run {
+      found.push(@journal.message_at(offsets[(number - 1) % run_size]))
+    }
+  }
+
+  found
+}
+
+fn Store.offsets_in(self, index: Size) -> List<Size> {
+  if index == @state.full_runs { return @state.offsets }
+  if @unsaved.get(index) is some(full) { return full.offsets }
+  RunFile.open(@folder, index).offsets()
 }
 
 // Changes to a store, which all count once they're committed, and otherwise don't.
-pub type Writer { turn: Turn, state: State }
+pub type Writer { turn: Turn, store: Store }
 
 pub fn Writer.open(folder: Path) -> Writer {
   turn = Turn.wait_for(folder)
-  Writer { turn, state: Store.open(folder).state }
+  Writer { turn, store: Store.open(folder) }
 }
 
-pub fn Writer.room(self) -> read Mailroom { @state.room }
+pub fn Writer.room(self) -> read Mailroom { @store.state.room }
 
 pub fn Writer.apply(edit self, change: Change) {
-  if @state.room.refusal(change) is some(refusal) { fail refusal }
-  @state.apply(change, @turn.add(change))
+  if @room().refusal(change) is some(refusal) { fail refusal }
+  filled = @store.state.apply(change, @turn.add(change), @store.run_size())
+  if filled is some(full) { @store.unsaved[full.index] = full }
 }
 
-pub fn Writer.commit(take self) { @turn.commit() }
+pub fn Writer.commit(take self) {
+  // The index never has anything that the journal could still lose.
+  claim before Writer.save_index(_) { Turn.commit returned _ }
+
+  @turn.commit()
+  to_replay = @turn.head.journal_size - @store.checkpointed_size
+  if @store.unsaved.is_empty() and to_replay < checkpoint_interval_bytes { return }
+
+  // The changes count by now, and readers can replay them, so the commit hasn't failed.
+  @save_index() catch e {
+    Log.line("crew: the change is stored, but the index has to wait for the next one: {e}")
+  }
+}
+
+// The checkpoint comes last, since it tells readers that the runs have files.
+fn Writer.save_index(self) {
+  for _, full in @store.unsaved { run_file.save(@store.folder, full) }
+  frames.save("{@store.folder}/checkpoint", Checkpoint {
+    state: @store.state,
+    journal_size: @turn.head.journal_size,
+  })
+}

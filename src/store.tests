@@ -1,0 +1,99 @@
+import io
+import system { FakeDisk }
+import ./model { Model, Person, Step }
+
+with Fs, Disk, FileInfo, FileControl = FakeDisk.new()
+
+type Few = Int where 1 <= it <= 4
+
+type Action = step(Step) | mark(Person, back: Few) | commit | lose_checkpoint
+
+fn create_ship(run_size: journal.RunSize) {
+  journal.create("ship", journal.Settings { threshold: 2, run_size })
+}
+
+fn commit(changes: [Change]) {
+  var writer = Writer.open("ship")
+  for change in changes { writer.apply(change) }
+  writer.commit()
+}
+
+// Follows the pages' positions to the end, and returns each message's number and text.
+fn read_to_end(opened: Store, person: Str, from: Size?, limit: Limit) -> List<(Int, Text)> {
+  var seen = List<(Int, Text)>(), position = from
+  loop {
+    reading = opened.read_page(person, position, limit)
+    expect reading.page.numbers.size == limit or not reading.page.has_more
+    expect seen.is_empty() or not reading.messages.is_empty()
+    for at, number in reading.page.numbers { seen.push((Int(number), reading.messages[at].text)) }
+    if not reading.page.has_more { return seen }
+    position = reading.page.position
+  }
+}
+
+fn expect_like(expected: Model, marks: Map<Person, Int>, limit: Limit) {
+  opened = Store.open("ship")
+  for person in Person.all {
+    all = expected.inbox(person, after: 0)
+    unread = expected.inbox(person, after: marks.get(person) else 0)
+    expect read_to_end(opened, person.name, 0, limit) == all.map(number => (number, "{number}"))
+    expect read_to_end(opened, person.name, none, limit)
+      == unread.map(number => (number, "{number}"))
+    expect opened.count_unread(person.name) == unread.size
+  }
+}
+
+test "pages and unread counts match the model, across runs and checkpoints" (
+  actions: List<Action>,
+  run_size: Few,
+  limit: Few,
+) {
+  create_ship(run_size)
+  var expected = Model {}, marks = Map<Person, Int>(), pending = List<Change>()
+  for action in model.first_steps().map(step => Action.step(step)) + actions + [:commit] {
+    match action {
+      :step(step) => {
+        pending.push(step.as_change(expected.sent + 1))
+        expected.apply(step)
+      }
+      :mark(person, back) => {
+        position = max(expected.sent + 1 - back, 0)
+        pending.push(:mark_read(person.name, position))
+        marks[person] = max(marks.get(person) else 0, position)
+      }
+      :commit => commit(replace(edit pending, []))
+      :lose_checkpoint => io.remove("ship/checkpoint")
+    }
+  }
+
+  expect_like(expected, marks, limit)
+}
+
+fn notice(text: Str) -> Change { :send(Message { groups: ["deck"], text }) }
+
+test "a checkpoint is saved when a run fills, or when there's much to replay" {
+  create_ship(run_size: 3)
+  commit([:join("deck", ["ann"]), notice("a"), notice("b")])
+  expect io.list_names("ship") == ["head", "journal"]
+
+  commit([notice("c")])
+  expect io.list_names("ship") == ["checkpoint", "head", "journal", "run-000000"]
+
+  commit([notice("d".repeat(checkpoint_interval_bytes))])
+  opened = Store.open("ship")
+  expect opened.checkpointed_size == opened.journal.head.journal_size
+  expect opened.count_unread("ann") == 4
+}
+
+test "a change counts even if the index can't be saved, and the next one catches up" {
+  create_ship(run_size: 1)
+  io.make_folders("ship/run-000000")
+  commit([:join("deck", ["ann"]), notice("a")])
+  expect not io.exists("ship/checkpoint")
+  expect read_to_end(Store.open("ship"), "ann", 0, 5) == [(1, "a")]
+
+  io.remove("ship/run-000000")
+  commit([])
+  expect Store.open("ship").unsaved.is_empty()
+  expect read_to_end(Store.open("ship"), "ann", 0, 5) == [(1, "a")]
+}
