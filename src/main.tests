@@ -1,5 +1,5 @@
 // These tests run the real main on a simulated machine.
-import server/scenarios { CommandResult, run_command }
+import server/scenarios { CommandResult, check_all_or_nothing, check_concurrent, run_command }
 
 // Runs a command on the store, expects it to succeed, and returns what it printed.
 fn crew(arguments: Str, input: Str = "") -> Text {
@@ -119,4 +119,68 @@ test "a batch acknowledges each line, and one bad line undoes them all" with sce
     )
     expect crew("inbox ann --after 0") == "1 deck Drill at ten\nposition 1, 0 unread, end\n"
   })
+}
+
+// One run is full, and the next message fills another. Ann gets pointers and reads a log.
+fn with_busy_ship(scene: fn()) {
+  with_ship(() => {
+    _ = crew(
+      "batch",
+      input: "join all ann bo cy\njoin bar ann\nsend all a\nsend bar b\nsend all,bar c",
+    )
+    scene()
+  })
+}
+
+const views: List<Text> = ["ship inbox ann --after 0", "ship inbox cy", "ship groups"]
+
+table Request | arguments: Str | input: Str = "" {
+  send        | "ship send all,bar d"
+  leave       | "ship leave all cy"
+  mark        | "ship mark ann 3"
+  batch       | "ship batch"   | "send all e\njoin bar bo cy\nsend bar f\nsend all g"
+  inbox       | "ship inbox ann"
+}
+
+test "whatever fails, a change is made completely or not at all" with scenarios {
+  request: Request = each(:send, :leave, :mark, :batch)
+  with_busy_ship(
+    () => check_all_or_nothing(
+      request.arguments,
+      input: request.input,
+      reads: views,
+      ignored_files: index_files,
+    )
+  )
+}
+
+// A command succeeds without these, and leaves them to the next one.
+const index_files: List<Text> = ["ship/checkpoint", "ship/run-000001", "ship/run-000002"]
+
+test "whatever fails, init makes a whole store or can be run again" with scenarios {
+  scenarios.run(main, autostart: false, () => check_all_or_nothing("ship init", reads: [
+    "ship groups",
+  ]))
+}
+
+test "two commands at once act as if one ran after the other" with scenarios {
+  first: Request = each(:send, :batch, :inbox)
+  second = each(Request.all)
+  with_busy_ship(() => {
+    check_concurrent(
+      first.arguments,
+      second.arguments,
+      reads: views,
+      first_input: first.input,
+      second_input: second.input,
+    )
+  })
+}
+
+test "of two inits at once, one succeeds" with scenarios {
+  scenarios.run(
+    main,
+    autostart: false,
+    () => check_concurrent("ship init", "ship init --threshold 1"),
+  )
 }
