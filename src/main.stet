@@ -29,6 +29,7 @@ type Command =
   | threshold(members: Size)  // set the size of the largest group that counts as small
   | groups(person: Text?)  // list all groups, or one person's, with their sizes and methods
   | batch  // make the changes on standard input, one on each line: all of them, or none
+  | rebuild  // check the whole journal, and make the index again from it
 
 type People = List<Text> where it.size > 0
 
@@ -66,6 +67,7 @@ fn run(folder: Path, command: Command) -> Text {
     :threshold(members) => write(folder, :set_threshold(members))
     :groups(person) => list_groups(folder, person)
     :batch => write_batch(folder, io.read_stdin())
+    :rebuild => "indexed {Int(store.rebuild(folder)).with_noun("message", "messages")}\n"
   }
 }
 
@@ -133,7 +135,7 @@ fn main() -> u8 {
       journal.FolderProblem(:no_store) =>
         stop(:refused, "there's no store in {options.folder.text()}")
       journal.FolderProblem(:not_empty) => stop(:refused, "{options.folder.text()} isn't empty")
-      frames.Damaged(damage) => stop(:store_failed, "{damage.path} is damaged")
+      frames.Damaged(damage) => stop(:store_failed, report.damage(damage))
       io.Error(failure) => stop(:store_failed, failure.unquoted())
       journal.Unconfirmed(failure) =>
         stop(:unconfirmed, "the change may or may not be stored: {failure.cause.unquoted()}")

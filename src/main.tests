@@ -121,6 +121,19 @@ test "a batch acknowledges each line, and one bad line undoes them all" with sce
   })
 }
 
+test "damage is reported with its remedy" with scenarios {
+  with_busy_ship(() => {
+    inbox = crew("inbox ann")
+    scenarios.remove_file("ship/run-000000")
+    expect_failure("inbox ann", 3, "ship/run-000000 is damaged: the rebuild command makes it again")
+    expect crew("rebuild") == "indexed 3 messages\n"
+    expect crew("inbox ann") == inbox
+
+    scenarios.write_file("ship/journal", "")
+    expect_failure("send all a", 3, "ship/journal is damaged: restore the store from a backup")
+  })
+}
+
 // One run is full, and the next message fills another. Ann gets pointers and reads a log.
 fn with_busy_ship(scene: fn()) {
   with_ship(() => {
@@ -140,10 +153,11 @@ table Request | arguments: Str | input: Str = "" {
   mark        | "ship mark ann 3"
   batch       | "ship batch"   | "send all e\njoin bar bo cy\nsend bar f\nsend all g"
   inbox       | "ship inbox ann"
+  rebuild     | "ship rebuild"
 }
 
 test "whatever fails, a change is made completely or not at all" with scenarios {
-  request: Request = each(:send, :leave, :mark, :batch)
+  request: Request = each(:send, :leave, :mark, :batch, :rebuild)
   with_busy_ship(
     () => check_all_or_nothing(
       request.arguments,

@@ -1,4 +1,5 @@
 // What the command prints. Each result is one or more whole lines.
+import ./frames { Damaged }
 import ./mailroom { Change, Mailroom, Refusal }
 import ./roster { Roster }
 import ./store { Reading }
@@ -56,6 +57,17 @@ fn escape(text: Str) -> Text {
 }
 
 expect escape("é\\n\n\t\u{1b}[2J") == `é\\n\n\t\u{1b}[2J`
+
+pub fn damage(damaged: Damaged) -> Text {
+  is_index = not (damaged.path.ends_with("journal") or damaged.path.ends_with("head"))
+  remedy = if is_index {
+    "the rebuild command makes it again"
+  } else {
+    "restore the store from a backup"
+  }
+
+  "{damaged.path} is damaged: {remedy}"
+}
 
 pub fn refusal(reason: Refusal) -> Text {
   match reason {

@@ -49,7 +49,11 @@ pub fn save(folder: Path, full: FullRun) {
 pub type RunFile { file: io.File, size: Size, body_start: Size, contents: Contents }
 
 pub fn RunFile.open(folder: Path, index: Size) -> RunFile {
-  file = io.open(path_of(folder, index))
+  file = io.open(path_of(folder, index)) catch failure {
+    if failure.reason is :missing { fail Damaged { path: failure.path } }
+    fail failure
+  }
+
   size = file.size()
   contents = frames.read_at<Contents>(file, 0, size)
   if contents.index != index { fail Damaged { path: file.name } }

@@ -34,7 +34,11 @@ pub type Store {
 pub fn Store.open(folder: Path) -> Store {
   // Writers save the head and then the checkpoint, so reading them the other way round needs no
   // lock.
-  checkpoint = frames.load<Checkpoint>("{folder}/checkpoint")
+  Store.open_from(folder, frames.load<Checkpoint>("{folder}/checkpoint"))
+}
+
+// With no checkpoint, it replays the whole journal.
+fn Store.open_from(folder: Path, take checkpoint: Checkpoint?) -> Store {
   log = Journal.open(folder)
   start = checkpoint else Checkpoint {
     state: State { room: Mailroom.new(log.head.settings.threshold) },
@@ -138,6 +142,15 @@ pub type Writer { turn: Turn, store: Store }
 pub fn Writer.open(folder: Path) -> Writer {
   turn = Turn.wait_for(folder)
   Writer { turn, store: Store.open(folder) }
+}
+
+// Makes the whole index again from the journal, which checks every change in it. Returns the number
+// of messages.
+pub fn rebuild(folder: Path) -> Size {
+  turn = Turn.wait_for(folder)
+  writer = Writer { turn, store: Store.open_from(folder, none) }
+  writer.save_index()
+  writer.room().roster.latest
 }
 
 pub fn Writer.room(self) -> read Mailroom { @store.state.room }

@@ -6,7 +6,7 @@ with Fs, Disk, FileInfo, FileControl = FakeDisk.new()
 
 type Few = Int where 1 <= it <= 4
 
-type Action = step(Step) | mark(Person, back: Few) | commit | lose_checkpoint
+type Action = step(Step) | mark(Person, back: Few) | commit | lose_checkpoint | rebuild
 
 fn create_ship(run_size: journal.RunSize) {
   journal.create("ship", journal.Settings { threshold: 2, run_size })
@@ -63,6 +63,7 @@ test "pages and unread counts match the model, across runs and checkpoints" (
       }
       :commit => commit(replace(edit pending, []))
       :lose_checkpoint => io.remove("ship/checkpoint")
+      :rebuild => _ = rebuild("ship")
     }
   }
 
@@ -96,4 +97,45 @@ test "a change counts even if the index can't be saved, and the next one catches
   commit([])
   expect Store.open("ship").unsaved.is_empty()
   expect read_to_end(Store.open("ship"), "ann", 0, 5) == [(1, "a")]
+}
+
+fn read_everyone() -> List<List<(Int, Text)>> {
+  opened = Store.open("ship")
+  ["ann", "bo"].map(person => read_to_end(opened, person, 0, 9))
+}
+
+test "a changed byte or a cut in any file is reported or harmless, and rebuilding mends the index" {
+  create_ship(run_size: 2)
+  commit([
+    :join("deck", ["ann"]),
+    notice("a"),
+    :join("deck", ["bo", "cy"]),
+    notice("b"),
+    notice("c"),
+  ])
+  commit([notice("d")])
+  commit([:leave("deck", ["bo"]), notice("e")])
+  expected = read_everyone()
+
+  name = each("head", "journal", "checkpoint", "run-000000", "run-000001")
+  sound = io.read("ship/{name}")
+  for at in 0..sound.size {
+    var flipped = sound
+    flipped[at] ^= 1 << (at % 8)
+    for damaged in [flipped, copy sound[..at]] {
+      Fs.files["ship/{name}"] = damaged
+      seen = read_everyone() catch frames.Damaged(damage) {
+        expect damage.path.ends_with(name)
+        continue
+      }
+
+      expect seen == expected
+    }
+  }
+
+  if name == "head" or name == "journal" {
+    expect rebuild("ship") fails frames.Damaged { .. }
+  } else {
+    expect rebuild("ship") == 5 and read_everyone() == expected
+  }
 }
