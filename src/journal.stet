@@ -17,7 +17,7 @@ Head is Bytes { is_saved = true }
 
 pub type FolderProblem = no_store | not_empty
 
-// The journal was written, but saving the head failed, perhaps after it had taken effect.
+// Saving the head failed, perhaps after it had taken effect.
 pub data Unconfirmed { cause: io.Error }
 
 pub fn create(folder: Path, settings: Settings) {
@@ -28,7 +28,7 @@ pub fn create(folder: Path, settings: Settings) {
   var turn = io.open_appender("{folder}/journal")
   if not is_unused(folder) { fail FolderProblem.not_empty }
   turn.sync()
-  frames.save("{folder}/head", Head { settings, journal_size: 0 })
+  save_head(folder, Head { settings, journal_size: 0 })
 }
 
 // An interrupted `create` may have left an empty journal, and a save's hidden file.
@@ -39,7 +39,19 @@ fn is_unused(folder: Path) -> Bool {
 }
 
 fn read_head(folder: Path) -> Head {
-  frames.load<Head>("{folder}/head") else fail FolderProblem.no_store
+  // The head is made before any change, so if there were changes and now there's no head, it's
+  // lost.
+  has_changes = io.stat("{folder}/journal") is some(stat) and stat.size > 0
+  if frames.load<Head>("{folder}/head") is some(head) { return head }
+  if has_changes {
+    fail Damaged { path: io.error("{folder}/head", :missing).path }
+  }
+
+  fail FolderProblem.no_store
+}
+
+fn save_head(folder: Path, head: Head) {
+  frames.save("{folder}/head", head) catch cause { fail Unconfirmed { cause } }
 }
 
 // The committed part of the journal, as it was at one moment. That part never changes, so reading
@@ -114,7 +126,7 @@ pub fn Turn.commit(edit self) {
   @appender.sync()
 
   head = Head { ..@head, journal_size: @appender.size }
-  frames.save("{@folder}/head", head) catch cause { fail Unconfirmed { cause } }
+  save_head(@folder, head)
   @head = head
   @pending.clear()
 }

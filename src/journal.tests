@@ -58,5 +58,6 @@ test "a store is only made in an empty folder, and only on request" {
 
   _ = commit(["one"])
   io.remove("ship/head")
+  expect replayed() fails Damaged { path: "ship/head" }
   expect create_ship() fails FolderProblem.not_empty
 }
