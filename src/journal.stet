@@ -119,7 +119,8 @@ pub fn Turn.add(edit self, change: Change) -> Size {
 pub fn Turn.commit(edit self) {
   // The head never points at bytes that aren't on the disk.
   claim before io.save(_, _, _) { io.Appender.sync returned _ }
-  claim if succeeds { io.save returned _ }
+  claim before io.Appender.add(_, _) { io.Appender.sync never called }
+  claim if succeeds { io.Appender.add returned _ and io.save returned _ }
 
   @appender.cut_to(@head.journal_size)
   @appender.add(@pending)

@@ -37,6 +37,14 @@ pub fn Mailroom.position_of(self, person: Str) -> Size {
 
 // A name that nobody has used is most likely mistyped, so only a join can bring in a new one.
 pub fn Mailroom.refusal(self, change: Change) -> Refusal? {
+  claim (result is none) == match change {
+    :join(_, _) | :set_threshold(_) => true
+    :leave(group, people) => @roster.groups.has(group)
+      and every person in people { @positions.has(person) }
+    :send(message) => every group in message.groups { @roster.groups.has(group) }
+    :mark_read(person, position) => @positions.has(person) and position <= @roster.latest
+  }
+
   match change {
     :join(_, _) | :set_threshold(_) => none
     :leave(group, people) => {
