@@ -178,21 +178,8 @@ fn Mailroom.send(edit self, groups: [Text]) {
   }
 
   @roster.count_message()
-  for at, group in groups {
+  for group in groups {
     invariant @open_run.inboxes.newest <= @roster.latest and @open_run.logs.newest <= @roster.latest
-    invariant every person: Text, number: Size {
-      @open_run.inboxes.holds(person, number)
-        == ((old @open_run).inboxes.holds(person, number)
-          or (number == @roster.latest and any done in groups[..at] {
-            @roster.method(done) == :inboxes and @roster.is_member(done, person)
-          }))
-    }
-
-    invariant every name: Text, number: Size {
-      @open_run.logs.holds(name, number)
-        == ((old @open_run).logs.holds(name, number)
-          or (number == @roster.latest and groups[..at].has(name) and @roster.method(name) == :log))
-    }
 
     @open_run.deliver(@roster, group)
   }

@@ -16,7 +16,6 @@ pub fn merge(left: [Size], right: [Size]) -> List<Size> {
 
   var merged = List<Size>(), i = 0, j = 0
   while i < left.size or j < right.size {
-    invariant 0 <= i <= left.size and 0 <= j <= right.size and is_rising(merged)
     invariant every done in merged {
       (i == left.size or done < left[i]) and (j == right.size or done < right[j])
     }

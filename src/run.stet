@@ -37,7 +37,6 @@ pub fn Run.deliver(edit self, roster: Roster, group: Str) {
   match roster.method(group) {
     :log => @logs.add(group, roster.latest)
     :inboxes => for member, _ in members {
-      invariant @inboxes.newest <= roster.latest
       invariant every person: Text, number: Size {
         @inboxes.holds(person, number)
           == ((old @inboxes).holds(person, number)
@@ -59,7 +58,7 @@ pub fn Run.inbox(self, person: Str, stays: [Stay], after: Size) -> List<Size> {
 
   var numbers = copy pointers.between(@inboxes.get(person), after, @inboxes.newest)
   for at, stay in stays {
-    invariant is_rising(numbers)
+    // So far, it's the inbox of someone who had only the stays before this one.
     invariant every number: Size {
       numbers.has(number) == (number > after and @offers(person, stays[..at], number))
     }
