@@ -21,3 +21,17 @@ SPEC.md is a short brief. These are the choices that its owner may want to chang
 6. A change that was acknowledged survives a crash or a power cut, and any other is made completely
    or not at all.
 7. A damaged file is reported. It never shows me a wrong inbox.
+
+## Other rules
+- Only `join` brings in a new person or group. Any other command refuses a name that it doesn't know.
+- Joining a group that you're in, or leaving one that you aren't in, succeeds and changes nothing.
+- A group that has emptied still exists. A message to it gets a number, and reaches nobody.
+- Names are compared exactly, so `Ann` and `ann` are two people. A person and a group may share one.
+- A message's text has to be UTF-8, and not blank. A group that's named twice in a send counts once.
+- A page shows all the groups that a message went to, including those that the reader wasn't in.
+- Marking an earlier position than the saved one changes nothing. A position beyond the latest
+  message is refused, by `mark` and by `inbox --after`.
+- Sending the same text again makes a new message, so look at an inbox before you retry after exit
+  code 4 or a crash.
+- If a change is stored but the index can't be saved, the command warns and exits with 0.
+- `init` needs a folder that's new, or has nothing but hidden files.
