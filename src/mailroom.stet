@@ -97,6 +97,10 @@ pub fn Mailroom.apply(edit self, change: Change) {
     }
   }
 
+  // The threshold stays until it's set again.
+  claim @roster.threshold
+    == if change is :set_threshold(threshold) { threshold } else { old @roster.threshold }
+
   // Only marking moves a saved position, and only that person's, and only forward.
   claim every person, position in old @positions {
     @positions.get(person)

@@ -33,6 +33,18 @@ test "a group's size decides its method" with scenarios {
   })
 }
 
+test "by default a group of 32 is small, and a page has 20 messages" with scenarios {
+  scenarios.run(main, autostart: false, () => {
+    _ = crew("init")
+    people = List.filled_by(32, number => "p{number}").join(" ")
+    expect crew("join deck {people}") == "deck: 32 members, by inboxes\n"
+    expect crew("join deck ann") == "deck: 33 members, by log\n"
+
+    _ = crew("batch", input: "send deck a\n".repeat(21))
+    expect crew("inbox ann").ends_with("\n20 deck a\nposition 20, 21 unread, more\n")
+  })
+}
+
 test "a change that's refused uses no number" with scenarios {
   with_ship(() => {
     _ = crew("join deck ann")

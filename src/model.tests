@@ -29,6 +29,7 @@ pub fn Step.as_change(self, next_number: Int) -> Change {
 
 pub data Model {
   members: Set<(Group, Person)> = Set(),
+  threshold: Int = 2,
   sent: Int = 0,
   delivered: List<(Person, Int)> = [],
 }
@@ -44,7 +45,7 @@ pub fn Model.apply(edit self, step: Step) {
     :leave(group, person) => _ = @members.swap_remove((group, person))
     :send(group) => @send([group])
     :send_to_two(first, second) => @send([first, second])
-    :threshold(_) => {}
+    :threshold(threshold) => @threshold = threshold
   }
 }
 
@@ -57,4 +58,8 @@ fn Model.send(edit self, groups: [Group]) {
 
 pub fn Model.inbox(self, person: Person, after: Int) -> List<Int> {
   @delivered.filter(((to, number)) => to == person and number > after).map(((_, number)) => number)
+}
+
+pub fn Model.is_small(self, group: Group) -> Bool {
+  Person.all.count(person => @members.has((group, person))) <= @threshold
 }

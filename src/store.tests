@@ -1,6 +1,6 @@
 import io
 import system { FakeDisk }
-import ./model { Model, Person, Step }
+import ./model { Group, Model, Person, Step }
 
 with Fs, Disk, FileInfo, FileControl = FakeDisk.new()
 
@@ -41,9 +41,13 @@ fn expect_like(expected: Model, marks: Map<Person, Int>, limit: Limit) {
       == unread.map(number => (number, "{number}"))
     expect opened.count_unread(person.name) == unread.size
   }
+
+  for group in Group.all {
+    expect (opened.room().roster.method(group.name) == :inboxes) == expected.is_small(group)
+  }
 }
 
-test "pages and unread counts match the model, across runs and checkpoints" (
+test "pages, unread counts and methods match the model, across runs and checkpoints" (
   actions: List<Action>,
   run_size: Few,
   limit: Few,
@@ -84,6 +88,18 @@ test "a checkpoint is saved when a run fills, or when there's much to replay" {
   opened = Store.open("ship")
   expect opened.checkpointed_size == opened.journal.head.journal_size
   expect opened.count_unread("ann") == 4
+}
+
+test "a new threshold still decides where pointers go, after a checkpoint or a rebuild" {
+  create_ship(run_size: 2)
+  commit([:join("deck", ["ann"]), :set_threshold(0), notice("a"), notice("b")])
+  expect io.exists("ship/checkpoint")
+  if each(false, true) { _ = rebuild("ship") }
+
+  commit([notice("c")])
+  opened = Store.open("ship")
+  expect opened.room().open_run.logs.get("deck") == [3]
+  expect opened.room().open_run.inboxes.get("ann").is_empty()
 }
 
 test "a change counts even if the index can't be saved, and the next one catches up" {

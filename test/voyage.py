@@ -100,6 +100,7 @@ timed(f"a batch of {half} changes", lambda: crew("batch", lines=lines[:half]))
 for start in range(half, len(lines), 50_000):
     crew("batch", lines=lines[start : start + 50_000])
 
+assert sum(name.startswith("run-") for name in os.listdir("ship")) == len(texts) // 8192
 for person in inboxes:
     check_inbox(person)
 for threshold in [0, CREW, 32]:
