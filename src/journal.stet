@@ -59,10 +59,12 @@ fn save_head(folder: Path, head: Head) {
 pub type Journal { file: io.File, pub readonly head: Head }
 
 pub fn Journal.open(folder: Path) -> Journal {
-  head = read_head(folder)
-
-  // A writer may not have synced this head yet. If a power cut took it back, the numbers that a
+  // A writer may not have synced the head yet. If a power cut took it back, the numbers that a
   // reader had seen would go to other messages, which it would skip when it resumed.
+  claim if succeeds { io.sync_parent returned _ }
+  claim before read_head(_) { io.sync_parent never called }
+
+  head = read_head(folder)
   io.sync_parent("{folder}/head")
 
   file = io.open("{folder}/journal")

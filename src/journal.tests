@@ -50,6 +50,21 @@ test "a committed change that's damaged or cut off isn't taken for a torn write"
   expect commit(["two"]) fails Damaged { .. }
 }
 
+test "what a reader has seen survives a power cut, even if its writer couldn't sync the head" {
+  create_ship()
+  _ = commit(["one"])
+
+  // Only the last sync fails, which is the one for the new head's name.
+  Fs.syncs_before_failure = 3
+  expect commit(["two"]) fails Unconfirmed { .. }
+  Fs.syncs_before_failure = none
+
+  is_seen = each(false, true)
+  if is_seen { expect replayed() == [notice("one"), notice("two")] }
+  Disk.restart(0)
+  expect replayed().size == if is_seen { 2 } else { 1 }
+}
+
 test "a store is only made in an empty folder, and only on request" {
   expect commit(["one"]) fails FolderProblem.no_store
 

@@ -12,6 +12,9 @@ import ./report
 import ./store { Store, Writer }
 import ./syntax
 
+// No file is saved in a way that a power cut could undo or tear.
+claim before io.save(_, _, is_durable) { is_durable }
+
 const default_threshold = 32
 const default_run_size = 8192
 

@@ -175,8 +175,11 @@ pub fn Writer.commit(take self) {
   }
 }
 
-// The checkpoint comes last, since it tells readers that the runs have files.
 fn Writer.save_index(self) {
+  // The checkpoint comes last, since it tells readers that the runs have files.
+  claim before frames.save(_, _) { run_file.save never failed }
+  claim before run_file.save(_, _) { frames.save never called }
+
   for _, full in @store.unsaved { run_file.save(@store.folder, full) }
   frames.save("{@store.folder}/checkpoint", Checkpoint {
     state: @store.state,

@@ -115,6 +115,19 @@ test "a change counts even if the index can't be saved, and the next one catches
   expect read_to_end(Store.open("ship"), "ann", 0, 5) == [(1, "a")]
 }
 
+test "a head that's older than the checkpoint is reported, and nothing is written after it" {
+  create_ship(run_size: 2)
+  commit([:join("deck", ["ann"]), notice("a")])
+  older_head = io.read("ship/head")
+  commit([notice("b")])
+  journal_bytes = io.read("ship/journal")
+
+  io.save("ship/head", older_head)
+  expect Store.open("ship") fails frames.Damaged { path: "ship/journal" }
+  expect commit([notice("c")]) fails frames.Damaged { path: "ship/journal" }
+  expect io.read("ship/journal") == journal_bytes
+}
+
 fn read_everyone() -> List<List<(Int, Text)>> {
   opened = Store.open("ship")
   ["ann", "bo"].map(person => read_to_end(opened, person, 0, 9))
