@@ -1,0 +1,47 @@
+// Opens stores that earlier builds wrote, by samples/make.sh. A change to how the files are written
+// and read passes every other test, so long as both sides change together.
+import io
+import system { FakeDisk }
+import ./mailroom { Message }
+import ./store { Store, Writer }
+
+with Fs, Disk, FileInfo, FileControl = FakeDisk.new()
+
+const format_1 = embed "samples/format-1/"
+
+fn put_sample() {
+  io.make_folders("ship")
+  for (name, contents) in format_1 { io.save("ship/{name}", contents) }
+}
+
+// What make.sh sends to the person p1, p2 and so on.
+fn is_for(person: Int, number: Int) -> Bool {
+  if number % 10 == 0 { return person != 1 or number <= 60 }
+  person <= 30 or (person == 31 and number > 60)
+}
+
+fn expect_inboxes(latest: Size) {
+  opened = Store.open("ship")
+  for person in 1..=40 {
+    numbers = List.filled_by(latest, at => at + 1).filter(number => is_for(person, number))
+    reading = opened.read_page("p{person}", 0, limit: 200)
+    expect reading.page.numbers.map(number => Int(number)) == numbers
+    expect reading.messages.map(message => message.text) == numbers.map(number => "m{number}")
+    expect reading.unread == numbers.count(number => person != 2 or number > 100)
+  }
+
+  expect opened.room().roster.threshold == 5
+}
+
+test "a store that an earlier build wrote can be read, added to and rebuilt" {
+  put_sample()
+  expect_inboxes(latest: 130)
+
+  var writer = Writer.open("ship")
+  writer.apply(:send(Message { groups: ["deck"], text: "m131" }))
+  writer.commit()
+  expect_inboxes(latest: 131)
+
+  expect store.rebuild("ship") == 131
+  expect_inboxes(latest: 131)
+}
