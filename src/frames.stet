@@ -9,6 +9,8 @@ pub const header_size = 12
 // A file doesn't hold what the store wrote there.
 pub data Damaged { path: Text }
 
+pub fn Damaged.at(path: Path) -> Damaged { Damaged { path: io.error(path, :invalid).path } }
+
 pub fn put<T: Bytes<Anywhere>>(edit out: List<u8>, value: T) {
   start = out.size
   out.grow_by(header_size, 0)

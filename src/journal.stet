@@ -3,6 +3,7 @@
 // change. What lies beyond that was never acknowledged, and a bad frame before it is damage.
 import bytes { Bytes }
 import io
+import xxh
 import ./frames { Damaged }
 import ./mailroom { Change, Message }
 
@@ -12,8 +13,27 @@ pub type RunSize = Size where it >= 1, "must be at least 1"
 // What a store was created with.
 pub data Settings { threshold: Size, run_size: RunSize }
 
-pub data Head { settings: Settings, journal_size: Size }
+// The first `size` bytes of a journal. The fingerprint is a hash of those and of the store's
+// settings, so it tells apart two copies of a store that have gone their own ways.
+pub data Prefix { size: Size, fingerprint: u64 }
+
+pub fn Prefix.empty(settings: Settings) -> Prefix {
+  words = concat([u64(settings.threshold).le_bytes(), u64(settings.run_size).le_bytes()])
+  Prefix { size: 0, fingerprint: xxh.xxh64(words) }
+}
+
+fn Prefix.add(edit self, frame: [u8]) {
+  @size += frame.size
+  @fingerprint = xxh.xxh64(frame, seed: @fingerprint)
+}
+
+// The first builds saved no fingerprint. Such a head gets one at the next commit.
+pub data Head { settings: Settings, journal_size: Size, fingerprint: u64? }
 Head is Bytes { is_saved = true }
+
+fn Head.at(end: Prefix, settings: Settings) -> Head {
+  Head { settings, journal_size: end.size, fingerprint: end.fingerprint }
+}
 
 pub type FolderProblem = no_store | not_empty
 
@@ -28,7 +48,7 @@ pub fn create(folder: Path, settings: Settings) {
   var turn = io.open_appender("{folder}/journal")
   if not is_unused(folder) { fail FolderProblem.not_empty }
   turn.sync()
-  save_head(folder, Head { settings, journal_size: 0 })
+  save_head(folder, Head.at(Prefix.empty(settings), settings))
 }
 
 // An interrupted `create` may have left an empty journal, and a save's hidden file.
@@ -43,10 +63,7 @@ fn read_head(folder: Path) -> Head {
   // lost.
   has_changes = io.stat("{folder}/journal") is some(stat) and stat.size > 0
   if frames.load<Head>("{folder}/head") is some(head) { return head }
-  if has_changes {
-    fail Damaged { path: io.error("{folder}/head", :missing).path }
-  }
-
+  if has_changes { fail Damaged.at("{folder}/head") }
   fail FolderProblem.no_store
 }
 
@@ -74,19 +91,36 @@ pub fn Journal.open(folder: Path) -> Journal {
 
 pub fn Journal.damage(self) -> Damaged { Damaged { path: @file.name } }
 
-// Passes on each change from the offset `from`, with its own offset.
-pub fn Journal.replay<E>(self, from: Size, handle: fn(Change, Size) fails E) {
-  end = @head.journal_size
-  var reader = @file.reader(at: from), at = from
-  while at < end {
-    _ = reader.fill(frames.header_size)
-    size = frames.size_of(reader.buffered(), room: end - at) else fail @damage()
-    if reader.fill(size) < size { fail @damage() }
-    change = frames.decode<Change>(reader.buffered()[..size]) else fail @damage()
-    handle(change, at)
-    reader.skip(size)
-    at += size
+// Passes on each change after `from`, with its offset, and returns the whole journal's prefix. It's
+// only at the end that it can tell whether `from` and those changes are the ones that the head
+// committed, so if it fails, nothing that it passed on may be used.
+pub fn Journal.replay<E>(self, from: Prefix, handle: fn(Change, Size) fails E) -> Prefix {
+  claim if succeeds and @head.fingerprint is some(committed) {
+    result == Prefix { size: @head.journal_size, fingerprint: committed }
   }
+
+  end = @head.journal_size
+  if from.size > end { fail @damage() }
+
+  var reader = @file.reader(at: from.size), done = from
+  while done.size < end {
+    _ = reader.fill(frames.header_size)
+    size = frames.size_of(reader.buffered(), room: end - done.size) else fail @damage()
+    if reader.fill(size) < size { fail @damage() }
+    frame = reader.buffered()[..size]
+    change = frames.decode<Change>(frame) else fail @damage()
+    handle(change, done.size)
+    done.add(frame)
+    reader.skip(size)
+  }
+
+  if @head.fingerprint is some(committed) and committed != done.fingerprint { fail @damage() }
+  done
+}
+
+// Checks every change against the head.
+pub fn Journal.verify(self) -> Prefix {
+  @replay(Prefix.empty(@head.settings), (_, _) => {})
 }
 
 pub fn Journal.message_at(self, offset: Size) -> Message {
@@ -100,6 +134,7 @@ pub type Turn {
   appender: io.Appender,
   pub readonly head: Head,
   pending: List<u8> = [],
+  end: Prefix,  // The journal as it will be with the pending changes.
 }
 
 pub fn Turn.wait_for(folder: Path) -> Turn {
@@ -107,13 +142,21 @@ pub fn Turn.wait_for(folder: Path) -> Turn {
   appender = io.open_appender("{folder}/journal")
   head = read_head(folder)
   if appender.size < head.journal_size { fail Damaged { path: appender.file.name } }
-  Turn { folder, appender, head }
+  end = if head.fingerprint is some(fingerprint) {
+    Prefix { size: head.journal_size, fingerprint }
+  } else {
+    Journal.open(folder).verify()
+  }
+
+  Turn { folder, appender, head, end }
 }
 
 // Keeps a change for the next commit, and returns the offset that it will have.
 pub fn Turn.add(edit self, change: Change) -> Size {
-  offset = @head.journal_size + @pending.size
+  offset = @end.size
+  start = @pending.size
   frames.put(edit @pending, change)
+  @end.add(@pending[start..])
   offset
 }
 
@@ -128,7 +171,7 @@ pub fn Turn.commit(edit self) {
   @appender.add(@pending)
   @appender.sync()
 
-  head = Head { ..@head, journal_size: @appender.size }
+  head = Head.at(@end, @head.settings)
   save_head(@folder, head)
   @head = head
   @pending.clear()

@@ -13,7 +13,8 @@ fn commit(texts: [Str]) -> List<Size> {
 
 fn replayed() -> List<Change> {
   var changes = List<Change>()
-  Journal.open("ship").replay(0, (change, _) => changes.push(change))
+  log = Journal.open("ship")
+  _ = log.replay(Prefix.empty(log.head.settings), (change, _) => changes.push(change))
   changes
 }
 
@@ -48,6 +49,14 @@ test "a committed change that's damaged or cut off isn't taken for a torn write"
   Fs.files["ship/journal"].truncate(20)
   expect replayed() fails Damaged { .. }
   expect commit(["two"]) fails Damaged { .. }
+}
+
+test "sound changes in another order aren't the journal that the head committed" {
+  create_ship()
+  offsets = commit(["one", "two"])
+  contents = io.read("ship/journal")
+  io.save("ship/journal", concat([contents[offsets[1]..], contents[..offsets[1]]]))
+  expect replayed() fails Damaged { path: "ship/journal" }
 }
 
 test "what a reader has seen survives a power cut, even if its writer couldn't sync the head" {

@@ -146,6 +146,36 @@ test "damage is reported with its remedy" with scenarios {
   })
 }
 
+fn copy_files(from: Str, to: Str, names: [Str]) {
+  for name in names {
+    contents = scenarios.read_file_bytes("{from}/{name}") else panic("there's no {from}/{name}")
+    scenarios.write_file("{to}/{name}", contents)
+  }
+}
+
+// The stores ship and copy start alike, and then get the same two texts for opposite groups.
+fn with_parted_copies(scene: fn()) {
+  with_ship(() => {
+    _ = crew("batch", input: "join deck ann\njoin bars bob")
+    copy_files("ship", "copy", ["journal", "head"])
+    _ = crew("batch", input: "send deck one\nsend bars two")
+    expect run_command("copy batch", input: "send bars one\nsend deck two").exit_code == 0
+    scene()
+  })
+}
+
+test "an index that was made from another copy's journal is reported" with scenarios {
+  with_parted_copies(() => {
+    copy_files("copy", "ship", ["journal", "head"])
+    for command in ["inbox ann", "unread ann", "send deck three"] {
+      expect_failure(command, 3, "ship/checkpoint is damaged: the rebuild command makes it again")
+    }
+
+    expect crew("rebuild") == "indexed 2 messages\n"
+    expect crew("inbox ann") == "2 deck two\nposition 2, 1 unread, end\n"
+  })
+}
+
 // One run is full, and the next message fills another. Ann gets pointers and reads a log.
 fn with_busy_ship(scene: fn()) {
   with_ship(() => {

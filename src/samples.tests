@@ -2,6 +2,7 @@
 // and read passes every other test, so long as both sides change together.
 import io
 import system { FakeDisk }
+import ./frames { Damaged }
 import ./mailroom { Message }
 import ./store { Store, Writer }
 
@@ -44,4 +45,17 @@ test "a store that an earlier build wrote can be read, added to and rebuilt" {
 
   expect store.rebuild("ship") == 131
   expect_inboxes(latest: 131)
+}
+
+test "an index with no fingerprint isn't read, and a change or a rebuild replaces it" {
+  put_sample()
+  io.save("ship/run-000000", "")
+  expect_inboxes(latest: 130)
+
+  if each(true, false) { Writer.open("ship").commit() } else { _ = store.rebuild("ship") }
+  expect_inboxes(latest: 130)
+
+  // Readers now use the index, and no longer replay the whole journal.
+  io.save("ship/run-000000", "")
+  expect expect_inboxes(latest: 130) fails Damaged { path: "ship/run-000000" }
 }

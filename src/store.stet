@@ -2,8 +2,8 @@
 // it: a file for each full run, and a checkpoint with the rest of the state. Opening a store loads
 // the checkpoint, and replays the little of the journal that came after it.
 import bytes { Bytes }
-import ./frames
-import ./journal { Journal, Turn }
+import ./frames { Damaged }
+import ./journal { Journal, Prefix, Turn }
 import ./mailroom { Change, Mailroom, Message, Refusal }
 import ./page { Limit, Page }
 import ./run_file { FullRun, RunFile }
@@ -18,7 +18,8 @@ data State {
   offsets: List<Size> = [],  // Where the open run's messages are in the journal.
 }
 
-data Checkpoint { state: State, journal_size: Size }
+// The size and the fingerprint say which prefix of the journal the state was made from.
+data Checkpoint { state: State, journal_size: Size, fingerprint: u64? }
 Checkpoint is Bytes { is_saved = true }
 
 // The store as it was when it was opened. Later changes by others don't show in it.
@@ -34,27 +35,42 @@ pub type Store {
 pub fn Store.open(folder: Path) -> Store {
   // Writers save the head and then the checkpoint, so reading them the other way round needs no
   // lock.
-  Store.open_from(folder, frames.load<Checkpoint>("{folder}/checkpoint"))
+  saved = frames.load<Checkpoint>("{folder}/checkpoint")
+  log = Journal.open(folder)
+  checkpoint = take saved else return Store.from_start(folder, log)
+
+  // It shows that there were changes which the head has lost.
+  if checkpoint.journal_size > log.head.journal_size { fail log.damage() }
+
+  // Without both fingerprints, nothing shows that the index was made from this journal.
+  (some(fingerprint), some(_)) =
+    (checkpoint.fingerprint, log.head.fingerprint) else return Store.from_start(folder, log)
+
+  prefix = Prefix { size: checkpoint.journal_size, fingerprint }
+  Store.resume(folder, log, checkpoint.state, prefix) catch Damaged(_) {
+    // The two don't go together. If the journal is sound, the checkpoint is another journal's.
+    _ = Journal.open(folder).verify()
+    fail Damaged.at("{folder}/checkpoint")
+  }
 }
 
-// With no checkpoint, it replays the whole journal.
-fn Store.open_from(folder: Path, take checkpoint: Checkpoint?) -> Store {
-  log = Journal.open(folder)
-  start = checkpoint else Checkpoint {
-    state: State { room: Mailroom.new(log.head.settings.threshold) },
-    journal_size: 0,
-  }
+// Replays the whole journal, and reads none of the index's files.
+fn Store.from_start(folder: Path, take log: Journal) -> Store {
+  settings = log.head.settings
+  state = State { room: Mailroom.new(settings.threshold) }
+  Store.resume(folder, log, state, Prefix.empty(settings))
+}
 
-  if start.journal_size > log.head.journal_size { fail log.damage() }
-
-  var state = start.state, unsaved = Map<Size, FullRun>()
-  log.replay(start.journal_size, (change, offset) => {
+// `start` is what the changes in `prefix` add up to.
+fn Store.resume(folder: Path, take log: Journal, take start: State, prefix: Prefix) -> Store {
+  var state = start, unsaved = Map<Size, FullRun>()
+  _ = log.replay(prefix, (change, offset) => {
     // A refused change is never written.
     filled = state.apply(change, offset, log.head.settings.run_size) catch _ { fail log.damage() }
     if filled is some(full) { unsaved[full.index] = full }
   })
 
-  Store { folder, journal: log, state, checkpointed_size: start.journal_size, unsaved }
+  Store { folder, journal: log, state, checkpointed_size: prefix.size, unsaved }
 }
 
 // Returns the open run if this change filled it.
@@ -147,8 +163,11 @@ pub fn Writer.open(folder: Path) -> Writer {
 // Makes the whole index again from the journal, which checks every change in it. Returns the number
 // of messages.
 pub fn rebuild(folder: Path) -> Size {
-  turn = Turn.wait_for(folder)
-  writer = Writer { turn, store: Store.open_from(folder, none) }
+  var turn = Turn.wait_for(folder)
+  store = Store.from_start(folder, Journal.open(folder))
+  if turn.head.fingerprint is none { turn.commit() }  // No index is used until the head has one.
+
+  writer = Writer { turn, store }
   writer.save_index()
   writer.room().roster.latest
 }
@@ -184,5 +203,6 @@ fn Writer.save_index(self) {
   frames.save("{@store.folder}/checkpoint", Checkpoint {
     state: @store.state,
     journal_size: @turn.head.journal_size,
+    fingerprint: @turn.head.fingerprint,
   })
 }

@@ -128,6 +128,19 @@ test "a head that's older than the checkpoint is reported, and nothing is writte
   expect io.read("ship/journal") == journal_bytes
 }
 
+test "a checkpoint that was made from the same changes with other settings is reported" {
+  create_ship(run_size: 1)
+  commit([:join("deck", ["ann"]), notice("a"), notice("b")])
+  checkpoint = io.read("ship/checkpoint")
+
+  io.remove_tree("ship")
+  (threshold, run_size): (Size, journal.RunSize) = each((2, 2), (0, 1))
+  journal.create("ship", journal.Settings { threshold, run_size })
+  commit([:join("deck", ["ann"]), notice("a"), notice("b")])
+  io.save("ship/checkpoint", checkpoint)
+  expect Store.open("ship") fails frames.Damaged { path: "ship/checkpoint" }
+}
+
 fn read_everyone() -> List<List<(Int, Text)>> {
   opened = Store.open("ship")
   ["ann", "bo"].map(person => read_to_end(opened, person, 0, 9))
