@@ -1,25 +1,32 @@
 // Everything in the store's files is in a frame: the size of a value's bytes in 8 bytes, a CRC-32C
 // of that size and those bytes in 4, and then the bytes. The numbers are little-endian.
+//
+// The CRC starts from a seal, which isn't stored. So a frame only reads back for someone who
+// expects the seal that it was written with.
 import bytes { Anywhere, Bytes }
 import crc
 import io
 
 pub const header_size = 12
 
+pub type Seal = u32
+
 // A file doesn't hold what the store wrote there.
 pub data Damaged { path: Text }
 
 pub fn Damaged.at(path: Path) -> Damaged { Damaged { path: io.error(path, :invalid).path } }
 
-pub fn put<T: Bytes<Anywhere>>(edit out: List<u8>, value: T) {
+pub fn put<T: Bytes<Anywhere>>(edit out: List<u8>, value: T, seal: Seal = 0) {
   start = out.size
   out.grow_by(header_size, 0)
   bytes.encode_to(value, edit out)
   out.store_le64(start, u64(out.size - start - header_size))
-  out.store_le32(start + 8, checksum(out[start..]))
+  out.store_le32(start + 8, checksum(out[start..], seal))
 }
 
-fn checksum(frame: [u8]) -> u32 { crc.crc32c(crc.crc32c(0, frame[..8]), frame[header_size..]) }
+fn checksum(frame: [u8], seal: Seal) -> u32 {
+  crc.crc32c(crc.crc32c(seal, frame[..8]), frame[header_size..])
+}
 
 // The size of the whole frame that `start` is the start of, or none if it wouldn't fit in `room`.
 pub fn size_of(start: [u8], room: Int) -> Size? {
@@ -31,9 +38,9 @@ pub fn size_of(start: [u8], room: Int) -> Size? {
 }
 
 // Returns none unless these bytes are exactly one sound frame of a T.
-pub fn decode<T: Bytes<Anywhere> + Owned>(frame: [u8]) -> T? {
+pub fn decode<T: Bytes<Anywhere> + Owned>(frame: [u8], seal: Seal = 0) -> T? {
   if size_of(frame, frame.size) != frame.size { return none }
-  if frame.le32(8) != checksum(frame) { return none }
+  if frame.le32(8) != checksum(frame, seal) { return none }
   bytes.try_decode<T>(frame[header_size..])
 }
 
@@ -44,9 +51,14 @@ pub fn size_at(file: io.File, at: Size, end: Size) -> Size {
 }
 
 // Reads the frame at `at`, which has to be over by `end`.
-pub fn read_at<T: Bytes<Anywhere> + Owned>(file: io.File, at: Size, end: Size) -> T {
+pub fn read_at<T: Bytes<Anywhere> + Owned>(
+  file: io.File,
+  at: Size,
+  end: Size,
+  seal: Seal = 0,
+) -> T {
   frame = file.read_exact(at, size_at(file, at, end)) else fail Damaged { path: file.name }
-  decode<T>(frame) else fail Damaged { path: file.name }
+  decode<T>(frame, seal) else fail Damaged { path: file.name }
 }
 
 // Replaces a file, atomically and durably, with one frame.
@@ -80,3 +92,10 @@ test "a frame reads back, but not if it's cut short or a byte has changed" (
 }
 
 expect decode<Text>([u8(0); 12]) is none
+
+test "a frame only reads back with its own seal" (text: Text, seal: Seal, other: Seal) {
+  var frame = List<u8>()
+  put(edit frame, text, seal)
+  expect decode<Text>(frame, seal) == text
+  expect other == seal or decode<Text>(frame, other) is none
+}

@@ -22,10 +22,15 @@ pub fn Prefix.empty(settings: Settings) -> Prefix {
   Prefix { size: 0, fingerprint: xxh.xxh64(words) }
 }
 
-fn Prefix.add(edit self, frame: [u8]) {
+fn Prefix.add(edit self, frame: [u8]) -> Entry {
+  offset = @size
   @size += frame.size
   @fingerprint = xxh.xxh64(frame, seed: @fingerprint)
+  Entry { offset, fingerprint: @fingerprint }
 }
+
+// Where a change is in the journal, and the journal's fingerprint as far as its end.
+pub data Entry { offset: Size, fingerprint: u64 }
 
 // The first builds saved no fingerprint. Such a head gets one at the next commit.
 pub data Head { settings: Settings, journal_size: Size, fingerprint: u64? }
@@ -91,10 +96,10 @@ pub fn Journal.open(folder: Path) -> Journal {
 
 pub fn Journal.damage(self) -> Damaged { Damaged { path: @file.name } }
 
-// Passes on each change after `from`, with its offset, and returns the whole journal's prefix. It's
+// Passes on each change after `from`, with its entry, and returns the whole journal's prefix. It's
 // only at the end that it can tell whether `from` and those changes are the ones that the head
 // committed, so if it fails, nothing that it passed on may be used.
-pub fn Journal.replay<E>(self, from: Prefix, handle: fn(Change, Size) fails E) -> Prefix {
+pub fn Journal.replay<E>(self, from: Prefix, handle: fn(Change, Entry) fails E) -> Prefix {
   claim if succeeds and @head.fingerprint is some(committed) {
     result == Prefix { size: @head.journal_size, fingerprint: committed }
   }
@@ -109,8 +114,7 @@ pub fn Journal.replay<E>(self, from: Prefix, handle: fn(Change, Size) fails E) -
     if reader.fill(size) < size { fail @damage() }
     frame = reader.buffered()[..size]
     change = frames.decode<Change>(frame) else fail @damage()
-    handle(change, done.size)
-    done.add(frame)
+    handle(change, done.add(frame))
     reader.skip(size)
   }
 
@@ -151,13 +155,11 @@ pub fn Turn.wait_for(folder: Path) -> Turn {
   Turn { folder, appender, head, end }
 }
 
-// Keeps a change for the next commit, and returns the offset that it will have.
-pub fn Turn.add(edit self, change: Change) -> Size {
-  offset = @end.size
+// Keeps a change for the next commit, and returns the entry that it will have.
+pub fn Turn.add(edit self, change: Change) -> Entry {
   start = @pending.size
   frames.put(edit @pending, change)
   @end.add(@pending[start..])
-  offset
 }
 
 // Makes all of the pending changes count, durably, or none of them.

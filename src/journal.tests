@@ -6,7 +6,7 @@ fn notice(text: Str) -> Change { :send(Message { groups: ["deck"], text }) }
 
 fn commit(texts: [Str]) -> List<Size> {
   var turn = Turn.wait_for("ship")
-  offsets = texts.map(text => turn.add(notice(text)))
+  offsets = texts.map(text => turn.add(notice(text)).offset)
   turn.commit()
   offsets
 }

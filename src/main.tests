@@ -176,6 +176,18 @@ test "an index that was made from another copy's journal is reported" with scena
   })
 }
 
+test "a run from another copy is reported, though it has the right number" with scenarios {
+  with_parted_copies(() => {
+    copy_files("copy", "ship", ["run-000000"])
+    for command in ["inbox ann", "unread ann"] {
+      expect_failure(command, 3, "ship/run-000000 is damaged: the rebuild command makes it again")
+    }
+
+    expect crew("rebuild") == "indexed 2 messages\n"
+    expect crew("inbox ann") == "1 deck one\nposition 1, 1 unread, end\n"
+  })
+}
+
 // One run is full, and the next message fills another. Ann gets pointers and reads a log.
 fn with_busy_ship(scene: fn()) {
   with_ship(() => {

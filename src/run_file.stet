@@ -4,14 +4,15 @@
 import bytes { Bytes }
 import crc
 import io
-import ./frames { Damaged }
+import ./frames { Damaged, Seal }
 import ./pointers { Lists }
 import ./run { Run }
 
 const pointers_per_bucket = 1024
 
 // `index` counts the store's runs from 0, and `offsets` says where each message is in the journal.
-pub data FullRun { index: Size, run: Run, offsets: List<Size> }
+// The seal comes from the journal's fingerprint when the run filled, and is on each of its frames.
+pub data FullRun { index: Size, seal: Seal, run: Run, offsets: List<Size> }
 
 // Where each of the other frames starts, counting from the end of this one.
 data Contents { index: Size, offsets_at: Size, logs_at: Size, buckets_at: Starts }
@@ -28,9 +29,9 @@ fn bucket_of(person: Str, bucket_count: Size) -> Size {
   Size(Int(crc.crc32c(0, person)) % bucket_count)
 }
 
-fn append<T: Bytes<bytes.Anywhere>>(edit body: List<u8>, value: T) -> Size {
+fn append<T: Bytes<bytes.Anywhere>>(edit body: List<u8>, value: T, seal: Seal) -> Size {
   start = body.size
-  frames.put(edit body, value)
+  frames.put(edit body, value, seal)
   start
 }
 
@@ -39,25 +40,26 @@ pub fn save(folder: Path, full: FullRun) {
   buckets = full.run.inboxes.split(bucket_count, person => bucket_of(person, bucket_count))
 
   var body = List<u8>(), start = List<u8>()
-  offsets_at = append(edit body, Offsets { offsets: full.offsets })
-  logs_at = append(edit body, full.run.logs)
-  buckets_at = buckets.map(bucket => append(edit body, bucket))
-  frames.put(edit start, Contents { index: full.index, offsets_at, logs_at, buckets_at })
+  offsets_at = append(edit body, Offsets { offsets: full.offsets }, full.seal)
+  logs_at = append(edit body, full.run.logs, full.seal)
+  buckets_at = buckets.map(bucket => append(edit body, bucket, full.seal))
+  contents = Contents { index: full.index, offsets_at, logs_at, buckets_at }
+  frames.put(edit start, contents, full.seal)
   io.save(path_of(folder, full.index), start + body)
 }
 
-pub type RunFile { file: io.File, size: Size, body_start: Size, contents: Contents }
+pub type RunFile { file: io.File, seal: Seal, size: Size, body_start: Size, contents: Contents }
 
-pub fn RunFile.open(folder: Path, index: Size) -> RunFile {
+pub fn RunFile.open(folder: Path, index: Size, seal: Seal) -> RunFile {
   file = io.open(path_of(folder, index)) catch failure {
     if failure.reason is :missing { fail Damaged { path: failure.path } }
     fail failure
   }
 
   size = file.size()
-  contents = frames.read_at<Contents>(file, 0, size)
+  contents = frames.read_at<Contents>(file, 0, size, seal)
   if contents.index != index { fail Damaged { path: file.name } }
-  RunFile { body_start: frames.size_at(file, 0, size), file, size, contents }
+  RunFile { body_start: frames.size_at(file, 0, size), file, seal, size, contents }
 }
 
 // The part of the run that one person needs. Most other people's inboxes are left out.
@@ -69,5 +71,5 @@ pub fn RunFile.run_for(self, person: Str) -> Run {
 pub fn RunFile.offsets(self) -> List<Size> { @part<Offsets>(@contents.offsets_at).offsets }
 
 fn RunFile.part<T: Bytes<bytes.Anywhere> + Owned>(self, at: Size) -> T {
-  frames.read_at<T>(@file, @body_start + at, @size)
+  frames.read_at<T>(@file, @body_start + at, @size, @seal)
 }

@@ -12,13 +12,13 @@ fn sample() -> FullRun {
     }
   }
 
-  FullRun { index: 3, run, offsets: List.filled_by(300, i => Size(i * 50)) }
+  FullRun { index: 3, seal: 7, run, offsets: List.filled_by(300, i => Size(i * 50)) }
 }
 
 test "each person's part of a run reads back, from a file with many buckets" {
   full = sample()
   save(".", full)
-  opened = RunFile.open(".", 3)
+  opened = RunFile.open(".", 3, seal: 7)
   expect opened.contents.buckets_at.size > 5 and opened.offsets() == full.offsets
 
   for number in 0..=100 {
@@ -32,5 +32,19 @@ test "each person's part of a run reads back, from a file with many buckets" {
 test "one run's file can't pass for another's" {
   save(".", sample())
   io.rename("run-000003", "run-000004")
-  expect RunFile.open(".", 4) fails Damaged { .. }
+  expect RunFile.open(".", 4, seal: 7) fails Damaged { .. }
+}
+
+test "nor can another journal's run, or any part of one" {
+  save(".", FullRun { ..sample(), seal: 8 })
+  other = io.read("run-000003")
+  expect RunFile.open(".", 3, seal: 7) fails Damaged { .. }
+
+  // As if copying one over the other had stopped after the first frame.
+  save(".", sample())
+  start = RunFile.open(".", 3, seal: 7).body_start
+  io.save("run-000003", concat([io.read("run-000003")[..start], other[start..]]))
+  opened = RunFile.open(".", 3, seal: 7)
+  expect opened.run_for("p1") fails Damaged { .. }
+  expect opened.offsets() fails Damaged { .. }
 }

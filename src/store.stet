@@ -2,8 +2,8 @@
 // it: a file for each full run, and a checkpoint with the rest of the state. Opening a store loads
 // the checkpoint, and replays the little of the journal that came after it.
 import bytes { Bytes }
-import ./frames { Damaged }
-import ./journal { Journal, Prefix, Turn }
+import ./frames { Damaged, Seal }
+import ./journal { Entry, Journal, Prefix, Turn }
 import ./mailroom { Change, Mailroom, Message, Refusal }
 import ./page { Limit, Page }
 import ./run_file { FullRun, RunFile }
@@ -14,9 +14,11 @@ const checkpoint_interval_bytes = 256 * 1024
 // What the journal adds up to, apart from the full runs.
 data State {
   room: Mailroom,
-  full_runs: Size = 0,
+  seals: List<Seal> = [],    // One for each full run.
   offsets: List<Size> = [],  // Where the open run's messages are in the journal.
 }
+
+State is Bytes { removed = ["full_runs"] }
 
 // The size and the fingerprint say which prefix of the journal the state was made from.
 data Checkpoint { state: State, journal_size: Size, fingerprint: u64? }
@@ -64,9 +66,9 @@ fn Store.from_start(folder: Path, take log: Journal) -> Store {
 // `start` is what the changes in `prefix` add up to.
 fn Store.resume(folder: Path, take log: Journal, take start: State, prefix: Prefix) -> Store {
   var state = start, unsaved = Map<Size, FullRun>()
-  _ = log.replay(prefix, (change, offset) => {
+  _ = log.replay(prefix, (change, entry) => {
     // A refused change is never written.
-    filled = state.apply(change, offset, log.head.settings.run_size) catch _ { fail log.damage() }
+    filled = state.apply(change, entry, log.head.settings.run_size) catch _ { fail log.damage() }
     if filled is some(full) { unsaved[full.index] = full }
   })
 
@@ -74,14 +76,19 @@ fn Store.resume(folder: Path, take log: Journal, take start: State, prefix: Pref
 }
 
 // Returns the open run if this change filled it.
-fn State.apply(edit self, change: Change, offset: Size, run_size: Size) -> FullRun? {
+fn State.apply(edit self, change: Change, entry: Entry, run_size: Size) -> FullRun? {
   @room.apply(change)
-  if change is :send(_) { @offsets.push(offset) }
+  if change is :send(_) { @offsets.push(entry.offset) }
   if @offsets.size < run_size { return none }
 
-  full = FullRun { index: @full_runs, run: @room.close_run(), offsets: replace(edit @offsets, []) }
-  @full_runs += 1
-  full
+  index = @seals.size
+  @seals.push(u32.wrap(entry.fingerprint))
+  FullRun {
+    index,
+    seal: @seals[index],
+    run: @room.close_run(),
+    offsets: replace(edit @offsets, []),
+  }
 }
 
 pub fn Store.room(self) -> read Mailroom { @state.room }
@@ -120,13 +127,13 @@ pub fn Store.count_unread(self, person: Str) -> Size {
 // true.
 fn Store.scan_inbox(self, person: Str, after: Size, wants_more: fn([Size]) -> Bool) {
   stays = @state.room.roster.stays_of(person)
-  for index in after / @run_size()..=@state.full_runs {
-    numbers = if index == @state.full_runs {
+  for index in after / @run_size()..=@state.seals.size {
+    numbers = if index == @state.seals.size {
       @state.room.open_run.inbox(person, stays, after)
     } else if @unsaved.get(index) is some(full) {
       full.run.inbox(person, stays, after)
     } else {
-      RunFile.open(@folder, index).run_for(person).inbox(person, stays, after)
+      RunFile.open(@folder, index, @state.seals[index]).run_for(person).inbox(person, stays, after)
     }
 
     if not wants_more(numbers) { return }
@@ -147,9 +154,9 @@ fn Store.messages(self, numbers: [Size]) -> List<Message> {
 }
 
 fn Store.offsets_in(self, index: Size) -> List<Size> {
-  if index == @state.full_runs { return @state.offsets }
+  if index == @state.seals.size { return @state.offsets }
   if @unsaved.get(index) is some(full) { return full.offsets }
-  RunFile.open(@folder, index).offsets()
+  RunFile.open(@folder, index, @state.seals[index]).offsets()
 }
 
 // Changes to a store, which all count once they're committed, and otherwise don't.
