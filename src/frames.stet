@@ -28,6 +28,8 @@ fn checksum(frame: [u8], seal: Seal) -> u32 {
   crc.crc32c(crc.crc32c(seal, frame[..8]), frame[header_size..])
 }
 
+pub fn stored_checksum(frame: [u8]) -> u32 { frame.le32(8) else panic("a frame has a header") }
+
 // The size of the whole frame that `start` is the start of, or none if it wouldn't fit in `room`.
 pub fn size_of(start: [u8], room: Int) -> Size? {
   claim if result is some(size) { header_size <= size <= room }
@@ -40,7 +42,7 @@ pub fn size_of(start: [u8], room: Int) -> Size? {
 // Returns none unless these bytes are exactly one sound frame of a T.
 pub fn decode<T: Bytes<Anywhere> + Owned>(frame: [u8], seal: Seal = 0) -> T? {
   if size_of(frame, frame.size) != frame.size { return none }
-  if frame.le32(8) != checksum(frame, seal) { return none }
+  if stored_checksum(frame) != checksum(frame, seal) { return none }
   bytes.try_decode<T>(frame[header_size..])
 }
 
@@ -50,15 +52,14 @@ pub fn size_at(file: io.File, at: Size, end: Size) -> Size {
   size_of(header, room: end - at) else fail Damaged { path: file.name }
 }
 
-// Reads the frame at `at`, which has to be over by `end`.
-pub fn read_at<T: Bytes<Anywhere> + Owned>(
-  file: io.File,
-  at: Size,
-  end: Size,
-  seal: Seal = 0,
-) -> T {
-  frame = file.read_exact(at, size_at(file, at, end)) else fail Damaged { path: file.name }
-  decode<T>(frame, seal) else fail Damaged { path: file.name }
+// The bytes of the frame at `at`, which has to be over by `end`.
+pub fn bytes_at(file: io.File, at: Size, end: Size) -> List<u8> {
+  file.read_exact(at, size_at(file, at, end)) else fail Damaged { path: file.name }
+}
+
+// Reads the value in that frame.
+pub fn read_at<T: Bytes<Anywhere> + Owned>(file: io.File, at: Size, end: Size, seal: Seal) -> T {
+  decode<T>(bytes_at(file, at, end), seal) else fail Damaged { path: file.name }
 }
 
 // Replaces a file, atomically and durably, with one frame.

@@ -23,14 +23,18 @@ pub fn Prefix.empty(settings: Settings) -> Prefix {
 }
 
 fn Prefix.add(edit self, frame: [u8]) -> Entry {
-  offset = @size
+  place = Place { offset: @size, checksum: frames.stored_checksum(frame) }
   @size += frame.size
   @fingerprint = xxh.xxh64(frame, seed: @fingerprint)
-  Entry { offset, fingerprint: @fingerprint }
+  Entry { place, fingerprint: @fingerprint }
 }
 
-// Where a change is in the journal, and the journal's fingerprint as far as its end.
-pub data Entry { offset: Size, fingerprint: u64 }
+// Where a change is in the journal. Its frame's checksum tells it from another journal's change at
+// the same offset.
+pub data Place { offset: Size, checksum: u32 }
+
+// A change's place, and the journal's fingerprint as far as its end.
+pub data Entry { place: Place, fingerprint: u64 }
 
 // The first builds saved no fingerprint. Such a head gets one at the next commit.
 pub data Head { settings: Settings, journal_size: Size, fingerprint: u64? }
@@ -127,8 +131,10 @@ pub fn Journal.verify(self) -> Prefix {
   @replay(Prefix.empty(@head.settings), (_, _) => {})
 }
 
-pub fn Journal.message_at(self, offset: Size) -> Message {
-  :send(message) = frames.read_at<Change>(@file, offset, @head.journal_size) else fail @damage()
+pub fn Journal.message_at(self, place: Place) -> Message {
+  frame = frames.bytes_at(@file, place.offset, @head.journal_size)
+  if frames.stored_checksum(frame) != place.checksum { fail @damage() }
+  some(:send(message)) = frames.decode<Change>(frame) else fail @damage()
   message
 }
 

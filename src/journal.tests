@@ -4,11 +4,11 @@ with Fs, Disk, FileInfo, FileControl = FakeDisk.new()
 
 fn notice(text: Str) -> Change { :send(Message { groups: ["deck"], text }) }
 
-fn commit(texts: [Str]) -> List<Size> {
+fn commit(texts: [Str]) -> List<Place> {
   var turn = Turn.wait_for("ship")
-  offsets = texts.map(text => turn.add(notice(text)).offset)
+  places = texts.map(text => turn.add(notice(text)).place)
   turn.commit()
-  offsets
+  places
 }
 
 fn replayed() -> List<Change> {
@@ -20,12 +20,12 @@ fn replayed() -> List<Change> {
 
 fn create_ship() { create("ship", Settings { threshold: 2, run_size: 3 }) }
 
-test "changes read back in order, and a message by its offset" {
+test "changes read back in order, and a message by its place" {
   create_ship()
   _ = commit(["one"])
-  offsets = commit(["two", "three"])
+  places = commit(["two", "three"])
   expect replayed() == [notice("one"), notice("two"), notice("three")]
-  expect Journal.open("ship").message_at(offsets[1]).text == "three"
+  expect Journal.open("ship").message_at(places[1]).text == "three"
 }
 
 test "what lies beyond the head is ignored, and then written over" {
@@ -53,9 +53,9 @@ test "a committed change that's damaged or cut off isn't taken for a torn write"
 
 test "sound changes in another order aren't the journal that the head committed" {
   create_ship()
-  offsets = commit(["one", "two"])
+  second = commit(["one", "two"])[1].offset
   contents = io.read("ship/journal")
-  io.save("ship/journal", concat([contents[offsets[1]..], contents[..offsets[1]]]))
+  io.save("ship/journal", concat([contents[second..], contents[..second]]))
   expect replayed() fails Damaged { path: "ship/journal" }
 }
 

@@ -188,6 +188,15 @@ test "a run from another copy is reported, though it has the right number" with 
   })
 }
 
+test "another copy's journal doesn't lend its messages to this store's index" with scenarios {
+  with_parted_copies(() => {
+    copy_files("copy", "ship", ["journal"])
+    for command in ["inbox ann", "rebuild"] {
+      expect_failure(command, 3, "ship/journal is damaged: restore the store from a backup")
+    }
+  })
+}
+
 // One run is full, and the next message fills another. Ann gets pointers and reads a log.
 fn with_busy_ship(scene: fn()) {
   with_ship(() => {

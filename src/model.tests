@@ -3,9 +3,10 @@
 
 import ./mailroom { Change, Message }
 
-// With so few names, generated steps keep meeting the same people and groups.
+// With so few names, generated steps keep meeting the same people and groups. The groups' names
+// are equally long, so that different histories often have their messages at the same offsets.
 pub type Person = ann | bo | cy
-pub type Group = deck | galley
+pub type Group = deck | mess
 pub type Threshold = Int where 0 <= it <= 3
 
 pub type Step =
@@ -36,7 +37,7 @@ pub data Model {
 
 // Steps that make every name known, so that no later one is refused.
 pub fn first_steps() -> List<Step> {
-  [:join(:deck, :ann), :join(:deck, :bo), :join(:galley, :bo), :join(:galley, :cy)]
+  [:join(:deck, :ann), :join(:deck, :bo), :join(:mess, :bo), :join(:mess, :cy)]
 }
 
 pub fn Model.apply(edit self, step: Step) {

@@ -1,18 +1,19 @@
 // A full run is saved in a file of its own, which never changes. It has a frame of `Contents`, and
-// then one for the messages' offsets, one for the logs, and one for each bucket of inboxes. People
+// then one for the messages' places, one for the logs, and one for each bucket of inboxes. People
 // are spread over the buckets by a hash of their names, so a reader fetches little but their own.
 import bytes { Bytes }
 import crc
 import io
 import ./frames { Damaged, Seal }
+import ./journal { Place }
 import ./pointers { Lists }
 import ./run { Run }
 
 const pointers_per_bucket = 1024
 
-// `index` counts the store's runs from 0, and `offsets` says where each message is in the journal.
+// `index` counts the store's runs from 0, and `places` says where each message is in the journal.
 // The seal comes from the journal's fingerprint when the run filled, and is on each of its frames.
-pub data FullRun { index: Size, seal: Seal, run: Run, offsets: List<Size> }
+pub data FullRun { index: Size, seal: Seal, run: Run, places: List<Place> }
 
 // Where each of the other frames starts, counting from the end of this one.
 data Contents { index: Size, offsets_at: Size, logs_at: Size, buckets_at: Starts }
@@ -20,8 +21,12 @@ Contents is Bytes { is_saved = true }
 
 type Starts = List<Size> where it.size > 0
 
-data Offsets { offsets: List<Size> }
-Offsets is Bytes { is_saved = true }
+data Offsets { places: List<Place> = [] }
+
+Offsets is Bytes {
+  is_saved = true
+  removed = ["offsets"]
+}
 
 fn path_of(folder: Path, index: Size) -> Path { "{folder}/run-{index.zero_pad(6)}" }
 
@@ -40,7 +45,7 @@ pub fn save(folder: Path, full: FullRun) {
   buckets = full.run.inboxes.split(bucket_count, person => bucket_of(person, bucket_count))
 
   var body = List<u8>(), start = List<u8>()
-  offsets_at = append(edit body, Offsets { offsets: full.offsets }, full.seal)
+  offsets_at = append(edit body, Offsets { places: full.places }, full.seal)
   logs_at = append(edit body, full.run.logs, full.seal)
   buckets_at = buckets.map(bucket => append(edit body, bucket, full.seal))
   contents = Contents { index: full.index, offsets_at, logs_at, buckets_at }
@@ -68,7 +73,7 @@ pub fn RunFile.run_for(self, person: Str) -> Run {
   Run { inboxes: @part<Lists>(bucket_at), logs: @part<Lists>(@contents.logs_at) }
 }
 
-pub fn RunFile.offsets(self) -> List<Size> { @part<Offsets>(@contents.offsets_at).offsets }
+pub fn RunFile.places(self) -> List<Place> { @part<Offsets>(@contents.offsets_at).places }
 
 fn RunFile.part<T: Bytes<bytes.Anywhere> + Owned>(self, at: Size) -> T {
   frames.read_at<T>(@file, @body_start + at, @size, @seal)

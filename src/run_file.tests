@@ -12,14 +12,15 @@ fn sample() -> FullRun {
     }
   }
 
-  FullRun { index: 3, seal: 7, run, offsets: List.filled_by(300, i => Size(i * 50)) }
+  places = List.filled_by(300, i => Place { offset: Size(i * 50), checksum: u32(i) })
+  FullRun { index: 3, seal: 7, run, places }
 }
 
 test "each person's part of a run reads back, from a file with many buckets" {
   full = sample()
   save(".", full)
   opened = RunFile.open(".", 3, seal: 7)
-  expect opened.contents.buckets_at.size > 5 and opened.offsets() == full.offsets
+  expect opened.contents.buckets_at.size > 5 and opened.places() == full.places
 
   for number in 0..=100 {
     person = "p{number}"
@@ -46,5 +47,5 @@ test "nor can another journal's run, or any part of one" {
   io.save("run-000003", concat([io.read("run-000003")[..start], other[start..]]))
   opened = RunFile.open(".", 3, seal: 7)
   expect opened.run_for("p1") fails Damaged { .. }
-  expect opened.offsets() fails Damaged { .. }
+  expect opened.places() fails Damaged { .. }
 }

@@ -3,7 +3,7 @@
 // the checkpoint, and replays the little of the journal that came after it.
 import bytes { Bytes }
 import ./frames { Damaged, Seal }
-import ./journal { Entry, Journal, Prefix, Turn }
+import ./journal { Entry, Journal, Place, Prefix, Turn }
 import ./mailroom { Change, Mailroom, Message, Refusal }
 import ./page { Limit, Page }
 import ./run_file { FullRun, RunFile }
@@ -15,10 +15,10 @@ const checkpoint_interval_bytes = 256 * 1024
 data State {
   room: Mailroom,
   seals: List<Seal> = [],    // One for each full run.
-  offsets: List<Size> = [],  // Where the open run's messages are in the journal.
+  places: List<Place> = [],  // Where the open run's messages are in the journal.
 }
 
-State is Bytes { removed = ["full_runs"] }
+State is Bytes { removed = ["full_runs", "offsets"] }
 
 // The size and the fingerprint say which prefix of the journal the state was made from.
 data Checkpoint { state: State, journal_size: Size, fingerprint: u64? }
@@ -78,17 +78,12 @@ fn Store.resume(folder: Path, take log: Journal, take start: State, prefix: Pref
 // Returns the open run if this change filled it.
 fn State.apply(edit self, change: Change, entry: Entry, run_size: Size) -> FullRun? {
   @room.apply(change)
-  if change is :send(_) { @offsets.push(entry.offset) }
-  if @offsets.size < run_size { return none }
+  if change is :send(_) { @places.push(entry.place) }
+  if @places.size < run_size { return none }
 
   index = @seals.size
   @seals.push(u32.wrap(entry.fingerprint))
-  FullRun {
-    index,
-    seal: @seals[index],
-    run: @room.close_run(),
-    offsets: replace(edit @offsets, []),
-  }
+  FullRun { index, seal: @seals[index], run: @room.close_run(), places: replace(edit @places, []) }
 }
 
 pub fn Store.room(self) -> read Mailroom { @state.room }
@@ -144,19 +139,19 @@ fn Store.messages(self, numbers: [Size]) -> List<Message> {
   run_size = @run_size()
   var found = List<Message>()
   for in_one_run in numbers.chunks_by(number => (number - 1) / run_size) {
-    offsets = @offsets_in((in_one_run[0] - 1) / run_size)
+    places = @places_in((in_one_run[0] - 1) / run_size)
     for number in in_one_run {
-      found.push(@journal.message_at(offsets[(number - 1) % run_size]))
+      found.push(@journal.message_at(places[(number - 1) % run_size]))
     }
   }
 
   found
 }
 
-fn Store.offsets_in(self, index: Size) -> List<Size> {
-  if index == @state.seals.size { return @state.offsets }
-  if @unsaved.get(index) is some(full) { return full.offsets }
-  RunFile.open(@folder, index, @state.seals[index]).offsets()
+fn Store.places_in(self, index: Size) -> List<Place> {
+  if index == @state.seals.size { return @state.places }
+  if @unsaved.get(index) is some(full) { return full.places }
+  RunFile.open(@folder, index, @state.seals[index]).places()
 }
 
 // Changes to a store, which all count once they're committed, and otherwise don't.

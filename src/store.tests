@@ -181,3 +181,48 @@ test "a changed byte or a cut in any file is reported or harmless, and rebuildin
     expect rebuild("ship") == 5 and read_everyone() == expected
   }
 }
+
+type Steps = List<Step> where it.size <= 6
+type StepPairs = List<(Step, Step)> where it.size <= 4
+
+// Commits each step by itself, to a new store, and returns the store's files.
+fn files_after(steps: [Step], run_size: Few) -> Map<Text, List<u8>> {
+  io.remove_tree("ship")
+  create_ship(run_size)
+  var sent = 0
+  for step in model.first_steps() + steps {
+    change = step.as_change(sent + 1)
+    if change is :send(_) { sent += 1 }
+    commit([change])
+  }
+
+  Map.of(io.list_names("ship"), name => (name, io.read("ship/{name}")))
+}
+
+fn whole_inboxes() -> List<Reading> {
+  opened = Store.open("ship")
+  Person.all.map(person => opened.read_page(person.name, 0, limit: 99))
+}
+
+test "any mix of two copies' files is reported, or reads as the store that its head is from" (
+  shared_steps: Steps,
+  step_pairs: StepPairs,
+  run_size: Few,
+) {
+  other_steps = step_pairs.map(pair => pair.0) + [Step.send(:deck), Step.send(:mess)]
+  own_steps = step_pairs.map(pair => pair.1) + [Step.send(:mess), Step.send(:deck)]
+  other = files_after(shared_steps + other_steps, run_size)
+  own = files_after(shared_steps + own_steps, run_size)
+  expected = whole_inboxes()
+
+  for mix in 1..8 {
+    kinds = [("journal", 1), ("checkpoint", 2), ("run", 4)].filter(((_, bit)) => mix & bit != 0)
+    for name, contents in own {
+      is_swapped = kinds.any(((kind, _)) => name.starts_with(kind))
+      Fs.files["ship/{name}"] = if is_swapped { other.get(name) else contents } else { contents }
+    }
+
+    seen = whole_inboxes() catch frames.Damaged(_) { continue }
+    expect seen == expected
+  }
+}
