@@ -9,10 +9,11 @@ import ./store { Store, Writer }
 with Fs, Disk, FileInfo, FileControl = FakeDisk.new()
 
 const format_1 = embed "samples/format-1/"
+const format_2 = embed "samples/format-2/"  // It adds fingerprints, seals and places.
 
-fn put_sample() {
+fn put_sample(files: [(Str, [u8])]) {
   io.make_folders("ship")
-  for (name, contents) in format_1 { io.save("ship/{name}", contents) }
+  for (name, contents) in files { io.save("ship/{name}", contents) }
 }
 
 // What make.sh sends to the person p1, p2 and so on.
@@ -35,7 +36,7 @@ fn expect_inboxes(latest: Size) {
 }
 
 test "a store that an earlier build wrote can be read, added to and rebuilt" {
-  put_sample()
+  if each(1, 2) == 1 { put_sample(format_1) } else { put_sample(format_2) }
   expect_inboxes(latest: 130)
 
   var writer = Writer.open("ship")
@@ -47,8 +48,14 @@ test "a store that an earlier build wrote can be read, added to and rebuilt" {
   expect_inboxes(latest: 131)
 }
 
+test "the latest sample is read from its index, so it pins the layout of a run" {
+  put_sample(format_2)
+  io.save("ship/run-000000", "")
+  expect expect_inboxes(latest: 130) fails Damaged { path: "ship/run-000000" }
+}
+
 test "an index with no fingerprint isn't read, and a change or a rebuild replaces it" {
-  put_sample()
+  put_sample(format_1)
   io.save("ship/run-000000", "")
   expect_inboxes(latest: 130)
 
