@@ -111,7 +111,7 @@ test "a change counts even if the index can't be saved, and the next one catches
 
   io.remove("ship/run-000000")
   commit([])
-  expect Store.open("ship").unsaved.is_empty()
+  expect Store.open("ship").index.unsaved.is_empty()
   expect read_to_end(Store.open("ship"), "ann", 0, 5) == [(1, "a")]
 }
 
