@@ -2,9 +2,11 @@
 // An inbox is read from it a run at a time.
 import bytes { Bytes }
 import ./frames { Seal }
+import ./history
 import ./journal { Entry, Place, RunSize, Settings }
 import ./mailroom { Change, Mailroom, Refusal }
 import ./page { Limit, Page }
+import ./roster { Roster }
 import ./run { Run }
 import ./run_file { FullRun, RunFile }
 
@@ -25,22 +27,149 @@ pub type Index {
   pub readonly unsaved: Map<Size, FullRun> = Map(),
 }
 
+// What the claims measure an index by: every change so far, and each full run as it was closed.
+pub spec data Past { changes: List<Change>, full_runs: List<Run> }
+
+// Whether the run gives each person just their messages above `after`, up to `through`.
+spec fn covers(run: Run, roster: Roster, changes: [Change], after: Int, through: Int) -> Bool {
+  run.logs.newest <= through and every person: Text, number: Size {
+    run.reaches(roster, person, number)
+      == (after < number <= through and history.receives(changes, person, number))
+  }
+}
+
+spec fn room_follows(room: Mailroom, changes: [Change]) -> Bool {
+  room.roster.latest == history.sent_count(changes)
+    and (every group: Text, person: Text {
+      room.roster.is_member(group, person) == history.is_member(changes, group, person)
+    })
+    and every person: Text {
+      (room.positions.get(person) else 0) == history.saved_position(changes, person)
+    }
+}
+
+// The number of messages that come before a run.
+spec fn run_start(index: Int, run_size: Int) -> Int { index * run_size }
+
+// Whether this is the right index for that past.
+pub spec fn Index.follows(self, past: Past) -> Bool {
+  @has_runs_of(past) and @state.places.size < @run_size
+}
+
+// The same, except that the open run may be full.
+spec fn Index.has_runs_of(self, past: Past) -> Bool {
+  roster = @state.room.roster
+  open_start = run_start(@state.seals.size, @run_size)
+  room_follows(@state.room, past.changes)
+    and past.full_runs.size == @state.seals.size
+    and roster.latest == open_start + @state.places.size
+    and covers(@state.room.open_run, roster, past.changes, open_start, roster.latest)
+    and all_cover(past.full_runs, roster, past.changes, @run_size)
+    and every index, full in @unsaved {
+      index < past.full_runs.size and identical(full.run, past.full_runs[index])
+    }
+}
+
+spec fn all_cover(runs: [Run], roster: Roster, changes: [Change], run_size: Int) -> Bool {
+  every index, run in runs {
+    covers(run, roster, changes, run_start(index, run_size), run_start(index + 1, run_size))
+  }
+}
+
+spec fn Past.with_change(self, change: Change) -> Past {
+  Past { changes: @changes + [change], full_runs: @full_runs }
+}
+
+spec fn Past.with_run(self, run: Run) -> Past {
+  Past { changes: @changes, full_runs: @full_runs + [run] }
+}
+
 pub fn Index.new(folder: Path, settings: Settings) -> Index {
+  claim result.follows(Past { changes: [], full_runs: [] })
+
   Index.resume(folder, settings.run_size, State { room: Mailroom.new(settings.threshold) })
 }
 
 // The state's full runs have to be in the folder.
 pub fn Index.resume(folder: Path, run_size: RunSize, take state: State) -> Index {
+  // A checkpoint leaves out nothing that's needed.
+  claim every saved: Index, past: Past {
+    if saved.follows(past) and identical(saved.state, state) and saved.run_size == run_size {
+      result.follows(past)
+    }
+  }
+
   Index { folder, run_size, state }
 }
 
 pub fn Index.apply(edit self, change: Change, entry: Entry) {
-  @state.room.apply(change)
-  if change is :send(_) { @state.places.push(entry.place) }
+  claim fails == ((old @state.room).refusal(change) is not none)
+  claim if fails { identical(self, old self) }
+  claim every past: Past {
+    if succeeds and (old self).follows(past) {
+      if @unsaved.get(old @state.seals.size) is some(filled) {
+        @follows(past.with_change(change).with_run(filled.run))
+      } else {
+        @follows(past.with_change(change))
+      }
+    }
+  }
+
+  @record(change, entry.place)
   if @state.places.size == @run_size { @close_run(seal: u32.wrap(entry.fingerprint)) }
 }
 
+fn Index.record(edit self, change: Change, place: Place) {
+  claim every past: Past {
+    if succeeds and (old self).has_runs_of(past) { @has_runs_of(past.with_change(change)) }
+  }
+
+  advance(edit @state.room, change)
+  if change is :send(_) { @state.places.push(place) }
+}
+
+fn advance(edit room: Mailroom, change: Change) {
+  claim every past: Past {
+    if succeeds and room_follows(old room, past.changes) {
+      room_follows(room, past.changes + [change])
+    }
+  }
+
+  claim every past: Past, after: Size {
+    if succeeds
+        and room_follows(old room, past.changes)
+        and after <= old room.roster.latest
+        and covers(
+          old room.open_run,
+          old room.roster,
+          past.changes,
+          after,
+          old room.roster.latest,
+        ) {
+      covers(room.open_run, room.roster, past.changes + [change], after, room.roster.latest)
+    }
+  }
+
+  claim every past: Past, run: Run, after: Size, through: Size {
+    if succeeds
+        and room_follows(old room, past.changes)
+        and through <= old room.roster.latest
+        and covers(run, old room.roster, past.changes, after, through) {
+      covers(run, room.roster, past.changes + [change], after, through)
+    }
+  }
+
+  room.apply(change)
+}
+
 fn Index.close_run(edit self, seal: Seal) {
+  proved require @state.places.size == @run_size
+  claim @unsaved.get(old @state.seals.size) is some(full)
+    and identical(full.run, old @state.room.open_run)
+  claim every past: Past {
+    if (old self).has_runs_of(past) { @follows(past.with_run(old @state.room.open_run)) }
+  }
+
   index = @state.seals.size
   @state.seals.push(seal)
   @unsaved[index] = FullRun {

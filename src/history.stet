@@ -1,0 +1,126 @@
+// What SPEC.md asks for, worked out from nothing but the list of changes that were made. It knows
+// nothing of stays, pointers, logs or runs. Only claims use it, and index.stet is proved against
+// it.
+import ./mailroom { Change }
+
+spec fn all_but_last(changes: [Change]) -> [Change] { changes[..max(changes.size - 1, 0)] }
+
+// Messages are numbered from 1, so this is also the latest one's number.
+pub spec fn sent_count(changes: [Change]) -> Int { changes.count(change => change is :send(_)) }
+
+pub spec fn is_member(changes: [Change], group: Str, person: Str) -> Bool {
+  decreases changes.size
+
+  last = changes.last() else return false
+  match last {
+    :join(joined, people) if joined == group and people.has(person) => true
+    :leave(left, people) if left == group and people.has(person) => false
+    else => is_member(all_but_last(changes), group, person)
+  }
+}
+
+// Whether this message went to a group that the person was in when it was sent.
+pub spec fn receives(changes: [Change], person: Str, number: Int) -> Bool {
+  decreases changes.size
+  claim if result { 1 <= number <= sent_count(changes) }
+
+  last = changes.last() else return false
+  earlier = all_but_last(changes)
+  if last is :send(message) and number == sent_count(changes) {
+    any group in message.groups { is_member(earlier, group, person) }
+  } else {
+    receives(earlier, person, number)
+  }
+}
+
+// The furthest position that the person has marked.
+pub spec fn saved_position(changes: [Change], person: Str) -> Int {
+  decreases changes.size
+  claim result >= 0
+
+  last = changes.last() else return 0
+  earlier = saved_position(all_but_last(changes), person)
+  if last is :mark_read(reader, marked) and reader == person {
+    max(earlier, marked)
+  } else {
+    earlier
+  }
+}
+
+// A person's messages above `after`, up to and including `through`: each once, and in order.
+pub spec fn received(changes: [Change], person: Str, after: Int, through: Int) -> [Int] {
+  decreases through - after
+  claim every i in 1..result.size { result[i - 1] < result[i] }
+  claim every number: Int {
+    result.has(number) == (after < number <= through and receives(changes, person, number))
+  }
+
+  if through <= after { return [] }
+  earlier = received(changes, person, after, through - 1)
+  if receives(changes, person, through) { earlier + [through] } else { earlier }
+}
+
+pub spec fn inbox(changes: [Change], person: Str, after: Int) -> [Int] {
+  received(changes, person, after, sent_count(changes))
+}
+
+pub spec fn unread_count(changes: [Change], person: Str) -> Int {
+  inbox(changes, person, saved_position(changes, person)).size
+}
+
+pub proof fn received_joins(changes: [Change], person: Str, after: Int, middle: Int, through: Int) {
+  require after <= middle <= through
+  decreases through - middle
+  claim received(changes, person, after, through)
+    == received(changes, person, after, middle) + received(changes, person, middle, through)
+
+  if middle < through { received_joins(changes, person, after, middle, through - 1) }
+}
+
+// Nothing that happens later alters who received a message, so an inbox only grows at its end.
+pub proof fn the_past_is_settled(
+  changes: [Change],
+  later: [Change],
+  person: Str,
+  after: Int,
+  through: Int,
+) {
+  require through <= sent_count(changes)
+  decreases through - after
+  claim received(changes + later, person, after, through)
+    == received(changes, person, after, through)
+
+  if after < through {
+    the_past_is_settled(changes, later, person, after, through - 1)
+    receipt_is_settled(changes, later, person, through)
+  }
+}
+
+proof fn receipt_is_settled(changes: [Change], later: [Change], person: Str, number: Int) {
+  require number <= sent_count(changes)
+  decreases later.size
+  claim receives(changes + later, person, number) == receives(changes, person, number)
+
+  if later.size > 0 {
+    receipt_is_settled(changes, all_but_last(later), person, number)
+    prove all_but_last(changes + later) == changes + all_but_last(later)
+  }
+}
+
+// No join, leave or threshold, and so no switch of method, changes an inbox or an unread count. Nor
+// does someone else's mark.
+pub proof fn only_my_mail_counts(changes: [Change], change: Change, person: Str, after: Int) {
+  require change is not :send(_)
+  require not (change is :mark_read(reader, _) and reader == person)
+  claim inbox(changes + [change], person, after) == inbox(changes, person, after)
+  claim unread_count(changes + [change], person) == unread_count(changes, person)
+
+  the_past_is_settled(changes, [change], person, after, sent_count(changes))
+  the_past_is_settled(
+    changes,
+    [change],
+    person,
+    saved_position(changes, person),
+    sent_count(changes),
+  )
+}
