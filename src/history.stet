@@ -2,6 +2,7 @@
 // nothing of stays, pointers, logs or runs. Only claims use it, and index.stet is proved against
 // it.
 import ./mailroom { Change }
+import ./pointers { is_rising }
 
 spec fn all_but_last(changes: [Change]) -> [Change] { changes[..max(changes.size - 1, 0)] }
 
@@ -77,6 +78,38 @@ pub proof fn received_joins(changes: [Change], person: Str, after: Int, middle: 
   if middle < through { received_joins(changes, person, after, middle, through - 1) }
 }
 
+// A rising list that has the right members is the right list.
+pub proof fn is_received(
+  numbers: [Size],
+  changes: [Change],
+  person: Str,
+  after: Size,
+  through: Size,
+) {
+  require is_rising(numbers)
+  require every number: Size {
+    numbers.has(number) == (after < number <= through and receives(changes, person, number))
+  }
+
+  claim numbers == received(changes, person, after, through)
+
+  same_members_sorted<Int>(numbers, received(changes, person, after, through), (a, b) => a < b)
+}
+
+// After any number of messages, the rest of an inbox is the inbox from the last of those.
+pub proof fn resuming_is_exact(changes: [Change], person: Str, after: Int, count: Size) {
+  require count <= inbox(changes, person, after).size
+
+  spec seen = inbox(changes, person, after)[..count]
+  claim inbox(changes, person, after) == seen + inbox(changes, person, seen.last() else after)
+
+  all = inbox(changes, person, after)
+  if count > 0 {
+    prove all.has(all[count - 1])
+    received_joins(changes, person, after, all[count - 1], sent_count(changes))
+  }
+}
+
 // Nothing that happens later alters who received a message, so an inbox only grows at its end.
 pub proof fn the_past_is_settled(
   changes: [Change],
@@ -123,4 +156,23 @@ pub proof fn only_my_mail_counts(changes: [Change], change: Change, person: Str,
     saved_position(changes, person),
     sent_count(changes),
   )
+}
+
+// A position stays good, whatever happens before it's used: if it left off just after `seen` when
+// it was given, it still does.
+pub proof fn a_position_keeps(
+  changes: [Change],
+  later: [Change],
+  person: Str,
+  after: Int,
+  seen: [Int],
+  position: Int,
+) {
+  require after <= position <= sent_count(changes)
+  require inbox(changes, person, after) == seen + inbox(changes, person, position)
+  claim inbox(changes + later, person, after) == seen + inbox(changes + later, person, position)
+
+  received_joins(changes, person, after, position, sent_count(changes))
+  received_joins(changes + later, person, after, position, sent_count(changes + later))
+  the_past_is_settled(changes, later, person, after, position)
 }

@@ -1,12 +1,15 @@
 // The index is what the journal's changes add up to: the mailroom, and the runs that have filled.
 // An inbox is read from it a run at a time.
+part proofs/reading
+
 import bytes { Bytes }
 import ./frames { Seal }
 import ./history
 import ./journal { Entry, Place, RunSize, Settings }
 import ./mailroom { Change, Mailroom, Refusal }
 import ./page { Limit, Page }
-import ./roster { Roster }
+import ./pointers { is_rising }
+import ./roster { Roster, Stay }
 import ./run { Run }
 import ./run_file { FullRun, RunFile }
 
@@ -180,46 +183,147 @@ fn Index.close_run(edit self, seal: Seal) {
   }
 }
 
+// What the claims about reading take on trust: each file that was read gave back that person's part
+// of the run that was closed.
+pub spec fn files_hold(past: Past) -> Bool {
+  every Index.load_run(_, index, person) returned loaded {
+    past.full_runs.get(index) is some(closed) and loaded.has_part_of(closed, person)
+  }
+}
+
+// It has the first `limit` messages above `after`, and the rest are those above its position.
+pub spec fn is_page_after(
+  shown: Page,
+  changes: [Change],
+  person: Str,
+  after: Int,
+  limit: Limit,
+) -> Bool {
+  inbox = history.inbox(changes, person, after)
+  shown.numbers == inbox[..min(limit, inbox.size)]
+    and shown.has_more == (inbox.size > limit)
+    and inbox == shown.numbers + history.inbox(changes, person, shown.position)
+    and after <= shown.position <= history.sent_count(changes)
+}
+
 // The page after a position, or after the person's saved one.
 pub fn Index.page(self, person: Str, position: Size?, limit: Limit) -> Page {
+  claim (fails Refusal)
+    == (not @state.room.positions.has(person) or (position else 0) > @state.room.roster.latest)
+  claim every past: Past {
+    if succeeds and @follows(past) and files_hold(past) {
+      is_page_after(
+        result,
+        past.changes,
+        person,
+        position else history.saved_position(past.changes, person),
+        limit,
+      )
+    }
+  }
+
   saved = @state.room.position_of(person)
   after = position else saved
   if after > @state.room.roster.latest { fail Refusal.not_sent_yet(after) }
 
-  var waiting = List<Size>()
-  @scan_inbox(person, after, numbers => {
-    waiting.extend(numbers)
-    waiting.size <= limit
-  })
+  stays = @state.room.roster.stays_of(person)
+  var waiting = List<Size>(), index = after / @run_size
+  prove every past: Past {
+    if @follows(past) { @read_so_far(past, person, after, index).is_empty() }
+  } by {
+    reading_starts(self, past, person, after)
+  }
 
-  Page.of(waiting, after, limit)
+  while index <= @state.seals.size and waiting.size <= limit {
+    invariant every past: Past {
+      if @follows(past) and files_hold(past) { waiting == @read_so_far(past, person, after, index) }
+    }
+
+    waiting.extend(@inbox_in(index, person, stays, after))
+    index += 1
+  }
+
+  shown = Page.of(waiting, after, limit)
+  prove every past: Past {
+    if @follows(past) and files_hold(past) {
+      is_page_after(shown, past.changes, person, after, limit)
+    }
+  } by {
+    reading_ends(self, past, person, after, index)
+    history.resuming_is_exact(past.changes, person, after, shown.numbers.size)
+  }
+
+  shown
 }
 
 pub fn Index.count_unread(self, person: Str) -> Size {
-  var count: Size = 0
-  @scan_inbox(person, @state.room.position_of(person), numbers => {
-    count += numbers.size
-    true
-  })
+  claim (fails Refusal) == not @state.room.positions.has(person)
+  claim every past: Past {
+    if succeeds and @follows(past) and files_hold(past) {
+      result == history.unread_count(past.changes, person)
+    }
+  }
+
+  after = @state.room.position_of(person)
+  stays = @state.room.roster.stays_of(person)
+  var count: Size = 0, index = after / @run_size
+  prove every past: Past {
+    if @follows(past) { @read_so_far(past, person, after, index).is_empty() }
+  } by {
+    reading_starts(self, past, person, after)
+  }
+
+  while index <= @state.seals.size {
+    invariant every past: Past {
+      if @follows(past) and files_hold(past) {
+        count == @read_so_far(past, person, after, index).size
+      }
+    }
+
+    count += @inbox_in(index, person, stays, after).size
+    index += 1
+  }
+
+  prove every past: Past {
+    if @follows(past) and files_hold(past) {
+      count == history.inbox(past.changes, person, after).size
+    }
+  } by {
+    reading_ends(self, past, person, after, index)
+  }
 
   count
 }
 
-// Passes on a person's messages above `after`, a run at a time, for as long as `wants_more` is
-// true.
-fn Index.scan_inbox(self, person: Str, after: Size, wants_more: fn([Size]) -> Bool) {
-  stays = @state.room.roster.stays_of(person)
-  for index in after / @run_size..=@state.seals.size {
-    numbers = if index == @state.seals.size {
-      @state.room.open_run.inbox(person, stays, after)
-    } else if @unsaved.get(index) is some(full) {
-      full.run.inbox(person, stays, after)
-    } else {
-      @load_run(index, person).inbox(person, stays, after)
+// A person's messages above `after`, in one run.
+fn Index.inbox_in(self, index: Size, person: Str, stays: [Stay], after: Size) -> List<Size> {
+  proved require index <= @state.seals.size
+  proved require @state.room.roster.has_stays(person, stays)
+  claim every past: Past {
+    if succeeds and @follows(past) and files_hold(past) {
+      @read_so_far(past, person, after, index + 1)
+        == @read_so_far(past, person, after, index) + result
     }
-
-    if not wants_more(numbers) { return }
   }
+
+  numbers = if index == @state.seals.size {
+    @state.room.open_run.inbox(person, stays, after)
+  } else if @unsaved.get(index) is some(full) {
+    full.run.inbox(person, stays, after)
+  } else {
+    @load_run(index, person).inbox(person, stays, after)
+  }
+
+  prove every past: Past {
+    if @follows(past) and files_hold(past) {
+      @read_so_far(past, person, after, index + 1)
+        == @read_so_far(past, person, after, index) + numbers
+    }
+  } by {
+    one_more_run(self, past, person, stays, after, index, numbers)
+  }
+
+  numbers
 }
 
 fn Index.load_run(self, index: Size, person: Str) -> Run {

@@ -104,12 +104,16 @@ pub fn Roster.count_message(edit self) {
   @latest += 1
 }
 
+pub spec fn Roster.has_stays(self, person: Str, stays: [Stay]) -> Bool {
+  every group: Text, number: Size {
+    @belonged(group, person, number)
+      == any stay in stays { stay.group == group and stay.covers(number) }
+  }
+}
+
 // All of a person's stays. One that's still going on is given as far as the latest message.
 pub fn Roster.stays_of(self, person: Str) -> List<Stay> {
-  claim every group: Text, number: Size {
-    @belonged(group, person, number)
-      == any stay in result { stay.group == group and stay.covers(number) }
-  }
+  claim @has_stays(person, result)
 
   var stays = @ended.filter(stay => stay.person == person)
   for group, members in @groups {

@@ -15,6 +15,16 @@ pub spec fn Run.reaches(self, roster: Roster, person: Str, number: Size) -> Bool
   }
 }
 
+// Whether this run has all that one person needs of another: their inbox, and the logs.
+pub spec fn Run.has_part_of(self, whole: Run, person: Str) -> Bool {
+  (every number: Size {
+    @inboxes.holds(person, number) == whole.inboxes.holds(person, number)
+  })
+    and every group: Text, number: Size {
+      @logs.holds(group, number) == whole.logs.holds(group, number)
+    }
+}
+
 // Delivers the roster's latest message to one group, by the method that its size calls for.
 pub fn Run.deliver(edit self, roster: Roster, group: Str) {
   proved require @inboxes.newest <= roster.latest and @logs.newest <= roster.latest

@@ -3,7 +3,8 @@
 // the checkpoint, and replays the little of the journal that came after it.
 import bytes { Bytes }
 import ./frames { Damaged }
-import ./index { Index, State }
+import ./history
+import ./index { Index, Past, State, files_hold, is_page_after }
 import ./journal { Journal, Prefix, Turn }
 import ./mailroom { Change, Mailroom, Message }
 import ./page { Limit, Page }
@@ -64,12 +65,28 @@ pub data Reading { page: Page, messages: List<Message>, unread: Size }
 
 // The page after a position, or after the person's saved one. `messages` goes with its numbers.
 pub fn Store.read_page(self, person: Str, position: Size?, limit: Limit) -> Reading {
+  claim every past: Past {
+    if succeeds and @index.follows(past) and files_hold(past) {
+      after = position else history.saved_position(past.changes, person)
+      is_page_after(result.page, past.changes, person, after, limit)
+        and result.unread == history.unread_count(past.changes, person)
+    }
+  }
+
   shown = @index.page(person, position, limit)
   messages = @index.places_of(shown.numbers).map(place => @journal.message_at(place))
   Reading { page: shown, messages, unread: @count_unread(person) }
 }
 
-pub fn Store.count_unread(self, person: Str) -> Size { @index.count_unread(person) }
+pub fn Store.count_unread(self, person: Str) -> Size {
+  claim every past: Past {
+    if succeeds and @index.follows(past) and files_hold(past) {
+      result == history.unread_count(past.changes, person)
+    }
+  }
+
+  @index.count_unread(person)
+}
 
 // Changes to a store, which all count once they're committed, and otherwise don't.
 pub type Writer { turn: Turn, store: Store }
