@@ -96,9 +96,26 @@ pub fn Lists.pointer_count(self) -> Int {
 
 // Deals the lists out to `count` parts. `choose` gives the index of the part for a name.
 pub fn Lists.split(self, count: Size, choose: fn(Str) -> Size) -> List<Lists> {
+  claim result.size == count
+  claim every at, part in result {
+    every name: Text, number: Size {
+      part.holds(name, number) == (@holds(name, number) and choose(name) == at)
+    }
+  }
+
   var parts = List.filled(count, Lists { newest: @newest })
   for name, numbers in @by_name {
     invariant every part in parts { part.newest == @newest }
+    invariant every at, part in parts {
+      every other: Text {
+        part.by_name.get(other)
+          == if not _rest.has(other) and @by_name.has(other) and choose(other) == at {
+            @by_name.get(other)
+          } else {
+            none
+          }
+      }
+    }
 
     parts[choose(name)].by_name[name] = numbers
   }

@@ -30,8 +30,19 @@ Offsets is Bytes {
 
 fn path_of(folder: Path, index: Size) -> Path { "{folder}/run-{index.zero_pad(6)}" }
 
+// Saved runs depend on this, so changing it changes the format.
 fn bucket_of(person: Str, bucket_count: Size) -> Size {
   Size(Int(crc.crc32c(0, person)) % bucket_count)
+}
+
+fn buckets_of(inboxes: Lists) -> List<Lists> {
+  // The bucket that a reader looks in has just the pointers that were written for them.
+  claim result.size > 0 and every person: Text, number: Size {
+    result[bucket_of(person, result.size)].holds(person, number) == inboxes.holds(person, number)
+  }
+
+  count = Size(inboxes.pointer_count() / pointers_per_bucket + 1)
+  inboxes.split(count, person => bucket_of(person, count))
 }
 
 fn append<T: Bytes<bytes.Anywhere>>(edit body: List<u8>, value: T, seal: Seal) -> Size {
@@ -41,9 +52,7 @@ fn append<T: Bytes<bytes.Anywhere>>(edit body: List<u8>, value: T, seal: Seal) -
 }
 
 pub fn save(folder: Path, full: FullRun) {
-  bucket_count = Size(full.run.inboxes.pointer_count() / pointers_per_bucket + 1)
-  buckets = full.run.inboxes.split(bucket_count, person => bucket_of(person, bucket_count))
-
+  buckets = buckets_of(full.run.inboxes)
   var body = List<u8>(), start = List<u8>()
   offsets_at = append(edit body, Offsets { places: full.places }, full.seal)
   logs_at = append(edit body, full.run.logs, full.seal)

@@ -111,6 +111,12 @@ pub fn rebuild(folder: Path) -> Size {
 pub fn Writer.room(self) -> read Mailroom { @store.room() }
 
 pub fn Writer.apply(edit self, change: Change) {
+  // The journal gets just the changes that the index does, or it would replay to something else.
+  claim if fails { Turn.add never called }
+  claim if succeeds { Turn.add.calls.size == 1 and Index.apply.calls.size == 1 }
+  claim before Turn.add(_, added) { added == change }
+  claim before Index.apply(_, applied, entry) { applied == change and last Turn.add returned entry }
+
   if @room().refusal(change) is some(refusal) { fail refusal }
   @store.index.apply(change, @turn.add(change))
 }
