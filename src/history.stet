@@ -136,7 +136,6 @@ proof fn receipt_is_settled(changes: [Change], later: [Change], person: Str, num
 
   if later.size > 0 {
     receipt_is_settled(changes, all_but_last(later), person, number)
-    prove all_but_last(changes + later) == changes + all_but_last(later)
   }
 }
 
@@ -149,13 +148,6 @@ pub proof fn only_my_mail_counts(changes: [Change], change: Change, person: Str,
   claim unread_count(changes + [change], person) == unread_count(changes, person)
 
   the_past_is_settled(changes, [change], person, after, sent_count(changes))
-  the_past_is_settled(
-    changes,
-    [change],
-    person,
-    saved_position(changes, person),
-    sent_count(changes),
-  )
 }
 
 // A position stays good, whatever happens before it's used: if it left off just after `seen` when

@@ -108,6 +108,8 @@ pub fn Index.resume(folder: Path, run_size: RunSize, take state: State) -> Index
 pub fn Index.apply(edit self, change: Change, entry: Entry) {
   claim fails == ((old @state.room).refusal(change) is not none)
   claim if fails { identical(self, old self) }
+
+  // Whatever the change, and whether or not it fills a run, a right index stays right.
   claim every past: Past {
     if succeeds and (old self).follows(past) {
       if @unsaved.get(old @state.seals.size) is some(filled) {
@@ -131,6 +133,7 @@ fn Index.record(edit self, change: Change, place: Place) {
   if change is :send(_) { @state.places.push(place) }
 }
 
+// `Mailroom.apply`, with its claims put in terms of the history.
 fn advance(edit room: Mailroom, change: Change) {
   claim every past: Past {
     if succeeds and room_follows(old room, past.changes) {
@@ -138,6 +141,7 @@ fn advance(edit room: Mailroom, change: Change) {
     }
   }
 
+  // The open run grows to cover the new message, if there is one.
   claim every past: Past, after: Size {
     if succeeds
         and room_follows(old room, past.changes)
@@ -153,6 +157,7 @@ fn advance(edit room: Mailroom, change: Change) {
     }
   }
 
+  // A full run covers what it did before.
   claim every past: Past, run: Run, after: Size, through: Size {
     if succeeds
         and room_follows(old room, past.changes)
@@ -228,12 +233,6 @@ pub fn Index.page(self, person: Str, position: Size?, limit: Limit) -> Page {
 
   stays = @state.room.roster.stays_of(person)
   var waiting = List<Size>(), index = after / @run_size
-  prove every past: Past {
-    if @follows(past) { @read_so_far(past, person, after, index).is_empty() }
-  } by {
-    reading_starts(self, past, person, after)
-  }
-
   while index <= @state.seals.size and waiting.size <= limit {
     invariant every past: Past {
       if @follows(past) and files_hold(past) { waiting == @read_so_far(past, person, after, index) }

@@ -182,9 +182,5 @@ fn Mailroom.send(edit self, groups: [Text]) {
   }
 
   @roster.count_message()
-  for group in groups {
-    invariant @open_run.inboxes.newest <= @roster.latest and @open_run.logs.newest <= @roster.latest
-
-    @open_run.deliver(@roster, group)
-  }
+  for group in groups { @open_run.deliver(@roster, group) }
 }

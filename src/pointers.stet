@@ -105,7 +105,6 @@ pub fn Lists.split(self, count: Size, choose: fn(Str) -> Size) -> List<Lists> {
 
   var parts = List.filled(count, Lists { newest: @newest })
   for name, numbers in @by_name {
-    invariant every part in parts { part.newest == @newest }
     invariant every at, part in parts {
       every other: Text {
         part.by_name.get(other)

@@ -43,6 +43,8 @@ proof fn one_more_run(
 
   from = reader.reached(after, index)
   through = reader.reached(after, index + 1)
+
+  // The run covers its own stretch of messages, so it gave just the person's ones in that.
   prove every number: Size {
     numbers.has(number)
       == (from < number <= through and history.receives(past.changes, person, number))
