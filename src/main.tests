@@ -261,3 +261,27 @@ test "of two inits at once, one succeeds" with scenarios {
     () => check_concurrent("ship init", "ship init --threshold 1"),
   )
 }
+
+const oldest_sample = embed "samples/format-1/"
+
+// Its first change gives the head a fingerprint, and replaces the whole index.
+fn with_old_ship(scene: fn()) {
+  scenarios.run(main, autostart: false, () => {
+    for (name, contents) in oldest_sample { scenarios.write_file("ship/{name}", contents) }
+    scene()
+  })
+}
+
+const old_views: List<Text> = ["ship inbox p2 --after 118", "ship unread p31"]
+
+test "whatever fails, an earlier build's store stays whole through its first change"
+    with scenarios {
+  command = each("ship send deck new", "ship rebuild")
+  with_old_ship(() => check_all_or_nothing(command, reads: old_views, ignored_files: [
+    "ship/checkpoint", "ship/run-000000",
+  ]))
+}
+
+test "an earlier build's store can be read during its first change" with scenarios {
+  with_old_ship(() => check_concurrent("ship send deck new", old_views[0], reads: old_views))
+}
