@@ -9,6 +9,10 @@ SPEC.md is a short brief. These are the choices that its owner may want to chang
   are read. There's no flag on each message, and looking at a page marks nothing.
 - **Does someone who has left keep their old messages?** Yes: they were sent while that person
   belonged. Nothing is ever deleted.
+- **Should a head that's put back to an older one always be reported?** Today it is only if the
+  checkpoint is newer. Otherwise it looks just like a crash before a commit: the store reads as it
+  did at that head, and the next change writes over the later ones. Telling the two apart would
+  take a second record of each commit, and so another sync.
 
 ## Rules that must always hold
 1. I see every message that was sent to one of my groups while I belonged to it, and no other.
@@ -20,7 +24,7 @@ SPEC.md is a short brief. These are the choices that its owner may want to chang
    unread count is the number of my messages after my saved position.
 6. A change that was acknowledged survives a crash or a power cut, and any other is made completely
    or not at all.
-7. A damaged file is reported. It never shows me a wrong inbox.
+7. A damaged file, or one from another store or copy, is reported. It never shows me a wrong inbox.
 
 ## Other rules
 - Only `join` brings in a new person or group. Any other command refuses a name that it doesn't know.
@@ -34,4 +38,6 @@ SPEC.md is a short brief. These are the choices that its owner may want to chang
 - Sending the same text again makes a new message, so look at an inbox before you retry after exit
   code 4 or a crash.
 - If a change is stored but the index can't be saved, the command warns and exits with 0.
+- A checkpoint that's ahead of the head is reported as a damaged journal, since changes may have been
+  lost. `rebuild` accepts the loss.
 - `init` needs a folder that's new, or has nothing but hidden files.

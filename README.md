@@ -55,38 +55,70 @@ a failing disk. None of those makes a change. After 4, a change may have been ma
 | File | What it holds |
 |-|-|
 | `journal` | Every change, with the only copy of each message. It only grows. |
-| `head` | How much of the journal counts. Saving it commits a change. |
+| `head` | How much of the journal counts, with a fingerprint of that part. Saving it commits a change. |
 | `run-NNNNNN` | The inbox pointers and group logs for one stretch of messages. It never changes. |
 | `checkpoint` | Memberships past and present, saved positions, and the run that's still filling. |
 
 Everything has a checksum. `rebuild` replaces a damaged run or checkpoint, but a damaged journal or
 head needs a backup. A switch of method moves nothing: it only decides where later pointers go.
 
-With 2,000 crew and a million messages (test/voyage.py), the store takes 110 MB, and a send or a
+The files are also tied to each other, so one from another store, or from a copy that has gone its
+own way, counts as damaged. The checkpoint and the changes after it have to add up to the head's
+fingerprint, the checkpoint has each run's seal, and the index has each message's checksum. These
+catch accidents, and not forgery. After you restore a journal and its head, run `rebuild`.
+
+A store from before there were fingerprints still opens. Its index isn't trusted, so each command
+replays the whole journal (0.4 s for a million messages) until the first change or `rebuild`
+replaces the index. After that, the older program can't open it, and calls it damaged.
+
+With 2,000 crew and a million messages (test/voyage.py), the store takes 115 MB, and a send or a
 page takes under 10 ms. Counting unread messages visits their pointers, so a page takes 30 ms for
-someone with 260,000 unread. A batch and a rebuild keep their work in memory, which is 120 MB for
+someone with 260,000 unread. A batch and a rebuild keep their work in memory, which is 130 MB for
 that rebuild.
 
 ## What's proved
-These are about the engine in memory, and one run at a time.
-- A message reaches just the people who are then in one of its groups, and no later change alters
-  who it reaches.
-- A run's inbox lists just the messages that reach that person, each once and in order.
+src/history.stet says what each person should see, from nothing but the list of changes. An empty
+index agrees with it, and so does the index after each change, for any size of run. For such an
+index, across any number of runs:
+- A page has the first messages after its starting position that went to the person's groups while
+  they belonged: each once, in order, and no others. It says whether there are more.
+- The rest of the inbox is just what lies after the page's position, whatever changes are made
+  before that position is used.
+- The unread count is the number of the person's messages after the furthest position they marked.
+- No join, leave or new threshold, and so no switch of method, changes an inbox or an unread count.
+- Finding a page or a count is refused only for an unknown person or a position that hasn't come
+  yet.
+
+**These proofs stop at the files.** They're about messages' numbers and not their text. They take on
+trust that a run's file gives back the run that was closed, and that opening a store loads the
+checkpoint that was saved and replays the changes that followed it.
+
+In memory, it's also proved that:
 - A message is put in the inboxes of its groups that are no larger than the threshold, in the logs
-  of the others, and nowhere else.
-- Joining, leaving and setting the threshold change no inbox and nobody's saved position.
-- Of the messages that a page is cut from, each is on the page or beyond its position, never both.
+  of the others, and nowhere else. The threshold stays until it's set again.
 - A change is refused only for an unknown name or a position that hasn't come yet, and then it
   changes nothing.
+- When a run is dealt into buckets, the one that a person's name leads to has just their pointers
+  under that name.
 
-It's also proved that a commit writes and syncs the journal before it saves the head, and that a
-change or a batch only gets its receipt after a commit has succeeded.
+And of the order of writing:
+- A writer gives the journal and the index the same changes, and never a refused one.
+- A commit writes and syncs the journal before it saves the head, and a change or a batch only gets
+  its receipt after a commit has succeeded. No save skips its syncs.
+- Opening the journal syncs a folder after it has read the head. That this keeps what a reader has
+  seen through a power cut is only tested.
+- The index is saved with its checkpoint last, and with no checkpoint if saving a run failed.
+
+## What's checked at run time
+Checksums, seals and the fingerprint are checked on whatever a command reads. So damage to an old
+message shows when a page has it, or at a `rebuild`. A head that has been put back to an older one
+is only noticed if the checkpoint is newer than it (see NOTES.md).
 
 ## What's only tested
-- Joining runs into pages and unread counts, fetching the right text, and saving and loading the
-  files. These are compared with a plain model, on generated histories and on the million messages.
+- Saving and loading the files, replaying the journal and fetching the right text. These are
+  compared with a plain model, on generated histories and on the million messages.
+- That stores which earlier builds wrote still read the same. src/samples has one for each format.
 - That a change is all or nothing under kills, power cuts and failing disks, and that commands can
   run at once.
-- That a changed byte or a cut in any file is reported, or else does no harm. Checksums are checked
-  at run time, on whatever a command reads.
-- Reading the command line and batches, and what's printed.
+- That a changed byte, a cut, or a mix of two copies' files is reported, or else does no harm.
+- Reading the command line and batches, the defaults, and what's printed.
