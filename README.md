@@ -86,8 +86,8 @@ index, across any number of runs:
   before that position is used.
 - The unread count is the number of the person's messages after the furthest position they marked.
 - No join, leave or new threshold, and so no switch of method, changes an inbox or an unread count.
-- Finding a page or a count is refused only for an unknown person or a position that hasn't come
-  yet.
+- Finding a page or a count is refused only for someone who has never joined a group, or a position
+  that hasn't come yet.
 
 **These proofs stop at the files.** They're about messages' numbers and not their text. They take on
 trust that a run's file gives back the run that was closed, and that opening a store loads the

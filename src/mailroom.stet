@@ -113,6 +113,11 @@ pub fn Mailroom.apply(edit self, change: Change) {
 
   claim every person, position in @positions { (old @positions).has(person) or position == 0 }
 
+  // Whoever joins is known from then on, so their inbox is never refused.
+  claim if change is :join(_, people) {
+    every person in people { @positions.has(person) }
+  }
+
   if @refusal(change) is some(refusal) { fail refusal }
   match change {
     :join(group, people) => @join(group, people)
@@ -145,6 +150,7 @@ fn Mailroom.join(edit self, group: Str, people: [Text]) {
   for at, person in people {
     invariant @roster.has_same_past(old @roster)
     invariant every p, position in old @positions { @positions.get(p) == position }
+    invariant every joined in people[..at] { @positions.has(joined) }
     invariant every p, position in @positions { position == ((old @positions).get(p) else 0) }
     invariant every g: Text, p: Text {
       @roster.is_member(g, p)
