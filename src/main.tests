@@ -197,6 +197,29 @@ test "another copy's journal doesn't lend its messages to this store's index" wi
   })
 }
 
+test "a head from a backup or from a new store loses none of the journal's messages"
+    with scenarios {
+  with_ship(() => {
+    expect run_command("other init --threshold 2 --run-size 2").exit_code == 0
+    _ = crew("join deck ann")
+    if each(true, false) { copy_files("ship", "other", ["head"]) }
+    _ = crew("send deck one")
+
+    copy_files("other", "ship", ["head"])
+    for command in ["inbox ann", "unread ann", "groups", "join deck bo"] {
+      expect_failure(
+        command,
+        3,
+        "ship/head is older than the journal: the rebuild command brings it up to date",
+      )
+    }
+
+    expect crew("rebuild") == "indexed 1 message\n"
+    expect crew("send deck two") == "sent 2\n"
+    expect crew("inbox ann") == "1 deck one\n2 deck two\nposition 2, 2 unread, end\n"
+  })
+}
+
 // One run is full, and the next message fills another. Ann gets pointers and reads a log.
 fn with_busy_ship(scene: fn()) {
   with_ship(() => {
