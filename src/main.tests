@@ -197,6 +197,17 @@ test "another copy's journal doesn't lend its messages to this store's index" wi
   })
 }
 
+test "a change isn't made on another copy's journal" with scenarios {
+  with_parted_copies(() => {
+    copy_files("ship", "backup", ["journal"])
+    copy_files("copy", "ship", ["journal"])
+    expect_failure("send deck three", 3, "ship/journal is damaged: restore the store from a backup")
+
+    copy_files("backup", "ship", ["journal"])
+    expect crew("inbox ann") == "1 deck one\nposition 1, 1 unread, end\n"
+  })
+}
+
 test "a head from a backup or from a new store loses none of the journal's messages"
     with scenarios {
   with_ship(() => {
