@@ -226,3 +226,51 @@ test "any mix of two copies' files is reported, or reads as the store that its h
     expect seen == expected
   }
 }
+
+// Checks that the store can't be read, or else that it has these inboxes.
+fn expect_reported_or(expected: [Reading]) {
+  seen = whole_inboxes() catch _ { return }
+  expect seen == expected
+}
+
+test "whatever is put beside a journal, no command hides its changes, loses them or spoils it" (
+  shared_steps: Steps,
+  step_pairs: StepPairs,
+  run_size: Few,
+) {
+  own_steps = shared_steps + step_pairs.map(pair => pair.0) + [Step.send(:deck)]
+  parted_steps = shared_steps + step_pairs.map(pair => pair.1) + [Step.send(:mess)]
+
+  // An earlier state of this store, or a copy that has gone its own way, as far or further.
+  other_steps = each(shared_steps, parted_steps, parted_steps + [Step.threshold(1)])
+  other = files_after(other_steps, run_size)
+  own = files_after(own_steps, run_size)
+  expected = whole_inboxes()
+
+  for (head_from, index_from) in [(other, own), (own, other), (other, other)] {
+    io.remove_tree("ship")
+    io.make_folders("ship")
+    for name, contents in index_from { Fs.files["ship/{name}"] = contents }
+    Fs.files["ship/head"] = head_from["head"]
+    Fs.files["ship/journal"] = own["journal"]
+    expect_reported_or(expected)
+
+    // A change that's accepted leaves a sound store, with everything that the journal had.
+    is_accepted = {
+      commit([:set_threshold(2)])
+      true
+    } catch _ {
+      false
+    }
+
+    _ = rebuild("ship") catch _ {
+      expect not is_accepted and io.read("ship/journal") == own["journal"]
+
+      // Only a head that this journal never had is beyond mending.
+      expect head_from["head"] != own["head"] and other_steps != shared_steps
+      continue
+    }
+
+    expect whole_inboxes() == expected
+  }
+}
