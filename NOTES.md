@@ -9,10 +9,11 @@ SPEC.md is a short brief. These are the choices that its owner may want to chang
   are read. There's no flag on each message, and looking at a page marks nothing.
 - **Does someone who has left keep their old messages?** Yes: they were sent while that person
   belonged. Nothing is ever deleted.
-- **Should a head that's put back to an older one always be reported?** Today it is only if the
-  checkpoint is newer. Otherwise it looks just like a crash before a commit: the store reads as it
-  did at that head, and the next change writes over the later ones. Telling the two apart would
-  take a second record of each commit, and so another sync.
+- **Should an older head be reported even if the journal has no end mark?** It has none after a
+  change that was interrupted, or in an earlier build's store, until the next change. An older head
+  that's put back just then looks like a crash before a commit, unless the checkpoint is newer: the
+  store reads as it did at that head, and the next change writes over the later ones. Keeping every
+  commit's mark would close this for new changes, but earlier builds couldn't read the journal.
 
 ## Rules that must always hold
 1. I see every message that was sent to one of my groups while I belonged to it, and no other.
@@ -38,6 +39,7 @@ SPEC.md is a short brief. These are the choices that its owner may want to chang
 - Sending the same text again makes a new message, so look at an inbox before you retry after exit
   code 4 or a crash.
 - If a change is stored but the index can't be saved, the command warns and exits with 0.
-- A checkpoint that's ahead of the head is reported as a damaged journal, since changes may have been
-  lost. `rebuild` accepts the loss.
+- A checkpoint that's ahead of both the head and any end mark is reported as a damaged journal, since
+  changes may have been lost. `rebuild` accepts the loss.
+- `rebuild` gives a journal an end mark if it has none, unless there may be messages beyond the head.
 - `init` needs a folder that's new, or has nothing but hidden files.

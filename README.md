@@ -42,7 +42,7 @@ $ crew ship unread ann
 | `threshold N` | Sets the size of the largest small group. |
 | `groups [PERSON]` | Lists groups, with their sizes and methods. |
 | `batch` | Reads `join`, `leave`, `send`, `mark` and `threshold` lines, and makes all of them or none. A message's text is the rest of its line. |
-| `rebuild` | Checks the whole journal, and makes the index again from it. |
+| `rebuild` | Checks the whole journal, and makes the index again from it. It also brings an older head up to date. |
 
 A name has no spaces, commas or control characters. A page keeps each message on one line, with the
 escapes `\\`, `\n`, `\t` and `\u{1b}`. Commands can run at the same time: writers take turns, and
@@ -54,7 +54,7 @@ a failing disk. None of those makes a change. After 4, a change may have been ma
 ## The files
 | File | What it holds |
 |-|-|
-| `journal` | Every change, with the only copy of each message. It only grows. |
+| `journal` | Every change, with the only copy of each message, and then a mark that says which head it goes with. |
 | `head` | How much of the journal counts, with a fingerprint of that part. Saving it commits a change. |
 | `run-NNNNNN` | The inbox pointers and group logs for one stretch of messages. It never changes. |
 | `checkpoint` | Memberships past and present, saved positions, and the run that's still filling. |
@@ -64,8 +64,9 @@ head needs a backup. A switch of method moves nothing: it only decides where lat
 
 The files are also tied to each other, so one from another store, or from a copy that has gone its
 own way, counts as damaged. The checkpoint and the changes after it have to add up to the head's
-fingerprint, the checkpoint has each run's seal, and the index has each message's checksum. These
-catch accidents, and not forgery. After you restore a journal and its head, run `rebuild`.
+fingerprint, the journal's end mark has to match the head, the checkpoint has each run's seal, and
+the index has each message's checksum. These catch accidents, and not forgery. To back up a store
+that's in use, copy its head and then its journal. After you restore those two, run `rebuild`.
 
 A store from before there were fingerprints still opens. Its index isn't trusted, so each command
 replays the whole journal (0.4 s for a million messages) until the first change or `rebuild`
@@ -103,16 +104,20 @@ In memory, it's also proved that:
 
 And of the order of writing:
 - A writer gives the journal and the index the same changes, and never a refused one.
-- A commit writes and syncs the journal before it saves the head, and a change or a batch only gets
-  its receipt after a commit has succeeded. No save skips its syncs.
+- A commit writes and syncs the journal before it saves the head, and only then marks the journal's
+  end. A change or a batch only gets its receipt after a commit has succeeded. No save skips its
+  syncs.
 - Opening the journal syncs a folder after it has read the head. That this keeps what a reader has
   seen through a power cut is only tested.
 - The index is saved with its checkpoint last, and with no checkpoint if saving a run failed.
 
 ## What's checked at run time
 Checksums, seals and the fingerprint are checked on whatever a command reads. So damage to an old
-message shows when a page has it, or at a `rebuild`. A head that has been put back to an older one
-is only noticed if the checkpoint is newer than it (see NOTES.md).
+message shows when a page has it, or at a `rebuild`.
+
+Every command compares the head with the journal's end mark. There's no mark after a change that was
+interrupted, or in an earlier build's store, until the next change. In that time, an older head is
+only noticed if the checkpoint is newer than it (see NOTES.md).
 
 ## What's only tested
 - Saving and loading the files, replaying the journal and fetching the right text. These are
@@ -120,5 +125,6 @@ is only noticed if the checkpoint is newer than it (see NOTES.md).
 - That stores which earlier builds wrote still read the same. src/samples has one for each format.
 - That a change is all or nothing under kills, power cuts and failing disks, and that commands can
   run at once.
-- That a changed byte, a cut, or a mix of two copies' files is reported, or else does no harm.
+- That a changed byte, a cut, an older head or a mix of two copies' files is reported, or else does
+  no harm.
 - Reading the command line and batches, the defaults, and what's printed.

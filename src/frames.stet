@@ -1,4 +1,4 @@
-// Everything in the store's files is in a frame: the size of a value's bytes in 8 bytes, a CRC-32C
+// Every value in the store's files is in a frame: the size of a value's bytes in 8 bytes, a CRC-32C
 // of that size and those bytes in 4, and then the bytes. The numbers are little-endian.
 //
 // The CRC starts from a seal, which isn't stored. So a frame only reads back for someone who

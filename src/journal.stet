@@ -1,6 +1,9 @@
 // The journal has every change that was ever made, and the only copy of each message. It only
 // grows. A second file, the head, says how much of it counts, so saving the head is what commits a
 // change. What lies beyond that was never acknowledged, and a bad frame before it is damage.
+//
+// Once the head is saved, the journal gets an end mark, which the next commit writes over. It says
+// which head the journal goes with, so that an older one isn't taken for a crash before a commit.
 import bytes { Bytes }
 import io
 import xxh
@@ -46,8 +49,11 @@ fn Head.at(end: Prefix, settings: Settings) -> Head {
 
 pub type FolderProblem = no_store | not_empty
 
-// Saving the head failed, perhaps after it had taken effect.
+// Saving the head or the end mark failed, perhaps after the change had taken effect.
 pub data Unconfirmed { cause: io.Error }
+
+// The journal has the changes that the head committed, and later ones that `latest` did.
+pub data OldHead { path: Text, latest: Head }
 
 pub fn create(folder: Path, settings: Settings) {
   io.make_folders(folder)
@@ -80,6 +86,67 @@ fn save_head(folder: Path, head: Head) {
   frames.save("{folder}/head", head) catch cause { fail Unconfirmed { cause } }
 }
 
+const end_mark_size = 17
+
+// The fingerprint, a hash that ties it to this place, and a byte that no text can end with.
+fn end_mark(end: Prefix) -> List<u8> {
+  hash = xxh.xxh64(u64(end.size).le_bytes(), seed: end.fingerprint)
+  concat([end.fingerprint.le_bytes(), hash.le_bytes(), [0xff]])
+}
+
+// There's none while a commit is under way, after one that was interrupted, or in an earlier
+// build's journal.
+fn read_end_mark(file: io.File) -> Prefix? {
+  size = try Size.of(file.size() - end_mark_size)
+  found = try file.read_exact(size, end_mark_size)
+  end = Prefix { size, fingerprint: found.le64(0) else panic("the whole mark was read") }
+  if found == end_mark(end) { end } else { none }
+}
+
+// Returns `first_read`, or a head that has replaced it. Fails if the way that the journal ends
+// shows that it doesn't go with that head.
+fn checked_head(folder: Path, file: io.File, first_read: Head) -> Head {
+  var head = first_read
+  loop {
+    if file.size() < head.journal_size { fail Damaged { path: file.name } }
+    marked = read_end_mark(file) else return head
+    latest = Head.at(marked, head.settings)
+    if latest == head { return head }
+
+    // For a reader, it may just be that a writer has saved another head meanwhile.
+    current = read_head(folder)
+    if current == head {
+      verify_both(folder, head, latest)
+      fail OldHead { path: Damaged.at("{folder}/head").path, latest }
+    }
+
+    head = current
+  }
+}
+
+// A journal that doesn't add up to one head and then to the other is another store's or copy's.
+fn verify_both(folder: Path, earlier: Head, later: Head) {
+  start = Journal { file: io.open("{folder}/journal"), head: earlier }.verify()
+  _ = Journal { file: io.open("{folder}/journal"), head: later }.replay(start, (_, _) => {})
+}
+
+// Replaces a head that's older than the journal with the one that the journal was marked for.
+pub fn mend_head(folder: Path) {
+  claim before io.save(_, _, _) { io.Appender.sync returned _ }
+
+  var appender = lock(folder)
+  _ = checked_head(folder, appender.file, read_head(folder)) catch OldHead(old_head) {
+    appender.sync()  // The journal may only just have been copied here.
+    save_head(folder, old_head.latest)
+  }
+}
+
+// Waits for other writers, and keeps them out until the result is dropped.
+fn lock(folder: Path) -> io.Appender {
+  _ = read_head(folder)  // Opening the journal would create one in a folder that isn't a store.
+  io.open_appender("{folder}/journal")
+}
+
 // The committed part of the journal, as it was at one moment. That part never changes, so reading
 // it takes no lock.
 pub type Journal { file: io.File, pub readonly head: Head }
@@ -90,11 +157,10 @@ pub fn Journal.open(folder: Path) -> Journal {
   claim if succeeds { io.sync_parent returned _ }
   claim before read_head(_) { io.sync_parent never called }
 
-  head = read_head(folder)
-  io.sync_parent("{folder}/head")
-
+  first_read = read_head(folder)
   file = io.open("{folder}/journal")
-  if file.size() < head.journal_size { fail Damaged { path: file.name } }
+  head = checked_head(folder, file, first_read)
+  io.sync_parent("{folder}/head")
   Journal { file, head }
 }
 
@@ -148,10 +214,11 @@ pub type Turn {
 }
 
 pub fn Turn.wait_for(folder: Path) -> Turn {
-  _ = read_head(folder)  // Opening the journal would create one in a folder that isn't a store.
-  appender = io.open_appender("{folder}/journal")
-  head = read_head(folder)
-  if appender.size < head.journal_size { fail Damaged { path: appender.file.name } }
+  // A commit cuts off what lies beyond the head, so it has to be this journal's latest.
+  claim if succeeds { checked_head returned result.head }
+
+  appender = lock(folder)
+  head = checked_head(folder, appender.file, read_head(folder))
   end = if head.fingerprint is some(fingerprint) {
     Prefix { size: head.journal_size, fingerprint }
   } else {
@@ -159,6 +226,12 @@ pub fn Turn.wait_for(folder: Path) -> Turn {
   }
 
   Turn { folder, appender, head, end }
+}
+
+// Whether the end mark is missing or torn, and a commit could add one without cutting off a
+// message.
+pub fn Turn.lacks_end_mark(self) -> Bool {
+  @appender.size - @head.journal_size <= end_mark_size and read_end_mark(@appender.file) is none
 }
 
 // Keeps a change for the next commit, and returns the entry that it will have.
@@ -171,9 +244,12 @@ pub fn Turn.add(edit self, change: Change) -> Entry {
 // Makes all of the pending changes count, durably, or none of them.
 pub fn Turn.commit(edit self) {
   // The head never points at bytes that aren't on the disk.
-  claim before io.save(_, _, _) { io.Appender.sync returned _ }
-  claim before io.Appender.add(_, _) { io.Appender.sync never called }
-  claim if succeeds { io.Appender.add returned _ and io.save returned _ }
+  claim before io.save(_, _, _) { io.Appender.add returned _ and io.Appender.sync returned _ }
+  claim before io.Appender.add(_, _) { io.Appender.sync never called or io.save returned _ }
+
+  // The mark never vouches for a change that a crash could still undo.
+  claim before Turn.mark_end(_) { io.save returned _ }
+  claim if succeeds { Turn.mark_end returned _ }
 
   @appender.cut_to(@head.journal_size)
   @appender.add(@pending)
@@ -183,4 +259,12 @@ pub fn Turn.commit(edit self) {
   save_head(@folder, head)
   @head = head
   @pending.clear()
+  @mark_end() catch cause { fail Unconfirmed { cause } }
+}
+
+fn Turn.mark_end(edit self) {
+  claim if succeeds { io.Appender.add returned _ and io.Appender.sync returned _ }
+
+  @appender.add(end_mark(@end))
+  @appender.sync()
 }

@@ -40,6 +40,34 @@ test "what lies beyond the head is ignored, and then written over" {
   expect replayed() == [notice("one"), notice("two")]
 }
 
+test "a journal that's a change behind its head is reported, though its mark makes it long enough" {
+  create_ship()
+  _ = commit(["one"])
+  older = io.read("ship/journal")
+  var turn = Turn.wait_for("ship")
+  _ = turn.add(:set_threshold(1))
+  turn.commit()
+  _ = take turn
+
+  io.save("ship/journal", older)
+  expect older.size >= read_head("ship").journal_size
+  expect commit(["two"]) fails Damaged { path: "ship/journal" }
+}
+
+test "a reader whose head has just been replaced, by a commit or by mending, goes on with the new one" {
+  create_ship()
+  _ = commit(["one"])
+  head = read_head("ship")
+  _ = commit(["two"])
+  latest = read_head("ship")
+  if each(false, true) {
+    save_head("ship", head)
+    mend_head("ship")
+  }
+
+  expect checked_head("ship", io.open("ship/journal"), head) == latest
+}
+
 test "a committed change that's damaged or cut off isn't taken for a torn write" {
   create_ship()
   _ = commit(["one"])

@@ -139,6 +139,7 @@ fn main() -> u8 {
         stop(:refused, "there's no store in {options.folder.text()}")
       journal.FolderProblem(:not_empty) => stop(:refused, "{options.folder.text()} isn't empty")
       frames.Damaged(damage) => stop(:store_failed, report.damage(damage))
+      journal.OldHead(head) => stop(:store_failed, report.old_head(head))
       io.Error(failure) => stop(:store_failed, failure.unquoted())
       journal.Unconfirmed(failure) =>
         stop(:unconfirmed, "the change may or may not be stored: {failure.cause.unquoted()}")

@@ -268,6 +268,25 @@ test "whatever fails, a change is made completely or not at all" with scenarios 
 // A command succeeds without these, and leaves them to the next one.
 const index_files: List<Text> = ["ship/checkpoint", "ship/run-000001", "ship/run-000002"]
 
+fn with_older_head(scene: fn()) {
+  with_ship(() => {
+    _ = crew("join deck ann")
+    copy_files("ship", "backup", ["head"])
+    _ = crew("send deck one")
+    copy_files("backup", "ship", ["head"])
+    scene()
+  })
+}
+
+test "whatever fails, a rebuild that's run again brings an older head up to date" with scenarios {
+  with_older_head(() => check_all_or_nothing("ship rebuild", reads: ["ship inbox ann"]))
+}
+
+test "other commands can run while an older head is brought up to date" with scenarios {
+  other = each("ship rebuild", "ship send deck two", "ship inbox ann")
+  with_older_head(() => check_concurrent("ship rebuild", other, reads: ["ship inbox ann"]))
+}
+
 test "whatever fails, init makes a whole store or can be run again" with scenarios {
   scenarios.run(main, autostart: false, () => check_all_or_nothing("ship init", reads: [
     "ship groups",

@@ -1,5 +1,6 @@
 // What the command prints. Each result is one or more whole lines.
 import ./frames { Damaged }
+import ./journal { OldHead }
 import ./mailroom { Change, Mailroom, Refusal }
 import ./roster { Roster }
 import ./store { Reading }
@@ -67,6 +68,10 @@ pub fn damage(damaged: Damaged) -> Text {
   }
 
   "{damaged.path} is damaged: {remedy}"
+}
+
+pub fn old_head(head: OldHead) -> Text {
+  "{head.path} is older than the journal: the rebuild command brings it up to date"
 }
 
 pub fn refusal(reason: Refusal) -> Text {

@@ -99,9 +99,13 @@ pub fn Writer.open(folder: Path) -> Writer {
 // Makes the whole index again from the journal, which checks every change in it. Returns the number
 // of messages.
 pub fn rebuild(folder: Path) -> Size {
+  journal.mend_head(folder)
+
   var turn = Turn.wait_for(folder)
   store = Store.from_start(folder, Journal.open(folder))
-  if turn.head.fingerprint is none { turn.commit() }  // No index is used until the head has one.
+
+  // No index is used until the head has a fingerprint.
+  if turn.head.fingerprint is none or turn.lacks_end_mark() { turn.commit() }
 
   writer = Writer { turn, store }
   writer.save_index()

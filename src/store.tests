@@ -120,11 +120,16 @@ test "a head that's older than the checkpoint is reported, and nothing is writte
   commit([:join("deck", ["ann"]), notice("a")])
   older_head = io.read("ship/head")
   commit([notice("b")])
+
+  // Without the journal's end mark, only the checkpoint shows it.
+  committed_size = Journal.open("ship").head.journal_size
+  Fs.files["ship/journal"].truncate(committed_size)
   journal_bytes = io.read("ship/journal")
 
   io.save("ship/head", older_head)
   expect Store.open("ship") fails frames.Damaged { path: "ship/journal" }
   expect commit([notice("c")]) fails frames.Damaged { path: "ship/journal" }
+  expect rebuild("ship") == 1
   expect io.read("ship/journal") == journal_bytes
 }
 
@@ -158,6 +163,7 @@ test "a changed byte or a cut in any file is reported or harmless, and rebuildin
   commit([notice("d")])
   commit([:leave("deck", ["bo"]), notice("e")])
   expected = read_everyone()
+  committed_size = Journal.open("ship").head.journal_size
 
   name = each("head", "journal", "checkpoint", "run-000000", "run-000001")
   sound = io.read("ship/{name}")
@@ -173,6 +179,12 @@ test "a changed byte or a cut in any file is reported or harmless, and rebuildin
 
       expect seen == expected
     }
+  }
+
+  // So far, the journal has only lost a part of its end mark.
+  if name == "journal" {
+    expect rebuild("ship") == 5 and io.read("ship/journal") == sound
+    Fs.files["ship/journal"].truncate(committed_size - 1)
   }
 
   if name == "head" or name == "journal" {
@@ -229,7 +241,7 @@ test "any mix of two copies' files is reported, or reads as the store that its h
 
 // Checks that the store can't be read, or else that it has these inboxes.
 fn expect_reported_or(expected: [Reading]) {
-  seen = whole_inboxes() catch _ { return }
+  seen = whole_inboxes() catch frames.Damaged(_) | journal.OldHead(_) { return }
   expect seen == expected
 }
 
