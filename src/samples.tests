@@ -3,6 +3,7 @@
 import io
 import system { FakeDisk }
 import ./frames { Damaged }
+import ./journal
 import ./mailroom { Message }
 import ./store { Store, Writer }
 
@@ -10,6 +11,7 @@ with Fs, Disk, FileInfo, FileControl = FakeDisk.new()
 
 const format_1 = embed "samples/format-1/"
 const format_2 = embed "samples/format-2/"  // It adds fingerprints, seals and places.
+const format_3 = embed "samples/format-3/"  // It adds the journal's end mark.
 
 fn put_sample(files: [(Str, [u8])]) {
   io.make_folders("ship")
@@ -36,7 +38,12 @@ fn expect_inboxes(latest: Size) {
 }
 
 test "a store that an earlier build wrote can be read, added to and rebuilt" {
-  if each(1, 2) == 1 { put_sample(format_1) } else { put_sample(format_2) }
+  match each(1, 2, 3) {
+    1 => put_sample(format_1)
+    2 => put_sample(format_2)
+    else => put_sample(format_3)
+  }
+
   expect_inboxes(latest: 130)
 
   var writer = Writer.open("ship")
@@ -48,10 +55,20 @@ test "a store that an earlier build wrote can be read, added to and rebuilt" {
   expect_inboxes(latest: 131)
 }
 
-test "the latest sample is read from its index, so it pins the layout of a run" {
-  put_sample(format_2)
+test "the later samples are read from their indexes, so they pin the layout of a run" {
+  if each(2, 3) == 2 { put_sample(format_2) } else { put_sample(format_3) }
   io.save("ship/run-000000", "")
   expect expect_inboxes(latest: 130) fails Damaged { path: "ship/run-000000" }
+}
+
+test "the latest sample's end mark is read, so it pins the layout of that" {
+  put_sample(format_3)
+  journal.create("new", journal.Settings { threshold: 32, run_size: 120 })
+  io.copy_file("new/head", "ship/head")
+  expect expect_inboxes(latest: 130) fails journal.OldHead { .. }
+
+  expect store.rebuild("ship") == 130
+  expect_inboxes(latest: 130)
 }
 
 test "an index with no fingerprint isn't read, and a change or a rebuild replaces it" {
