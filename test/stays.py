@@ -5,10 +5,13 @@ Reading is compared with the processor time that it took to write the same histo
 limit suits any machine.
 """
 import os
+import random
 import resource
 import subprocess
 
 MESSAGES = 100_000
+
+slow = []
 
 
 def crew(*arguments, lines=()):
@@ -28,7 +31,28 @@ def check(store, run_size, lines):
     footer, reading = crew(store, "inbox", "ann")
     print(f"{store}: written in {writing:.2f} s, and read in {reading:.2f} s")
     assert footer == f"position 20, {MESSAGES} unread, more", footer
-    assert reading < 5 * writing, f"{store} is slow to read"
+    if reading > 5 * writing:
+        slow.append(store)
+
+
+def history(rng, group_count, comings_and_goings):
+    """Ann is in every group, but leaves and rejoins one before this share of the messages."""
+    lines = [f"join g{group} ann" for group in range(group_count)]
+    for _ in range(MESSAGES):
+        groups = [f"g{rng.randrange(group_count)}" for _ in range(rng.choice([1, 1, 2]))]
+        if rng.random() < comings_and_goings:
+            lines += [f"leave {groups[0]} ann", f"join {groups[0]} ann"]
+        lines.append(f"send {','.join(groups)} Report")
+    return lines
 
 
 check("shifts", MESSAGES, ["join duty ann", "send duty Report", "leave duty ann"] * MESSAGES)
+
+rng = random.Random(1)
+for run_size in [8192, MESSAGES]:
+    for group_count in [1, 300, 20_000]:
+        for comings_and_goings in [0, 0.5]:
+            store = f"runs-{run_size}-groups-{group_count}-rejoins-{comings_and_goings}"
+            check(store, run_size, history(rng, group_count, comings_and_goings))
+
+assert not slow, f"slow to read: {', '.join(slow)}"
