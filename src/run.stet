@@ -66,18 +66,29 @@ pub fn Run.inbox(self, person: Str, stays: [Stay], after: Size) -> List<Size> {
     result.has(number) == (number > after and @offers(person, stays, number))
   }
 
-  var numbers = copy pointers.between(@inboxes.get(person), after, @inboxes.newest)
-  for at, stay in stays {
-    // So far, it's the inbox of someone who had only the stays before this one.
-    invariant every number: Size {
-      numbers.has(number) == (number > after and @offers(person, stays[..at], number))
-    }
+  own = pointers.between(@inboxes.get(person), after, @inboxes.newest)
+  pointers.merge(own, @logged_during(stays, after))
+}
 
-    logged = pointers.between(@logs.get(stay.group), max(after, stay.after), stay.through)
-    if not logged.is_empty() { numbers = pointers.merge(numbers, logged) }
+// The messages above `after` that the logs got during these stays. Merging by halves copies each
+// one just a few times, however many stays there are.
+fn Run.logged_during(self, stays: [Stay], after: Size) -> List<Size> {
+  decreases stays.size
+  claim is_rising(result)
+  claim every number: Size {
+    result.has(number)
+      == (number > after
+        and any stay in stays { @logs.holds(stay.group, number) and stay.covers(number) })
   }
 
-  numbers
+  match stays {
+    [] => []
+    [stay] => pointers.between(@logs.get(stay.group), max(after, stay.after), stay.through)
+    else => {
+      half = stays.size / 2
+      pointers.merge(@logged_during(stays[..half], after), @logged_during(stays[half..], after))
+    }
+  }
 }
 
 pub spec fn Run.offers(self, person: Str, stays: [Stay], number: Size) -> Bool {
