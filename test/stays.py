@@ -28,9 +28,10 @@ def check(store, run_size, lines):
     """Every message in `lines` has to reach ann, by a log."""
     crew(store, "init", "--threshold", 0, "--run-size", run_size)
     _, writing = crew(store, "batch", lines=lines)
-    footer, reading = crew(store, "inbox", "ann")
+    reads = [crew(store, "inbox", "ann") for _ in range(3)]
+    reading = min(seconds for _, seconds in reads)
     print(f"{store}: written in {writing:.2f} s, and read in {reading:.2f} s")
-    assert footer == f"position 20, {MESSAGES} unread, more", footer
+    assert all(footer == f"position 20, {MESSAGES} unread, more" for footer, _ in reads), reads
     if reading > 5 * writing:
         slow.append(store)
 
@@ -49,7 +50,7 @@ def history(rng, group_count, comings_and_goings):
 check("shifts", MESSAGES, ["join duty ann", "send duty Report", "leave duty ann"] * MESSAGES)
 
 rng = random.Random(1)
-for run_size in [8192, MESSAGES]:
+for run_size in [200, 8192, MESSAGES]:
     for group_count in [1, 300, 20_000]:
         for comings_and_goings in [0, 0.5]:
             store = f"runs-{run_size}-groups-{group_count}-rejoins-{comings_and_goings}"
