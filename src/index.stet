@@ -305,12 +305,14 @@ fn Index.inbox_in(self, index: Size, person: Str, stays: [Stay], after: Size) ->
     }
   }
 
+  // This lets the run pass over the stays that ended before it began.
+  from = max(after, Size(index * @run_size))
   numbers = if index == @state.seals.size {
-    @state.room.open_run.inbox(person, stays, after)
+    @state.room.open_run.inbox(person, stays, from)
   } else if @unsaved.get(index) is some(full) {
-    full.run.inbox(person, stays, after)
+    full.run.inbox(person, stays, from)
   } else {
-    @load_run(index, person).inbox(person, stays, after)
+    @load_run(index, person).inbox(person, stays, from)
   }
 
   prove every past: Past {

@@ -67,7 +67,8 @@ pub fn Run.inbox(self, person: Str, stays: [Stay], after: Size) -> List<Size> {
   }
 
   own = pointers.between(@inboxes.get(person), after, @inboxes.newest)
-  pointers.merge(own, @logged_during(stays, after))
+  overlapping = stays.filter(stay => stay.through > after and stay.after < @logs.newest)
+  pointers.merge(own, @logged_during(overlapping, after))
 }
 
 // The messages above `after` that the logs got during these stays. Merging by halves copies each

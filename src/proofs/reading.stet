@@ -30,7 +30,8 @@ proof fn one_more_run(
   require reader.state.room.roster.has_stays(person, stays)
   require every number: Size {
     numbers.has(number)
-      == (number > after and reader.run_at(past, index).offers(person, stays, number))
+      == (number > max(after, run_start(index, reader.run_size))
+        and reader.run_at(past, index).offers(person, stays, number))
   }
 
   claim reader.read_so_far(past, person, after, index + 1)
