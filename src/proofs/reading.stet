@@ -37,6 +37,7 @@ proof fn one_more_run(
   claim reader.read_so_far(past, person, after, index + 1)
     == reader.read_so_far(past, person, after, index) + numbers
 
+  // The stays are the person's whole past, so they pick out just what reaches that person.
   prove every number: Size {
     reader.run_at(past, index).offers(person, stays, number)
       == reader.run_at(past, index).reaches(reader.state.room.roster, person, number)
