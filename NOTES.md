@@ -14,6 +14,13 @@ SPEC.md is a short brief. These are the choices that its owner may want to chang
   that's put back just then looks like a crash before a commit, unless the checkpoint is newer: the
   store reads as it did at that head, and the next change writes over the later ones. Keeping every
   commit's mark would close this for new changes, but earlier builds couldn't read the journal.
+- **Should there be a way to get past one damaged message?** A send doesn't read the older part of the
+  journal, so it succeeds even if that's damaged. A page with the damaged message fails, and so does
+  `rebuild`. The only remedy is a backup, which loses whatever was sent since. `rebuild` could
+  instead replace the message with a note that it's lost.
+- **Does a rebuild have to fit in little memory?** It holds every pointer until it ends. With a
+  threshold of 2,000, 100,000 messages to 2,000 people take 1.7 GB, so a store that was filled a
+  message at a time can outgrow its machine's means to rebuild it. It could save each run as it fills.
 
 ## Rules that must always hold
 1. I see every message that was sent to one of my groups while I belonged to it, and no other.
@@ -33,6 +40,7 @@ SPEC.md is a short brief. These are the choices that its owner may want to chang
 - A group that has emptied still exists. A message to it gets a number, and reaches nobody.
 - Names are compared exactly, so `Ann` and `ann` are two people. A person and a group may share one.
 - A message's text has to be UTF-8, and not blank. A group that's named twice in a send counts once.
+- In a batch, blanks before a message's text are dropped. A byte-order mark is a mistake in line 1.
 - A page shows all the groups that a message went to, including those that the reader wasn't in.
 - Marking an earlier position than the saved one changes nothing. A position beyond the latest
   message is refused, by `mark` and by `inbox --after`.

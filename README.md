@@ -48,6 +48,9 @@ A name has no spaces, commas or control characters. A page keeps each message on
 escapes `\\`, `\n`, `\t` and `\u{1b}`. Commands can run at the same time: writers take turns, and
 readers wait for nobody.
 
+A script should write `send -- GROUPS TEXT`, or else a text that's just `-h` or `--help` prints the
+help, exits with 0 and isn't sent. A name that starts with a dash needs `--` before it too.
+
 The exit code is 1 if the store refuses, 2 for a mistake in the command, and 3 for a damaged file or
 a failing disk. None of those makes a change. After 4, a change may have been made.
 
@@ -75,7 +78,7 @@ replaces the index. After that, the older program can't open it, and calls it da
 With 2,000 crew and a million messages (test/voyage.py), the store takes 115 MB, and a send or a
 page takes under 10 ms. Counting unread messages visits their pointers, so a page takes 30 ms for
 someone with 260,000 unread. A batch and a rebuild keep their work in memory, which is 130 MB for
-that rebuild.
+that rebuild, and about 9 bytes for each pointer if the threshold is high.
 
 ## What's proved
 src/history.stet says what each person should see, from nothing but the list of changes. An empty
@@ -127,4 +130,5 @@ only noticed if the checkpoint is newer than it (see NOTES.md).
   run at once.
 - That a changed byte, a cut, an older head or a mix of two copies' files is reported, or else does
   no harm.
+- That reading stays quick for someone who's in many groups, or often comes and goes (test/stays.py).
 - Reading the command line and batches, the defaults, and what's printed.

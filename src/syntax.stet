@@ -32,7 +32,7 @@ pub fn message(groups: Str, typed: [u8]) -> Message {
 }
 
 // Reads a line of a batch, or returns none if it's blank. A message's text is the rest of its line,
-// just as it stands.
+// after the blanks that follow its groups.
 pub fn change(line: [u8]) -> Change? {
   text = line.utf8() else fail Mistake.not_utf8
   (verb, rest) = first_word(text)
