@@ -93,7 +93,7 @@ fn write_batch(folder: Path, input: [u8]) -> Text {
   claim journal.Turn.commit.calls.size <= 1
 
   var writer = Writer.open(folder), receipts = ""
-  for index, line in input.lines() {
+  for index, line in syntax.without_byte_order_mark(input).lines() {
     parsed = syntax.change(line) catch mistake {
       fail BadLine { number: index + 1, exit: :misused, message: mistake.message }
     }

@@ -133,6 +133,17 @@ test "a batch acknowledges each line, and one bad line undoes them all" with sce
   })
 }
 
+test "a batch ignores one byte-order mark, and only at its very start" with scenarios {
+  with_ship(() => {
+    expect crew("batch", input: "\u{feff}") == ""
+    expect crew("batch", input: "\u{feff}join deck ann") == "deck: 1 member, by inboxes\n"
+
+    mistake = syntax.Mistake.bad_line.message
+    expect_failure("batch", 2, "line 1: {mistake}", input: "\u{feff}\u{feff}send deck a")
+    expect_failure("batch", 2, "line 2: {mistake}", input: "\n\u{feff}send deck a")
+  })
+}
+
 test "damage is reported with its remedy" with scenarios {
   with_busy_ship(() => {
     inbox = crew("inbox ann")

@@ -31,6 +31,9 @@ pub fn message(groups: Str, typed: [u8]) -> Message {
   Message { groups: Set.of(names(groups.split(',').list())).keys(), text }
 }
 
+// Some editors put one at the start of a file.
+pub fn without_byte_order_mark(input: [u8]) -> [u8] { input.strip_prefix("\u{feff}") else input }
+
 // Reads a line of a batch, or returns none if it's blank. A message's text is the rest of its line,
 // after the blanks that follow its groups.
 pub fn change(line: [u8]) -> Change? {
