@@ -70,7 +70,7 @@ fn run(folder: Path, command: Command) -> Text {
     :threshold(members) => write(folder, :set_threshold(members))
     :groups(person) => list_groups(folder, person)
     :batch => write_batch(folder, io.read_stdin())
-    :rebuild => "indexed {Int(store.rebuild(folder)).with_noun("message", "messages")}\n"
+    :rebuild => report.indexed(store.rebuild(folder))
   }
 }
 

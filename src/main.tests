@@ -45,6 +45,18 @@ test "by default a group of 32 is small, and a page has 20 messages" with scenar
   })
 }
 
+test "counts have no thousands commas" with scenarios {
+  scenarios.run(main, autostart: false, () => {
+    _ = crew("init")
+    expect crew("rebuild") == "indexed 0 messages\n"
+    people = List.filled_by(1800, number => "p{number}").join(" ")
+    expect crew("batch", input: "join all {people}") == "all: 1800 members, by log\n"
+
+    _ = crew("batch", input: "send all a\n".repeat(1000))
+    expect crew("rebuild") == "indexed 1000 messages\n"
+  })
+}
+
 test "a change that's refused uses no number" with scenarios {
   with_ship(() => {
     _ = crew("join deck ann")

@@ -16,7 +16,14 @@ pub fn receipt(room: Mailroom, change: Change) -> Text {
 }
 
 fn group_line(roster: Roster, group: Str) -> Text {
-  "{group}: {Int(roster.size_of(group)).with_noun("member", "members")}, by {roster.method(group).name}\n"
+  "{group}: {counted(roster.size_of(group), "member")}, by {roster.method(group).name}\n"
+}
+
+pub fn indexed(message_count: Size) -> Text { "indexed {counted(message_count, "message")}\n" }
+
+// `with_noun` would add thousands commas, which no other number has.
+fn counted(count: Size, noun: Str) -> Text {
+  if count == 1 { "1 {noun}" } else { "{count} {noun}s" }
 }
 
 // Every group, or just those that one person is in, sorted by name.
