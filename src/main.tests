@@ -13,6 +13,9 @@ fn expect_failure(arguments: Str, exit_code: Int, message: Str, input: Str = "")
     == CommandResult { exit_code, stderr: "crew: {message}\n" }
 }
 
+const damaged_journal = "ship/journal is damaged: restore the store from a backup"
+const older_head = "ship/head is older than the journal: the rebuild command brings it up to date"
+
 // A store in which a group of three is large, and a run is full at two messages.
 fn with_ship(scene: fn()) {
   scenarios.run(main, autostart: false, () => {
@@ -165,7 +168,7 @@ test "damage is reported with its remedy" with scenarios {
     expect crew("inbox ann") == inbox
 
     scenarios.write_file("ship/journal", "")
-    expect_failure("send all a", 3, "ship/journal is damaged: restore the store from a backup")
+    expect_failure("send all a", 3, damaged_journal)
   })
 }
 
@@ -214,9 +217,7 @@ test "a run from another copy is reported, though it has the right number" with 
 test "another copy's journal doesn't lend its messages to this store's index" with scenarios {
   with_parted_copies(() => {
     copy_files("copy", "ship", ["journal"])
-    for command in ["inbox ann", "rebuild"] {
-      expect_failure(command, 3, "ship/journal is damaged: restore the store from a backup")
-    }
+    for command in ["inbox ann", "rebuild"] { expect_failure(command, 3, damaged_journal) }
   })
 }
 
@@ -224,7 +225,7 @@ test "a change isn't made on another copy's journal" with scenarios {
   with_parted_copies(() => {
     copy_files("ship", "backup", ["journal"])
     copy_files("copy", "ship", ["journal"])
-    expect_failure("send deck three", 3, "ship/journal is damaged: restore the store from a backup")
+    expect_failure("send deck three", 3, damaged_journal)
 
     copy_files("backup", "ship", ["journal"])
     expect crew("inbox ann") == "1 deck one\nposition 1, 1 unread, end\n"
@@ -241,15 +242,49 @@ test "a head from a backup or from a new store loses none of the journal's messa
 
     copy_files("other", "ship", ["head"])
     for command in ["inbox ann", "unread ann", "groups", "join deck bo"] {
-      expect_failure(
-        command,
-        3,
-        "ship/head is older than the journal: the rebuild command brings it up to date",
-      )
+      expect_failure(command, 3, older_head)
     }
 
     expect crew("rebuild") == "indexed 1 message\n"
     expect crew("send deck two") == "sent 2\n"
+    expect crew("inbox ann") == "1 deck one\n2 deck two\nposition 2, 2 unread, end\n"
+  })
+}
+
+fn fail_to_send(folder: Str) {
+  limit = scenarios.main_host().edit_disk(disk => replace(edit disk.max_file_size, 512))
+  expect run_command("{folder} send deck {"x".repeat(5000)}").exit_code == 3
+  scenarios.main_host().edit_disk(disk => { disk.max_file_size = limit })
+}
+
+test "an older head loses no messages after a failed send" with scenarios {
+  scenarios.run(main, autostart: false, () => {
+    for command in ["init", "join deck ann", "send deck one"] { _ = crew(command) }
+    copy_files("ship", "backup", ["head"])
+    for command in ["send deck two", "send deck three"] { _ = crew(command) }
+    fail_to_send("ship")
+
+    copy_files("backup", "ship", ["head"])
+    for command in ["inbox ann", "send deck four"] { expect_failure(command, 3, older_head) }
+    expect crew("rebuild") == "indexed 3 messages\n"
+    expect crew("inbox ann") == "1 deck one\n2 deck two\n3 deck three\nposition 3, 3 unread, end\n"
+  })
+}
+
+test "a change isn't made on another copy's journal after a failed send there" with scenarios {
+  scenarios.run(main, autostart: false, () => {
+    for command in ["init --run-size 1", "join deck ann", "send deck one"] { _ = crew(command) }
+    copy_files("ship", "copy", ["head", "journal", "checkpoint", "run-000000"])
+    _ = crew("send deck two")
+    expect run_command("copy send deck TWO").exit_code == 0
+    fail_to_send("copy")
+
+    copy_files("ship", "backup", ["journal"])
+    copy_files("copy", "ship", ["journal"])
+    expect_failure("send deck three", 3, damaged_journal)
+    expect scenarios.read_file_bytes("ship/journal") == scenarios.read_file_bytes("copy/journal")
+
+    copy_files("backup", "ship", ["journal"])
     expect crew("inbox ann") == "1 deck one\n2 deck two\nposition 2, 2 unread, end\n"
   })
 }
