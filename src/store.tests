@@ -208,6 +208,10 @@ fn files_after(steps: [Step], run_size: Few) -> Map<Text, List<u8>> {
     commit([change])
   }
 
+  ship_files()
+}
+
+fn ship_files() -> Map<Text, List<u8>> {
   Map.of(io.list_names("ship"), name => (name, io.read("ship/{name}")))
 }
 
@@ -285,4 +289,69 @@ test "whatever is put beside a journal, no command hides its changes, loses them
 
     expect whole_inboxes() == expected
   }
+}
+
+type Fault = one_error | broken_disk | power_cut(seed: u8)
+
+// Tries a batch that changes no inbox, with a fault after this many changes to the disk. Returns
+// whether it was acknowledged all the same.
+fn try_batch(fault: Fault, after: Int) -> Bool {
+  match fault {
+    :one_error => Fs.failing_changes = [after]
+    :broken_disk => Fs.failing_changes = [after, 0, 0, 0]  // So nothing can be cleaned up.
+    :power_cut(_) => Fs.power_loss_after = after
+  }
+
+  is_acknowledged = {
+    commit([:join("bar", ["dee"]), :send(Message { groups: ["bar"], text: "x".repeat(600) })])
+    true
+  } catch io.Error(_) | journal.Unconfirmed(_) {
+    false
+  }
+
+  Fs.failing_changes = []
+  if fault is :power_cut(seed) { Disk.restart(seed) }
+  is_acknowledged
+}
+
+type DiskChanges = Size where it <= 12
+type Faults = List<(Fault, DiskChanges)> where it.size <= 2
+
+test "wherever writes are interrupted, every head but the journal's own is reported" (
+  steps: Steps,
+  earlier_faults: Faults,
+  fault: Fault,
+  run_size: Few,
+) {
+  older = files_after(steps, run_size)
+  parted = files_after(steps + [Step.send(:mess)], run_size)
+  own = files_after(steps + [Step.send(:deck)], run_size)
+  expected = whole_inboxes()
+
+  var after = 0, is_past_the_end = false
+  while not is_past_the_end {
+    put_files(own)
+    for (earlier, at) in earlier_faults { _ = try_batch(earlier, at) }
+    is_past_the_end = try_batch(fault, after)
+    expect whole_inboxes() == expected
+    interrupted = io.read("ship/journal")
+
+    for other in [parted, older] {
+      put_files(other)
+      io.save("ship/journal", interrupted)
+      expect whole_inboxes() fails
+      expect commit([notice("new")]) fails
+      expect io.read("ship/journal") == interrupted and io.read("ship/head") == other["head"]
+    }
+
+    _ = rebuild("ship")
+    expect whole_inboxes() == expected
+    after += 1
+  }
+}
+
+fn put_files(files: Map<Text, List<u8>>) {
+  io.remove_tree("ship")
+  io.make_folders("ship")
+  for name, contents in files { io.save("ship/{name}", contents) }
 }
