@@ -57,7 +57,7 @@ a failing disk. None of those makes a change. After 4, a change may have been ma
 ## The files
 | File | What it holds |
 |-|-|
-| `journal` | Every change, with the only copy of each message, and then a mark that says which head it goes with. |
+| `journal` | Every change, with the only copy of each message, and after each commit a mark that says which head it went with. |
 | `head` | How much of the journal counts, with a fingerprint of that part. Saving it commits a change. |
 | `run-NNNNNN` | The inbox pointers and group logs for one stretch of messages. It never changes. |
 | `checkpoint` | Memberships past and present, saved positions, and the run that's still filling. |
@@ -67,15 +67,15 @@ head needs a backup. A switch of method moves nothing: it only decides where lat
 
 The files are also tied to each other, so one from another store, or from a copy that has gone its
 own way, counts as damaged. The checkpoint and the changes after it have to add up to the head's
-fingerprint, the journal's end mark has to match the head, the checkpoint has each run's seal, and
+fingerprint, the journal's last mark has to match the head, the checkpoint has each run's seal, and
 the index has each message's checksum. These catch accidents, and not forgery. To back up a store
 that's in use, copy its head and then its journal. After you restore those two, run `rebuild`.
 
 A store from before there were fingerprints still opens. Its index isn't trusted, so each command
 replays the whole journal (0.4 s for a million messages) until the first change or `rebuild`
-replaces the index. After that, the older program can't open it, and calls it damaged.
+replaces the index. Earlier builds can't read a journal that this one has added changes to.
 
-With 2,000 crew and a million messages (test/voyage.py), the store takes 115 MB, and a send or a
+With 2,000 crew and a million messages (test/voyage.py), the store takes 131 MB, and a send or a
 page takes under 10 ms. Counting unread messages visits their pointers, so a page takes 30 ms for
 someone with 260,000 unread. A batch and a rebuild keep their work in memory, which is 130 MB for
 that rebuild, and about 9 bytes for each pointer if the threshold is high.
@@ -107,9 +107,9 @@ In memory, it's also proved that:
 
 And of the order of writing:
 - A writer gives the journal and the index the same changes, and never a refused one.
-- A commit writes and syncs the journal before it saves the head, and only then marks the journal's
-  end. A change or a batch only gets its receipt after a commit has succeeded. No save skips its
-  syncs.
+- A commit writes and syncs the journal before it saves the head, and only then adds its own mark.
+  Cutting off a torn write leaves the head's mark in place. A change or a batch only gets its
+  receipt after a commit has succeeded. No save skips its syncs.
 - Opening the journal syncs a folder after it has read the head. That this keeps what a reader has
   seen through a power cut is only tested.
 - The index is saved with its checkpoint last, and with no checkpoint if saving a run failed.
@@ -118,9 +118,13 @@ And of the order of writing:
 Checksums, seals and the fingerprint are checked on whatever a command reads. So damage to an old
 message shows when a page has it, or at a `rebuild`.
 
-Every command compares the head with the journal's end mark. There's no mark after a change that was
-interrupted, or in an earlier build's store, until the next change. In that time, an older head is
-only noticed if the checkpoint is newer than it (see NOTES.md).
+Every command compares the head with the journal's last mark. A change is only acknowledged once its
+mark is on the disk, and no later write removes it. There are two limits:
+- **An earlier build's store may have no mark until its first change or `rebuild`.** Until then, an
+  older head or another copy's journal can go unnoticed and cost acknowledged changes. Run `rebuild`
+  once on each such store.
+- If an older head is put back, and the journal has also lost every later mark, only a newer
+  checkpoint can show it.
 
 ## What's only tested
 - Saving and loading the files, replaying the journal and fetching the right text. These are

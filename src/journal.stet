@@ -2,13 +2,13 @@
 // grows. A second file, the head, says how much of it counts, so saving the head is what commits a
 // change. What lies beyond that was never acknowledged, and a bad frame before it is damage.
 //
-// Once the head is saved, the journal gets an end mark, which the next commit writes over. It says
-// which head the journal goes with, so that an older one isn't taken for a crash before a commit.
+// Once the head is saved, the journal gets a mark that says which head it goes with (marks.stet).
 import bytes { Bytes }
 import io
 import xxh
 import ./frames { Damaged }
 import ./mailroom { Change, Message }
+import ./marks
 
 // The number of messages in a full run.
 pub type RunSize = Size where it >= 1, "must be at least 1"
@@ -16,8 +16,8 @@ pub type RunSize = Size where it >= 1, "must be at least 1"
 // What a store was created with.
 pub data Settings { threshold: Size, run_size: RunSize }
 
-// The first `size` bytes of a journal. The fingerprint is a hash of those and of the store's
-// settings, so it tells apart two copies of a store that have gone their own ways.
+// The first `size` bytes of a journal. The fingerprint is a hash of their changes and of the
+// store's settings, so it tells apart two copies of a store that have gone their own ways.
 pub data Prefix { size: Size, fingerprint: u64 }
 
 pub fn Prefix.empty(settings: Settings) -> Prefix {
@@ -25,7 +25,7 @@ pub fn Prefix.empty(settings: Settings) -> Prefix {
   Prefix { size: 0, fingerprint: xxh.xxh64(words) }
 }
 
-fn Prefix.add(edit self, frame: [u8]) -> Entry {
+pub fn Prefix.add(edit self, frame: [u8]) -> Entry {
   place = Place { offset: @size, checksum: frames.stored_checksum(frame) }
   @size += frame.size
   @fingerprint = xxh.xxh64(frame, seed: @fingerprint)
@@ -49,7 +49,7 @@ fn Head.at(end: Prefix, settings: Settings) -> Head {
 
 pub type FolderProblem = no_store | not_empty
 
-// Saving the head or the end mark failed, perhaps after the change had taken effect.
+// Saving the head or its mark failed, perhaps after the change had taken effect.
 pub data Unconfirmed { cause: io.Error }
 
 // The journal has the changes that the head committed, and later ones that `latest` did.
@@ -86,32 +86,21 @@ fn save_head(folder: Path, head: Head) {
   frames.save("{folder}/head", head) catch cause { fail Unconfirmed { cause } }
 }
 
-const end_mark_size = 17
-
-// The fingerprint, a hash that ties it to this place, and a byte that no text can end with.
-fn end_mark(end: Prefix) -> List<u8> {
-  hash = xxh.xxh64(u64(end.size).le_bytes(), seed: end.fingerprint)
-  concat([end.fingerprint.le_bytes(), hash.le_bytes(), [0xff]])
-}
-
-// There's none while a commit is under way, after one that was interrupted, or in an earlier
-// build's journal.
-fn read_end_mark(file: io.File) -> Prefix? {
-  size = try Size.of(file.size() - end_mark_size)
-  found = try file.read_exact(size, end_mark_size)
-  end = Prefix { size, fingerprint: found.le64(0) else panic("the whole mark was read") }
-  if found == end_mark(end) { end } else { none }
-}
-
 // Returns `first_read`, or a head that has replaced it. Fails if the way that the journal ends
 // shows that it doesn't go with that head.
 fn checked_head(folder: Path, file: io.File, first_read: Head) -> Head {
   var head = first_read
   loop {
     if file.size() < head.journal_size { fail Damaged { path: file.name } }
-    marked = read_end_mark(file) else return head
+    marked = marks.last(file) else return head
     latest = Head.at(marked, head.settings)
     if latest == head { return head }
+
+    // The head's commit may have stopped before its mark.
+    if marked.size <= head.journal_size {
+      _ = Journal.at(folder, head).replay(marked, (_, _) => {})
+      return head
+    }
 
     // For a reader, it may just be that a writer has saved another head meanwhile.
     current = read_head(folder)
@@ -126,8 +115,8 @@ fn checked_head(folder: Path, file: io.File, first_read: Head) -> Head {
 
 // A journal that doesn't add up to one head and then to the other is another store's or copy's.
 fn verify_both(folder: Path, earlier: Head, later: Head) {
-  start = Journal { file: io.open("{folder}/journal"), head: earlier }.verify()
-  _ = Journal { file: io.open("{folder}/journal"), head: later }.replay(start, (_, _) => {})
+  start = Journal.at(folder, earlier).verify()
+  _ = Journal.at(folder, later).replay(start, (_, _) => {})
 }
 
 // Replaces a head that's older than the journal with the one that the journal was marked for.
@@ -164,6 +153,11 @@ pub fn Journal.open(folder: Path) -> Journal {
   Journal { file, head }
 }
 
+// The journal as far as this head, which it may not go with.
+fn Journal.at(folder: Path, head: Head) -> Journal {
+  Journal { file: io.open("{folder}/journal"), head }
+}
+
 pub fn Journal.damage(self) -> Damaged { Damaged { path: @file.name } }
 
 // Passes on each change after `from`, with its entry, and returns the whole journal's prefix. It's
@@ -177,9 +171,14 @@ pub fn Journal.replay<E>(self, from: Prefix, handle: fn(Change, Entry) fails E) 
   end = @head.journal_size
   if from.size > end { fail @damage() }
 
-  var reader = @file.reader(at: from.size), done = from
+  var reader = @file.reader(at: from.size, max_bytes: end - from.size), done = from
   while done.size < end {
-    _ = reader.fill(frames.header_size)
+    _ = reader.fill(marks.slot_size + frames.header_size)
+    if marks.starts_with_slot(reader.buffered(), done) {
+      reader.skip(marks.slot_size)
+      done.size += marks.slot_size
+    }
+
     size = frames.size_of(reader.buffered(), room: end - done.size) else fail @damage()
     if reader.fill(size) < size { fail @damage() }
     frame = reader.buffered()[..size]
@@ -210,6 +209,7 @@ pub type Turn {
   appender: io.Appender,
   pub readonly head: Head,
   pending: List<u8> = [],
+  committed: Prefix,
   end: Prefix,  // The journal as it will be with the pending changes.
 }
 
@@ -219,23 +219,26 @@ pub fn Turn.wait_for(folder: Path) -> Turn {
 
   appender = lock(folder)
   head = checked_head(folder, appender.file, read_head(folder))
-  end = if head.fingerprint is some(fingerprint) {
+
+  // With no mark, as in an earlier build's journal, only its changes can show that it's this
+  // head's.
+  end = if head.fingerprint is some(fingerprint) and marks.last(appender.file) is not none {
     Prefix { size: head.journal_size, fingerprint }
   } else {
-    Journal.open(folder).verify()
+    Journal.at(folder, head).verify()
   }
 
-  Turn { folder, appender, head, end }
+  Turn { folder, appender, head, committed: end, end }
 }
 
-// Whether the end mark is missing or torn, and a commit could add one without cutting off a
-// message.
-pub fn Turn.lacks_end_mark(self) -> Bool {
-  @appender.size - @head.journal_size <= end_mark_size and read_end_mark(@appender.file) is none
-}
+pub fn Turn.is_marked(self) -> Bool { marks.is_at(@appender.file, @committed) }
 
 // Keeps a change for the next commit, and returns the entry that it will have.
 pub fn Turn.add(edit self, change: Change) -> Entry {
+  // The first change's slot has the head's mark.
+  if not @pending.is_empty() { @pending.extend(marks.blank) }
+  @end.size += marks.slot_size
+
   start = @pending.size
   frames.put(edit @pending, change)
   @end.add(@pending[start..])
@@ -244,27 +247,51 @@ pub fn Turn.add(edit self, change: Change) -> Entry {
 // Makes all of the pending changes count, durably, or none of them.
 pub fn Turn.commit(edit self) {
   // The head never points at bytes that aren't on the disk.
-  claim before io.save(_, _, _) { io.Appender.add returned _ and io.Appender.sync returned _ }
+  claim before io.save(_, _, _) {
+    io.Appender.add(_, old @pending) returned _ and io.Appender.sync returned _
+  }
+
   claim before io.Appender.add(_, _) { io.Appender.sync never called or io.save returned _ }
 
-  // The mark never vouches for a change that a crash could still undo.
-  claim before Turn.mark_end(_) { io.save returned _ }
-  claim if succeeds { Turn.mark_end returned _ }
+  // The new mark never vouches for a change that a crash could still undo.
+  claim before Turn.end_with_mark(_, end) { end == old @committed or io.save returned _ }
+  claim if succeeds { Turn.end_with_mark(_, old @end) returned _ }
+  claim if succeeds {
+    after Turn.end_with_mark(_, _) returned _ { io.Appender.sync returned _ }
+  }
 
-  @appender.cut_to(@head.journal_size)
+  @end_with_mark(@committed)
   @appender.add(@pending)
   @appender.sync()
 
   head = Head.at(@end, @head.settings)
   save_head(@folder, head)
   @head = head
+  @committed = @end
   @pending.clear()
-  @mark_end() catch cause { fail Unconfirmed { cause } }
+  {
+    @end_with_mark(@end)
+    @appender.sync()
+  } catch cause {
+    fail Unconfirmed { cause }
+  }
 }
 
-fn Turn.mark_end(edit self) {
-  claim if succeeds { io.Appender.add returned _ and io.Appender.sync returned _ }
+// Cuts off what an interrupted write left after `end`, and adds the mark if it's missing.
+fn Turn.end_with_mark(edit self, end: Prefix) {
+  // A mark that's there is never cut off, even for a moment.
+  claim before io.Appender.cut_to(_, size) {
+    size == end.size + marks.slot_size or (size == end.size and marks.is_at(_, end) returned false)
+  }
 
-  @appender.add(end_mark(@end))
-  @appender.sync()
+  claim if succeeds {
+    marks.is_at(_, end) returned true or io.Appender.add returned _
+  }
+
+  if marks.is_at(@appender.file, end) {
+    @appender.cut_to(end.size + marks.slot_size)
+  } else {
+    @appender.cut_to(end.size)
+    @appender.add(marks.of(end))
+  }
 }

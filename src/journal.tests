@@ -40,10 +40,10 @@ test "what lies beyond the head is ignored, and then written over" {
   expect replayed() == [notice("one"), notice("two")]
 }
 
-test "a journal that's a change behind its head is reported, though its mark makes it long enough" {
+test "a journal that's a change behind its head is reported, though a torn write makes it long enough" {
   create_ship()
   _ = commit(["one"])
-  older = io.read("ship/journal")
+  older = concat([io.read("ship/journal"), "torn".repeat(9)])
   var turn = Turn.wait_for("ship")
   _ = turn.add(:set_threshold(1))
   turn.commit()
@@ -68,13 +68,43 @@ test "a reader whose head has just been replaced, by a commit or by mending, goe
   expect checked_head("ship", io.open("ship/journal"), head) == latest
 }
 
-test "a committed change that's damaged or cut off isn't taken for a torn write" {
+test "an older head is noticed however long a torn write is" {
+  create_ship()
+  older = read_head("ship")
+  _ = commit(["one"])
+  sound = io.read("ship/journal")
+  save_head("ship", older)
+
+  // These put the mark on each side of where one search ends and the next begins.
+  for torn_size in 65_500..65_560 {
+    Fs.files["ship/journal"] = sound + List.filled(torn_size, u8('x'))
+    expect replayed() fails OldHead { .. }
+  }
+}
+
+test "an older head is noticed even if a byte of the journal has changed too" {
   create_ship()
   _ = commit(["one"])
-  Fs.files["ship/journal"][20] ^= 1
+  older = read_head("ship")
+  _ = commit(["two", "three"])
+  sound = io.read("ship/journal")
+  save_head("ship", older)
+
+  for at in 0..sound.size {
+    Fs.files["ship/journal"] = sound
+    Fs.files["ship/journal"][at] ^= 1
+    expect Journal.open("ship") fails
+    expect commit(["four"]) fails
+  }
+}
+
+test "a committed change that's damaged or cut off isn't taken for a torn write" {
+  create_ship()
+  inside = commit(["one"])[0].offset + 20
+  Fs.files["ship/journal"][inside] ^= 1
   expect replayed() fails Damaged { .. }
 
-  Fs.files["ship/journal"].truncate(20)
+  Fs.files["ship/journal"].truncate(inside)
   expect replayed() fails Damaged { .. }
   expect commit(["two"]) fails Damaged { .. }
 }
@@ -83,7 +113,17 @@ test "sound changes in another order aren't the journal that the head committed"
   create_ship()
   second = commit(["one", "two"])[1].offset
   contents = io.read("ship/journal")
-  io.save("ship/journal", concat([contents[second..], contents[..second]]))
+  (one, two) = (
+    contents[marks.slot_size..second - marks.slot_size],
+    contents[second..contents.size - marks.slot_size],
+  )
+  io.save("ship/journal", concat([
+    contents[..marks.slot_size],
+    two,
+    marks.blank,
+    one,
+    contents.last_items(marks.slot_size),
+  ]))
   expect replayed() fails Damaged { path: "ship/journal" }
 }
 

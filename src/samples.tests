@@ -71,6 +71,17 @@ test "the latest sample's end mark is read, so it pins the layout of that" {
   expect_inboxes(latest: 130)
 }
 
+test "an earlier build's store notices an older head after its first change or rebuild" {
+  if each(1, 2) == 1 { put_sample(format_1) } else { put_sample(format_2) }
+  torn = "torn".repeat(each(0, 9))
+  Fs.files["ship/journal"].extend(torn)
+  if each(true, false) { Writer.open("ship").commit() } else { _ = store.rebuild("ship") }
+
+  journal.create("new", journal.Settings { threshold: 32, run_size: 120 })
+  io.copy_file("new/head", "ship/head")
+  expect expect_inboxes(latest: 130) fails journal.OldHead { .. }
+}
+
 test "an index with no fingerprint isn't read, and a change or a rebuild replaces it" {
   put_sample(format_1)
   io.save("ship/run-000000", "")

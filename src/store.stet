@@ -105,7 +105,7 @@ pub fn rebuild(folder: Path) -> Size {
   store = Store.from_start(folder, Journal.open(folder))
 
   // No index is used until the head has a fingerprint.
-  if turn.head.fingerprint is none or turn.lacks_end_mark() { turn.commit() }
+  if turn.head.fingerprint is none or not turn.is_marked() { turn.commit() }
 
   writer = Writer { turn, store }
   writer.save_index()
