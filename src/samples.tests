@@ -12,8 +12,18 @@ with Fs, Disk, FileInfo, FileControl = FakeDisk.new()
 const format_1 = embed "samples/format-1/"
 const format_2 = embed "samples/format-2/"  // It adds fingerprints, seals and places.
 const format_3 = embed "samples/format-3/"  // It adds the journal's end mark.
+const format_4 = embed "samples/format-4/"  // It keeps every mark, and adds the blank slots.
 
-fn put_sample(files: [(Str, [u8])]) {
+fn put_sample(format: Int) {
+  match format {
+    1 => put_files(format_1)
+    2 => put_files(format_2)
+    3 => put_files(format_3)
+    else => put_files(format_4)
+  }
+}
+
+fn put_files(files: [(Str, [u8])]) {
   io.make_folders("ship")
   for (name, contents) in files { io.save("ship/{name}", contents) }
 }
@@ -38,12 +48,7 @@ fn expect_inboxes(latest: Size) {
 }
 
 test "a store that an earlier build wrote can be read, added to and rebuilt" {
-  match each(1, 2, 3) {
-    1 => put_sample(format_1)
-    2 => put_sample(format_2)
-    else => put_sample(format_3)
-  }
-
+  put_sample(each(1, 2, 3, 4))
   expect_inboxes(latest: 130)
 
   var writer = Writer.open("ship")
@@ -56,13 +61,13 @@ test "a store that an earlier build wrote can be read, added to and rebuilt" {
 }
 
 test "the later samples are read from their indexes, so they pin the layout of a run" {
-  if each(2, 3) == 2 { put_sample(format_2) } else { put_sample(format_3) }
+  put_sample(each(2, 3, 4))
   io.save("ship/run-000000", "")
   expect expect_inboxes(latest: 130) fails Damaged { path: "ship/run-000000" }
 }
 
-test "the latest sample's end mark is read, so it pins the layout of that" {
-  put_sample(format_3)
+test "the latest samples' marks are read, so they pin the layout of those" {
+  put_sample(each(3, 4))
   journal.create("new", journal.Settings { threshold: 32, run_size: 120 })
   io.copy_file("new/head", "ship/head")
   expect expect_inboxes(latest: 130) fails journal.OldHead { .. }
@@ -72,7 +77,7 @@ test "the latest sample's end mark is read, so it pins the layout of that" {
 }
 
 test "an earlier build's store notices an older head after its first change or rebuild" {
-  if each(1, 2) == 1 { put_sample(format_1) } else { put_sample(format_2) }
+  put_sample(each(1, 2, 3))
   torn = "torn".repeat(each(0, 9))
   Fs.files["ship/journal"].extend(torn)
   if each(true, false) { Writer.open("ship").commit() } else { _ = store.rebuild("ship") }
@@ -83,7 +88,7 @@ test "an earlier build's store notices an older head after its first change or r
 }
 
 test "an index with no fingerprint isn't read, and a change or a rebuild replaces it" {
-  put_sample(format_1)
+  put_sample(1)
   io.save("ship/run-000000", "")
   expect_inboxes(latest: 130)
 
