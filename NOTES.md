@@ -34,8 +34,8 @@
 - Sending the same text again makes a new message, so look at an inbox before you retry after exit
   code 4 or a crash.
 - If a change is stored but the index can't be saved, the command warns and exits with 0.
-- A checkpoint that's ahead of both the head and the last mark is reported as a damaged journal, since
-  changes may have been lost. `rebuild` accepts the loss.
+- A checkpoint that's ahead of a sound head and journal is reported, since changes have been lost.
+  The report says that `rebuild` accepts the loss.
 - If the head's mark is missing, `rebuild` adds it, and cuts off whatever lay beyond the head.
 - The first change to a journal that has no mark checks all of it, so it fails if any is damaged.
 - `init` needs a folder that's new, or has nothing but hidden files.

@@ -140,6 +140,7 @@ fn main() -> u8 {
       journal.FolderProblem(:not_empty) => stop(:refused, "{options.folder.text()} isn't empty")
       frames.Damaged(damage) => stop(:store_failed, report.damage(damage))
       journal.OldHead(head) => stop(:store_failed, report.old_head(head))
+      store.IndexAhead(index) => stop(:store_failed, report.index_ahead(index))
       io.Error(failure) => stop(:store_failed, failure.unquoted())
       journal.Unconfirmed(failure) =>
         stop(:unconfirmed, "the change may or may not be stored: {failure.cause.unquoted()}")

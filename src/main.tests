@@ -179,6 +179,40 @@ fn copy_files(from: Str, to: Str, names: [Str]) {
   }
 }
 
+test "after an older backup is restored, the report says that a rebuild accepts the loss"
+    with scenarios {
+  with_ship(() => {
+    _ = crew("batch", input: "join deck ann\nsend deck one")
+    copy_files("ship", "backup", ["head", "journal"])
+    _ = crew("send deck two")
+
+    // That's only the remedy if the journal is sound.
+    copy_files("backup", "ship", ["head", "journal"])
+    spoil("ship/journal", "one")
+    expect_failure("inbox ann", 3, damaged_journal)
+
+    copy_files("backup", "ship", ["journal"])
+    for command in ["inbox ann", "send deck three"] {
+      expect_failure(
+        command,
+        3,
+        "ship/checkpoint is ahead of the head and the journal: the rebuild command accepts the loss of later changes",
+      )
+    }
+
+    expect crew("rebuild") == "indexed 1 message\n"
+    expect crew("inbox ann") == "1 deck one\nposition 1, 1 unread, end\n"
+  })
+}
+
+// Changes a byte of this text in a file.
+fn spoil(path: Str, text: Str) {
+  var contents = scenarios.read_file_bytes(path) else panic("there's no {path}")
+  at = contents.find_bytes(text) else panic("{path} doesn't have {text}")
+  contents[at] ^= 1
+  scenarios.write_file(path, contents)
+}
+
 // The stores ship and copy start alike, and then get the same two texts for opposite groups.
 fn with_parted_copies(scene: fn()) {
   with_ship(() => {

@@ -3,7 +3,7 @@ import ./frames { Damaged }
 import ./journal { OldHead }
 import ./mailroom { Change, Mailroom, Refusal }
 import ./roster { Roster }
-import ./store { Reading }
+import ./store { IndexAhead, Reading }
 
 // Acknowledges a change, given the mailroom just after it.
 pub fn receipt(room: Mailroom, change: Change) -> Text {
@@ -79,6 +79,10 @@ pub fn damage(damaged: Damaged) -> Text {
 
 pub fn old_head(head: OldHead) -> Text {
   "{head.path} is older than the journal: the rebuild command brings it up to date"
+}
+
+pub fn index_ahead(index: IndexAhead) -> Text {
+  "{index.path} is ahead of the head and the journal: the rebuild command accepts the loss of later changes"
 }
 
 pub fn refusal(reason: Refusal) -> Text {

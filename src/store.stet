@@ -17,6 +17,9 @@ const checkpoint_interval_bytes = 256 * 1024
 data Checkpoint { state: State, journal_size: Size, fingerprint: u64? }
 Checkpoint is Bytes { is_saved = true }
 
+// The head and the journal are sound, but the checkpoint shows changes that they've lost.
+pub data IndexAhead { path: Text }
+
 // The store as it was when it was opened. Later changes by others don't show in it.
 pub type Store { folder: Path, journal: Journal, index: Index, checkpointed_size: Size }
 
@@ -27,8 +30,10 @@ pub fn Store.open(folder: Path) -> Store {
   log = Journal.open(folder)
   checkpoint = take saved else return Store.from_start(folder, log)
 
-  // It shows that there were changes which the head has lost.
-  if checkpoint.journal_size > log.head.journal_size { fail log.damage() }
+  if checkpoint.journal_size > log.head.journal_size {
+    _ = log.verify()
+    fail IndexAhead { path: Damaged.at("{folder}/checkpoint").path }
+  }
 
   // Without both fingerprints, nothing shows that the index was made from this journal.
   (some(fingerprint), some(_)) =

@@ -121,14 +121,14 @@ test "a head that's older than the checkpoint is reported, and nothing is writte
   older_head = io.read("ship/head")
   commit([notice("b")])
 
-  // Without the journal's end mark, only the checkpoint shows it.
+  // Without the journal's last mark, only the checkpoint shows it.
   committed_size = Journal.open("ship").head.journal_size
   Fs.files["ship/journal"].truncate(committed_size)
   journal_bytes = io.read("ship/journal")
 
   io.save("ship/head", older_head)
-  expect Store.open("ship") fails frames.Damaged { path: "ship/journal" }
-  expect commit([notice("c")]) fails frames.Damaged { path: "ship/journal" }
+  expect Store.open("ship") fails IndexAhead { path: "ship/checkpoint" }
+  expect commit([notice("c")]) fails IndexAhead { path: "ship/checkpoint" }
   expect rebuild("ship") == 1
   expect io.read("ship/journal") == journal_bytes
 }
@@ -238,14 +238,14 @@ test "any mix of two copies' files is reported, or reads as the store that its h
       Fs.files["ship/{name}"] = if is_swapped { other.get(name) else contents } else { contents }
     }
 
-    seen = whole_inboxes() catch frames.Damaged(_) { continue }
+    seen = whole_inboxes() catch frames.Damaged(_) | IndexAhead(_) { continue }
     expect seen == expected
   }
 }
 
 // Checks that the store can't be read, or else that it has these inboxes.
 fn expect_reported_or(expected: [Reading]) {
-  seen = whole_inboxes() catch frames.Damaged(_) | journal.OldHead(_) { return }
+  seen = whole_inboxes() catch frames.Damaged(_) | journal.OldHead(_) | IndexAhead(_) { return }
   expect seen == expected
 }
 
