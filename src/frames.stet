@@ -39,10 +39,14 @@ pub fn size_of(start: [u8], room: Int) -> Size? {
   Size.of(payload_size + header_size)
 }
 
+// Whether these bytes are exactly one frame, with the right checksum.
+pub fn is_sound(frame: [u8], seal: Seal = 0) -> Bool {
+  size_of(frame, frame.size) == frame.size and stored_checksum(frame) == checksum(frame, seal)
+}
+
 // Returns none unless these bytes are exactly one sound frame of a T.
 pub fn decode<T: Bytes<Anywhere> + Owned>(frame: [u8], seal: Seal = 0) -> T? {
-  if size_of(frame, frame.size) != frame.size { return none }
-  if stored_checksum(frame) != checksum(frame, seal) { return none }
+  if not is_sound(frame, seal) { return none }
   bytes.try_decode<T>(frame[header_size..])
 }
 
@@ -60,6 +64,17 @@ pub fn bytes_at(file: io.File, at: Size, end: Size) -> List<u8> {
 // Reads the value in that frame.
 pub fn read_at<T: Bytes<Anywhere> + Owned>(file: io.File, at: Size, end: Size, seal: Seal) -> T {
   decode<T>(bytes_at(file, at, end), seal) else fail Damaged { path: file.name }
+}
+
+// The frame at `at`, or none if there's no sound one there.
+pub fn sound_at(file: io.File, at: Size) -> List<u8>? {
+  frame = bytes_at(file, at, file.size()) catch Damaged(_) { return none }
+  if is_sound(frame) { frame } else { none }
+}
+
+// Opens a file that the store has to have.
+pub fn open(path: Path) -> io.File {
+  io.open(path) catch io.Error { reason: :missing, .. } { fail Damaged.at(path) }
 }
 
 // Replaces a file, atomically and durably, with one frame.

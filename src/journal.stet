@@ -43,7 +43,7 @@ pub data Entry { place: Place, fingerprint: u64 }
 pub data Head { settings: Settings, journal_size: Size, fingerprint: u64? }
 Head is Bytes { is_saved = true }
 
-fn Head.at(end: Prefix, settings: Settings) -> Head {
+pub fn Head.at(end: Prefix, settings: Settings) -> Head {
   Head { settings, journal_size: end.size, fingerprint: end.fingerprint }
 }
 
@@ -73,7 +73,7 @@ fn is_unused(folder: Path) -> Bool {
   })
 }
 
-fn read_head(folder: Path) -> Head {
+pub fn read_head(folder: Path) -> Head {
   // The head is made before any change, so if there were changes and now there's no head, it's
   // lost.
   has_changes = io.stat("{folder}/journal") is some(stat) and stat.size > 0
@@ -82,7 +82,7 @@ fn read_head(folder: Path) -> Head {
   fail FolderProblem.no_store
 }
 
-fn save_head(folder: Path, head: Head) {
+pub fn save_head(folder: Path, head: Head) {
   frames.save("{folder}/head", head) catch cause { fail Unconfirmed { cause } }
 }
 
@@ -131,14 +131,14 @@ pub fn mend_head(folder: Path) {
 }
 
 // Waits for other writers, and keeps them out until the result is dropped.
-fn lock(folder: Path) -> io.Appender {
+pub fn lock(folder: Path) -> io.Appender {
   _ = read_head(folder)  // Opening the journal would create one in a folder that isn't a store.
   io.open_appender("{folder}/journal")
 }
 
 // The committed part of the journal, as it was at one moment. That part never changes, so reading
 // it takes no lock.
-pub type Journal { file: io.File, pub readonly head: Head }
+pub type Journal { pub readonly file: io.File, pub readonly head: Head }
 
 pub fn Journal.open(folder: Path) -> Journal {
   // A writer may not have synced the head yet. If a power cut took it back, the numbers that a
@@ -147,15 +147,15 @@ pub fn Journal.open(folder: Path) -> Journal {
   claim before read_head(_) { io.sync_parent never called }
 
   first_read = read_head(folder)
-  file = io.open("{folder}/journal")
+  file = frames.open("{folder}/journal")
   head = checked_head(folder, file, first_read)
   io.sync_parent("{folder}/head")
   Journal { file, head }
 }
 
 // The journal as far as this head, which it may not go with.
-fn Journal.at(folder: Path, head: Head) -> Journal {
-  Journal { file: io.open("{folder}/journal"), head }
+pub fn Journal.at(folder: Path, head: Head) -> Journal {
+  Journal { file: frames.open("{folder}/journal"), head }
 }
 
 pub fn Journal.damage(self) -> Damaged { Damaged { path: @file.name } }
@@ -168,23 +168,30 @@ pub fn Journal.replay<E>(self, from: Prefix, handle: fn(Change, Entry) fails E) 
     result == Prefix { size: @head.journal_size, fingerprint: committed }
   }
 
+  @replay_bytes(from, (change, entry, _) => handle(change, entry))
+}
+
+// The same, but each change also comes with its bytes, including the slot before it.
+pub fn Journal.replay_bytes<E>(
+  self,
+  from: Prefix,
+  handle: fn(Change, Entry, [u8]) fails E,
+) -> Prefix {
   end = @head.journal_size
   if from.size > end { fail @damage() }
 
   var reader = @file.reader(at: from.size, max_bytes: end - from.size), done = from
   while done.size < end {
     _ = reader.fill(marks.slot_size + frames.header_size)
-    if marks.starts_with_slot(reader.buffered(), done) {
-      reader.skip(marks.slot_size)
-      done.size += marks.slot_size
-    }
+    slot = if marks.starts_with_slot(reader.buffered(), done) { marks.slot_size } else { 0 }
+    done.size += slot
 
-    size = frames.size_of(reader.buffered(), room: end - done.size) else fail @damage()
-    if reader.fill(size) < size { fail @damage() }
-    frame = reader.buffered()[..size]
-    change = frames.decode<Change>(frame) else fail @damage()
-    handle(change, done.add(frame))
-    reader.skip(size)
+    size = frames.size_of(reader.buffered()[slot..], room: end - done.size) else fail @damage()
+    if reader.fill(slot + size) < slot + size { fail @damage() }
+    record = reader.buffered()[..slot + size]
+    change = frames.decode<Change>(record[slot..]) else fail @damage()
+    handle(change, done.add(record[slot..]), record)
+    reader.skip(slot + size)
   }
 
   if @head.fingerprint is some(committed) and committed != done.fingerprint { fail @damage() }

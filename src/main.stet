@@ -4,16 +4,19 @@
 import cli
 import io
 import system
+import ./backup
 import ./frames
 import ./journal
 import ./mailroom { Change, Refusal }
 import ./page
+import ./recovery
 import ./report
 import ./store { Store, Writer }
 import ./syntax
 
 // No file is saved in a way that a power cut could undo or tear.
 claim before io.save(_, _, is_durable) { is_durable }
+claim before io.save_with(_, is_durable) { is_durable }
 
 const default_threshold = 32
 const default_run_size = 8192
@@ -32,7 +35,7 @@ type Command =
   | threshold(members: Size)  // set the size of the largest group that counts as small
   | groups(person: Text?)  // list all groups, or one person's, with their sizes and methods
   | batch  // make the changes on standard input, one on each line: all of them, or none
-  | rebuild  // check the whole journal, and make the index again from it
+  | rebuild(Rebuild)  // check the whole journal, and make the index again from it
 
 type People = List<Text> where it.size > 0
 
@@ -46,6 +49,11 @@ data Paging {
   limit: page.Limit = 20,  // the most messages to print
 }
 
+data Rebuild {
+  from: cli.File?,  // first mend the journal and the head from the backup in this folder
+}
+
+Rebuild is cli.Cli { from as "--from BACKUP" }
 Options is cli.Cli { folder as "STORE", command as "COMMAND" }
 
 // Returns what to print.
@@ -70,7 +78,9 @@ fn run(folder: Path, command: Command) -> Text {
     :threshold(members) => write(folder, :set_threshold(members))
     :groups(person) => list_groups(folder, person)
     :batch => write_batch(folder, io.read_stdin())
-    :rebuild => report.indexed(store.rebuild(folder))
+    :rebuild(Rebuild { from: none }) => report.indexed(store.rebuild(folder))
+    :rebuild(Rebuild { from: some(from) }) =>
+      report.indexed(recovery.rebuild_from(folder, from.path()))
   }
 }
 
@@ -141,6 +151,9 @@ fn main() -> u8 {
       frames.Damaged(damage) => stop(:store_failed, report.damage(damage))
       journal.OldHead(head) => stop(:store_failed, report.old_head(head))
       store.IndexAhead(index) => stop(:store_failed, report.index_ahead(index))
+      backup.Problem(:no_store(folder)) => stop(:refused, "there's no store in {folder}")
+      backup.Problem(:damaged(path)) => stop(:store_failed, report.damaged_backup(path))
+      recovery.Refusal(reason) => stop(:store_failed, report.not_recovered(reason))
       io.Error(failure) => stop(:store_failed, failure.unquoted())
       journal.Unconfirmed(failure) =>
         stop(:unconfirmed, "the change may or may not be stored: {failure.cause.unquoted()}")

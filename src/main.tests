@@ -13,7 +13,7 @@ fn expect_failure(arguments: Str, exit_code: Int, message: Str, input: Str = "")
     == CommandResult { exit_code, stderr: "crew: {message}\n" }
 }
 
-const damaged_journal = "ship/journal is damaged: restore the store from a backup"
+const damaged_journal = "ship/journal is damaged: rebuild --from BACKUP mends it from a backup"
 const older_head = "ship/head is older than the journal: the rebuild command brings it up to date"
 
 // A store in which a group of three is large, and a run is full at two messages.
@@ -429,4 +429,74 @@ test "whatever fails, an earlier build's store stays whole through its first cha
 
 test "an earlier build's store can be read during its first change" with scenarios {
   with_old_ship(() => check_concurrent("ship send deck new", old_views[0], reads: old_views))
+}
+
+const first_day = "join deck ann bo\njoin all ann bo cy\nsend deck,all Drill at ten\nleave all ann\nsend all Welcome to Lisbon\nsend deck Fresh linen\nmark ann 1\n"
+
+test "a spoilt journal is mended by a store that had the same changes" with scenarios {
+  scenarios.run(main, autostart: false, () => {
+    _ = crew("init --threshold 2")
+    receipts = crew("batch", input: "\u{feff}{first_day}")
+    scenarios.write_file("ship/journal", "spoilt\n")
+    for folder in ["backup", "ship/head", "."] {
+      expect_failure("rebuild --from {folder}", 1, "there's no store in {folder}")
+    }
+
+    expect run_command("backup init --threshold 2") == CommandResult {}
+    expect_failure(
+      "rebuild --from backup",
+      3,
+      "the journal is damaged beyond the backup's part, or the backup doesn't go with it: give rebuild --from a later backup of this store",
+    )
+    expect scenarios.read_file("ship/journal") == "spoilt\n"
+
+    expect run_command("backup batch", input: first_day) == CommandResult { stdout: receipts }
+    expect crew("rebuild --from backup") == "indexed 3 messages\n"
+    expect crew("inbox ann --after 0")
+      == "1 deck,all Drill at ten\n3 deck Fresh linen\nposition 3, 1 unread, end\n"
+  })
+}
+
+// The backup has the damaged notice, but not the one after it.
+fn with_damaged_notice(scene: fn()) {
+  with_ship(() => {
+    _ = crew("batch", input: "join deck ann\nsend deck one")
+    copy_files("ship", "backup", ["head", "journal"])
+    _ = crew("send deck two")
+    spoil("ship/journal", "one")
+    scene()
+  })
+}
+
+test "a damaged backup is refused" with scenarios {
+  name = each("head", "journal")
+  with_damaged_notice(() => {
+    if each(true, false) {
+      scenarios.remove_file("backup/{name}")
+    } else {
+      spoil("backup/{name}", "\u{0}")
+    }
+
+    expect_failure(
+      "rebuild --from backup",
+      3,
+      "backup/{name} is damaged: give rebuild --from another backup",
+    )
+    expect_failure("rebuild", 3, damaged_journal)
+  })
+}
+
+const mend = "ship rebuild --from backup"
+
+test "whatever fails, a damaged notice is mended completely or not at all" with scenarios {
+  with_damaged_notice(() => check_all_or_nothing(mend, reads: [
+    "ship inbox ann",
+    "ship inbox ann --after 1",
+  ]))
+}
+
+test "other commands can run while a damaged notice is mended" with scenarios {
+  other = each(mend, "ship rebuild", "ship send deck three", "ship inbox ann")
+  (first, second) = each((mend, other), (other, mend))
+  with_damaged_notice(() => check_concurrent(first, second, reads: ["ship inbox ann"]))
 }

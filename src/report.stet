@@ -2,6 +2,7 @@
 import ./frames { Damaged }
 import ./journal { OldHead }
 import ./mailroom { Change, Mailroom, Refusal }
+import ./recovery
 import ./roster { Roster }
 import ./store { IndexAhead, Reading }
 
@@ -71,7 +72,7 @@ pub fn damage(damaged: Damaged) -> Text {
   remedy = if is_index {
     "the rebuild command makes it again"
   } else {
-    "restore the store from a backup"
+    "rebuild --from BACKUP mends it from a backup"
   }
 
   "{damaged.path} is damaged: {remedy}"
@@ -83,6 +84,16 @@ pub fn old_head(head: OldHead) -> Text {
 
 pub fn index_ahead(index: IndexAhead) -> Text {
   "{index.path} is ahead of the head and the journal: the rebuild command accepts the loss of later changes"
+}
+
+pub fn damaged_backup(path: Str) -> Text { "{path} is damaged: give rebuild --from another backup" }
+
+pub fn not_recovered(reason: recovery.Refusal) -> Text {
+  match reason {
+    :foreign_backup => "the backup doesn't go with this store, or has changes that it never committed: give rebuild --from a backup of the damaged store"
+    :damaged_beyond => "the journal is damaged beyond the backup's part, or the backup doesn't go with it: give rebuild --from a later backup of this store"
+    :index_ahead => "the index is ahead of the journal and the backup: a plain rebuild accepts the loss of later changes, and for a damaged store so does removing the checkpoint and the runs"
+  }
 }
 
 pub fn refusal(reason: Refusal) -> Text {

@@ -65,11 +65,7 @@ pub fn save(folder: Path, full: FullRun) {
 pub type RunFile { file: io.File, seal: Seal, size: Size, body_start: Size, contents: Contents }
 
 pub fn RunFile.open(folder: Path, index: Size, seal: Seal) -> RunFile {
-  file = io.open(path_of(folder, index)) catch failure {
-    if failure.reason is :missing { fail Damaged { path: failure.path } }
-    fail failure
-  }
-
+  file = frames.open(path_of(folder, index))
   size = file.size()
   contents = frames.read_at<Contents>(file, 0, size, seal)
   if contents.index != index { fail Damaged { path: file.name } }

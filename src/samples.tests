@@ -4,7 +4,8 @@ import io
 import system { FakeDisk }
 import ./frames { Damaged }
 import ./journal
-import ./mailroom { Message }
+import ./mailroom { Change, Message }
+import ./recovery
 import ./store { Store, Writer }
 
 with Fs, Disk, FileInfo, FileControl = FakeDisk.new()
@@ -47,13 +48,17 @@ fn expect_inboxes(latest: Size) {
   expect opened.room().roster.threshold == 5
 }
 
+fn send_next() {
+  var writer = Writer.open("ship")
+  writer.apply(:send(Message { groups: ["deck"], text: "m131" }))
+  writer.commit()
+}
+
 test "a store that an earlier build wrote can be read, added to and rebuilt" {
   put_sample(each(1, 2, 3, 4))
   expect_inboxes(latest: 130)
 
-  var writer = Writer.open("ship")
-  writer.apply(:send(Message { groups: ["deck"], text: "m131" }))
-  writer.commit()
+  send_next()
   expect_inboxes(latest: 131)
 
   expect store.rebuild("ship") == 131
@@ -98,4 +103,42 @@ test "an index with no fingerprint isn't read, and a change or a rebuild replace
   // Readers now use the index, and no longer replay the whole journal.
   io.save("ship/run-000000", "")
   expect expect_inboxes(latest: 130) fails Damaged { path: "ship/run-000000" }
+}
+
+test "an earlier build's backup mends its store, before or after the first change" {
+  put_sample(each(1, 2, 3, 4))
+  io.make_folders("backup")
+  for name in ["head", "journal"] { io.copy_file("ship/{name}", "backup/{name}") }
+
+  latest: Size = each(130, 131)
+  if latest == 131 { send_next() }
+  Fs.files["ship/journal"][1000] ^= 1
+  expect recovery.rebuild_from("ship", "backup") == latest
+  expect_inboxes(latest)
+}
+
+// Makes a backup of the sample's first change, as the first builds would have written it.
+fn back_up_first(change: Change) {
+  var frame = List<u8>()
+  frames.put(edit frame, change)
+  settings = journal.read_head("ship").settings
+  io.make_folders("backup")
+  io.save("backup/journal", frame)
+  journal.save_head("backup", journal.Head {
+    settings,
+    journal_size: frame.size,
+    fingerprint: none,
+  })
+}
+
+test "a journal with no slots is spliced, but not to another store's backup" {
+  put_sample(each(1, 2, 3))
+  people = List.filled_by(40, at => "p{at + 1}")
+  back_up_first(:join("all", people.reversed()))
+  expect recovery.rebuild_from("ship", "backup") fails recovery.Refusal(_)
+
+  back_up_first(:join("all", people))
+  Fs.files["ship/journal"][20] ^= 1
+  expect recovery.rebuild_from("ship", "backup") == 130
+  expect_inboxes(latest: 130)
 }

@@ -5,7 +5,7 @@ import bytes { Bytes }
 import ./frames { Damaged }
 import ./history
 import ./index { Index, Past, State, files_hold, is_page_after }
-import ./journal { Journal, Prefix, Turn }
+import ./journal { Head, Journal, Prefix, Settings, Turn }
 import ./mailroom { Change, Mailroom, Message }
 import ./page { Limit, Page }
 import ./run_file
@@ -112,9 +112,8 @@ pub fn rebuild(folder: Path) -> Size {
   // No index is used until the head has a fingerprint.
   if turn.head.fingerprint is none or not turn.is_marked() { turn.commit() }
 
-  writer = Writer { turn, store }
-  writer.save_index()
-  writer.room().roster.latest
+  save_index(folder, store.index, turn.head)
+  store.room().roster.latest
 }
 
 pub fn Writer.room(self) -> read Mailroom { @store.room() }
@@ -132,27 +131,34 @@ pub fn Writer.apply(edit self, change: Change) {
 
 pub fn Writer.commit(take self) {
   // The index never has anything that the journal could still lose.
-  claim before Writer.save_index(_) { Turn.commit returned _ }
+  claim before save_index(_, _, _) { Turn.commit returned _ }
 
   @turn.commit()
   to_replay = @turn.head.journal_size - @store.checkpointed_size
   if @store.index.unsaved.is_empty() and to_replay < checkpoint_interval_bytes { return }
 
   // The changes count by now, and readers can replay them, so the commit hasn't failed.
-  @save_index() catch e {
+  save_index(@store.folder, @store.index, @turn.head) catch e {
     Log.line("crew: the change is stored, but the index has to wait for the next one: {e}")
   }
 }
 
-fn Writer.save_index(self) {
+// The index has to be what this head's changes add up to.
+pub fn save_index(folder: Path, index: Index, head: Head) {
   // The checkpoint comes last, since it tells readers that the runs have files.
   claim before frames.save(_, _) { run_file.save never failed }
   claim before run_file.save(_, _) { frames.save never called }
 
-  for _, full in @store.index.unsaved { run_file.save(@store.folder, full) }
-  frames.save("{@store.folder}/checkpoint", Checkpoint {
-    state: @store.index.state,
-    journal_size: @turn.head.journal_size,
-    fingerprint: @turn.head.fingerprint,
+  for _, full in index.unsaved { run_file.save(folder, full) }
+  frames.save("{folder}/checkpoint", Checkpoint {
+    state: index.state,
+    journal_size: head.journal_size,
+    fingerprint: head.fingerprint,
   })
+}
+
+// The head that the store had when its checkpoint was saved.
+pub fn checkpointed_head(folder: Path, settings: Settings) -> Head? {
+  checkpoint = try frames.load<Checkpoint>("{folder}/checkpoint")
+  Head { settings, journal_size: checkpoint.journal_size, fingerprint: checkpoint.fingerprint }
 }
