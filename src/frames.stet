@@ -39,6 +39,13 @@ pub fn size_of(start: [u8], room: Int) -> Size? {
   Size.of(payload_size + header_size)
 }
 
+// Whether a frame could start with these bytes. One has to fit in memory, so unlike most damage,
+// its size ends in zeros.
+pub fn may_start(start: [u8]) -> Bool {
+  payload_size = start.le64(0) else return true
+  payload_size >> 40 == 0
+}
+
 // Whether these bytes are exactly one frame, with the right checksum.
 pub fn is_sound(frame: [u8], seal: Seal = 0) -> Bool {
   size_of(frame, frame.size) == frame.size and stored_checksum(frame) == checksum(frame, seal)

@@ -98,6 +98,20 @@ test "an older head is noticed even if a byte of the journal has changed too" {
   }
 }
 
+test "an older head is noticed and mended by what's left of a damaged mark" {
+  create_ship()
+  older = read_head("ship")
+  _ = commit(["one"])
+  sound = io.read("ship/journal")
+  io.save("ship/journal", concat([sound[..sound.size - 10], [u8(0); 10]]))
+  save_head("ship", older)
+  expect replayed() fails OldHead { .. }
+
+  mend_head("ship")
+  _ = commit(["two"])
+  expect replayed() == [notice("one"), notice("two")]
+}
+
 test "a committed change that's damaged or cut off isn't taken for a torn write" {
   create_ship()
   inside = commit(["one"])[0].offset + 20

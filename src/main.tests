@@ -486,6 +486,21 @@ test "a damaged backup is refused" with scenarios {
   })
 }
 
+test "a damaged head is reported with its remedy, which keeps the later notices" with scenarios {
+  with_damaged_notice(() => {
+    scenarios.write_file("ship/head", "spoilt\n")
+    expect_failure(
+      "rebuild",
+      3,
+      "ship/head is damaged: rebuild --from BACKUP mends it from a backup",
+    )
+    expect crew("rebuild --from backup") == "indexed 2 messages\n"
+    expect crew("inbox ann") == "1 deck one\n2 deck two\nposition 2, 2 unread, end\n"
+    expect run_command("shop rebuild --from backup")
+      == CommandResult { exit_code: 1, stderr: "crew: there's no store in shop\n" }
+  })
+}
+
 const mend = "ship rebuild --from backup"
 
 test "whatever fails, a damaged notice is mended completely or not at all" with scenarios {

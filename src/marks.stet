@@ -35,7 +35,7 @@ pub fn last(file: io.File) -> Prefix? {
   sound = try last_sound(file)
 
   // A reader has no lock, so a writer may cut off an interrupted write while it's being read.
-  read_on(file, sound) catch io.Error { reason: :busy, .. } { sound }
+  (read_on(file, sound).marked) catch io.Error { reason: :busy, .. } { sound }
 }
 
 // It searches backward, so that damage can't hide the marks that follow it.
@@ -59,24 +59,55 @@ fn last_sound(file: io.File) -> Prefix? {
   none
 }
 
-// Follows the changes after a mark, in case they end in one that's damaged. Either half of a mark
-// is enough to know it by.
-fn read_on(file: io.File, from: Prefix) -> Prefix {
+// What follows a journal's last mark.
+pub type Tail =
+  | unfinished  // Nothing, or a write that stops partway through a change.
+  | unclear     // Whole changes, or damage. Only the head can say whether that was committed.
+
+pub data Ending { marked: Prefix, tail: Tail }
+
+// Follows the changes after a commit, in case they end in a mark that's damaged.
+pub fn read_on(file: io.File, from: Prefix) -> Ending {
   file_size = file.size()
   var reader = file.reader(at: from.size + slot_size), marked = from, done = from
   loop {
     done.size += slot_size
     _ = reader.fill(frames.header_size)
-    size = frames.size_of(reader.buffered(), room: file_size - done.size) else return marked
-    if reader.fill(size + slot_size) < size { return marked }
+    size = frames.size_of(reader.buffered(), room: file_size - done.size) else {
+      // A blank slot that no change follows may be a mark that was wiped.
+      may_be_wiped =
+        done.size > marked.size + slot_size and reader.buffered().all(byte => byte == 0)
+      if frames.may_start(reader.buffered()) and not may_be_wiped {
+        return Ending { marked, tail: :unfinished }
+      }
+
+      break
+    }
+
+    if reader.fill(size + slot_size) < size or not frames.is_sound(reader.buffered()[..size]) {
+      break
+    }
+
     _ = done.add(reader.buffered()[..size])
 
     slot = reader.buffered()[size..].first_items(slot_size)
     if slot != blank {
-      if [0, 8].all(half => slot.le64(half) != of(done).le64(half)) { return marked }
+      if not is_remnant(slot, of(done)) { break }
       marked = done
     }
 
     reader.skip(size + slot.size)
   }
+
+  Ending { marked, tail: :unclear }
+}
+
+// Four bytes are enough to know a mark by. Garbage has as many right once in two million times.
+fn is_remnant(slot: [u8], mark: [u8]) -> Bool {
+  var right = 0
+  for at, byte in slot {
+    if byte == mark[at] { right += 1 }
+  }
+
+  right >= 4
 }

@@ -5,28 +5,44 @@ import io
 import ./backup { Backup }
 import ./frames { Damaged }
 import ./index { Index }
-import ./journal { Entry, Head, Journal, Prefix, Settings, Unconfirmed }
+import ./journal { Entry, FolderProblem, Head, Journal, Prefix, Settings, Unconfirmed }
 import ./mailroom { Change }
 import ./marks
+import ./run_file
 import ./store
 
 pub type Refusal =
   | foreign_backup  // It's another store's, or has changes that this one never committed.
   | damaged_beyond  // The journal doesn't lead on from the backup to the last commit.
-  | index_ahead     // The index shows changes that neither of them has.
+  | index_ahead  // The index shows changes that neither of them has.
+  | unclear_end(sound_size: Size)  // No head says whether the rest of the journal was committed.
 
 // Returns the number of messages.
 pub fn rebuild_from(folder: Path, backup_folder: Path) -> Size {
   // Nothing is saved until everything has been checked, so a refusal saves nothing.
   claim before save(_, _, _) { Splice.check returned _ }
   claim if fails Refusal(_) { save never called }
-  claim never uses files except [files.read, journal.lock, io.Appender.sync, save]
+  claim never uses files except [files.read, io.open_appender, io.Appender.sync, save, io.remove]
+  claim before io.remove(path, _) { io.exists(path) returned false }
 
   saved = Backup.open(backup_folder)
-  var turn = journal.lock(folder)
-  witnesses = Witnesses.of(folder, turn.file, saved.journal.head.settings)
-  splice = Splice.of(folder, saved, witnesses)
-  mended = splice.check(folder, witnesses)
+  path: Path = "{folder}/journal"
+  had_journal = io.exists(path)
+  if not (had_journal or io.exists("{folder}/head") or io.exists("{folder}/checkpoint")) {
+    fail FolderProblem.no_store
+  }
+
+  var turn = io.open_appender(path)
+  (splice, mended) = {
+    witnesses = Witnesses.of(folder, turn.file, saved.journal.head.settings)
+    proposed = Splice.of(folder, saved, witnesses)
+    checked = proposed.check(folder, witnesses)
+    (proposed, checked)
+  } catch Refusal(reason) {
+    // Taking the turn makes an empty journal if there's none.
+    if not had_journal and turn.size == 0 { io.remove(path) }
+    fail reason
+  }
 
   turn.sync()  // The journal may only just have been copied here.
   save(folder, splice, mended)
@@ -47,35 +63,39 @@ fn save(folder: Path, splice: Splice, mended: Mended) {
   }
 }
 
-// The heads that the store's files show it to have had.
-data Witnesses { head: Head, mark: Head?, checkpoint: Head? }
+// The heads that the store's files show it to have had. A damaged file shows none.
+data Witnesses { head: Head?, mark: Head?, checkpoint: Head? }
 
 fn Witnesses.of(folder: Path, file: io.File, settings: Settings) -> Witnesses {
   Witnesses {
-    head: journal.read_head(folder),
+    head: frames.load<Head>("{folder}/head") catch Damaged(_) { none },
     mark: marks.last(file).map(marked => Head.at(marked, settings)),
     checkpoint: store.checkpointed_head(folder, settings) catch Damaged(_) { none },
   }
 }
 
-fn Witnesses.all(self) -> List<Head> { [some(@head), @mark, @checkpoint].filter_map(head => head) }
-
-// Of those that are equally far on, the head comes first.
-fn Witnesses.furthest(self) -> Head? { @all().max_by(head => head.journal_size) }
+fn Witnesses.all(self) -> List<Head> { [@head, @mark, @checkpoint].filter_map(head => head) }
 
 // `rest` is the store's journal as far as its last commit, and `seam` is where it takes over.
 type Splice { backup: Backup, rest: Journal, seam: Prefix }
 
 fn Splice.of(folder: Path, take saved: Backup, witnesses: Witnesses) -> Splice {
-  end = witnesses.furthest() else panic("the head is a witness")
-  if witnesses.head.settings != saved.journal.head.settings or end.journal_size < saved.end.size {
+  // The last commit is the furthest that anything shows, and in a tie it's the head's. The backup
+  // only has a say if the head is lost.
+  var end = witnesses.head else saved.journal.head
+  for shown in witnesses.all() {
+    if shown.journal_size > end.journal_size { end = shown }
+  }
+
+  if end.settings != saved.journal.head.settings or end.journal_size < saved.end.size {
     fail Refusal.foreign_backup
   }
 
   // The slot after the backup's last change is in its part, unless an earlier build left none.
   rest = Journal.at(folder, end)
   var seam = saved.end
-  if end.journal_size > seam.size and frames.sound_at(rest.file, seam.size) is none {
+  if end.journal_size > seam.size + marks.slot_size
+      and frames.sound_at(rest.file, seam.size) is none {
     seam.size += marks.slot_size
   }
 
@@ -92,15 +112,20 @@ data Mended { head: Head, index: Index }
 // Fails unless the splice is the journal that the witnesses show.
 fn Splice.check(self, folder: Path, witnesses: Witnesses) -> Mended {
   last = @rest.head
-  if last.fingerprint is none { @compare_changes() }
+  if last.fingerprint is none or not witnesses.all().has(last) {
+    @compare_changes()
+    if witnesses.head is none { @compare_tail(witnesses.checkpoint) }
+  }
 
-  var index = Index.new(folder, last.settings), unmet = witnesses.all()
-  unmet.retain(
-    head => head.fingerprint is some(shown) and shown != Prefix.empty(last.settings).fingerprint
-  )
+  // These are the witnesses' fingerprints that the splice hasn't passed through yet.
+  start = Prefix.empty(last.settings)
+  var unmet = witnesses.all().filter_map(head => head.fingerprint)
+  unmet.retain(shown => shown != start.fingerprint)
+
+  var index = Index.new(folder, last.settings)
   end = @replay((change, entry) => {
     index.apply(change, entry) catch _ { fail @rest.damage() }
-    unmet.retain(head => head.fingerprint != entry.fingerprint)
+    unmet.retain(shown => shown != entry.fingerprint)
   }) catch Damaged(_) {
     if last.journal_size == @backup.end.size { fail Refusal.foreign_backup }
     is_only_indexed = witnesses.head != last and witnesses.mark != last
@@ -110,6 +135,15 @@ fn Splice.check(self, folder: Path, witnesses: Witnesses) -> Mended {
   // A head that's up to date outweighs another copy's journal or checkpoint, but not both.
   outweighed = if witnesses.head == last and last.fingerprint is not none { 1 } else { 0 }
   if unmet.size > outweighed { fail Refusal.foreign_backup }
+  if witnesses.head != last {
+    @check_nothing_follows(end)
+
+    // A run may be left over from a loss that a rebuild accepted, so the checkpoint overrules it.
+    if witnesses.checkpoint is none and run_file.exists(folder, index.state.seals.size) {
+      fail Refusal.index_ahead
+    }
+  }
+
   Mended { head: Head.at(end, last.settings), index }
 }
 
@@ -119,6 +153,36 @@ fn Splice.compare_changes(self) {
     own = frames.sound_at(@rest.file, entry.place.offset) else return
     if frames.stored_checksum(own) != entry.place.checksum { fail Refusal.foreign_backup }
   })
+}
+
+// A journal that isn't the size of the backup's part has to show damage, or that it was cut while
+// going the same way. Otherwise the store just never got so far.
+fn Splice.compare_tail(self, checkpoint: Head?) {
+  if @rest.file.size() == @backup.end.size + marks.slot_size { return }
+  marked = marks.last(@rest.file) else return
+  if (checkpoint?.journal_size else 0) > marked.size { return }
+  if marks.read_on(@rest.file, marked).tail == :unclear { return }
+
+  start = marked.size + marks.slot_size
+  size = Size.of(@rest.file.size() - start) else return
+  if size == 0
+      or @rest.file.read_exact(start, size) != @backup.journal.file.read_exact(start, size) {
+    fail Refusal.foreign_backup
+  }
+}
+
+// With no head for `end`, the journal itself has to show that nothing was committed after it.
+fn Splice.check_nothing_follows(self, end: Prefix) {
+  // An empty backup stands in for nothing, not even the first slot.
+  if end.size == 0 and @rest.file.size() > 0 and not marks.is_at(@rest.file, end) {
+    fail Refusal.damaged_beyond
+  }
+
+  has_slot = frames.sound_at(@rest.file, end.size) is none
+  if not has_slot
+      or marks.read_on(@rest.file, end) != (marks.Ending { marked: end, tail: :unfinished }) {
+    fail Refusal.unclear_end(end.size + if has_slot { marks.slot_size } else { 0 })
+  }
 }
 
 // It checks the bytes again as it copies them, since nothing locks the backup.

@@ -81,6 +81,16 @@ fn recover() -> Refusal? {
   refusal
 }
 
+type Fate = kept | spoilt | missing
+
+fn Fate.befall(self, path: Path) {
+  match self {
+    :kept => {}
+    :spoilt => io.save(path, "spoilt\n")
+    :missing => io.remove(path)
+  }
+}
+
 type Scribble { at: u16, bytes: List<u8> }
 
 // Writes over a part of the journal's first `size` bytes.
@@ -92,6 +102,8 @@ test "a backup stands in for its part of the journal, whatever that holds" (
   earlier: Actions,
   later: Actions,
   scribbles: List<Scribble>,
+  head: Fate,
+  checkpoint: Fate,
   is_batched_otherwise: Bool,
   run_size: Few,
 ) {
@@ -103,7 +115,8 @@ test "a backup stands in for its part of the journal, whatever that holds" (
   (expected, sound) = (view(), files_in("ship"))
 
   for scribble in scribbles { scribble.on(io.read("backup/journal").size) }
-  if each(false, true) { io.save("ship/checkpoint", "spoilt") }
+  head.befall("ship/head")
+  checkpoint.befall("ship/checkpoint")
   expect recover() is none and view() == expected
   expect io.read("ship/head") == sound["head"]
   expect is_batched_otherwise or io.read("ship/journal") == sound["journal"]
@@ -135,6 +148,7 @@ test "a backup that has gone its own way, or further, is refused" (
   shared_actions: Actions,
   own_actions: Actions,
   other_actions: Actions,
+  head: Fate,
   run_size: Few,
 ) {
   create("ship", run_size)
@@ -148,12 +162,14 @@ test "a backup that has gone its own way, or further, is refused" (
   }
 
   if each(false, true) { spoil("ship/journal", "ann") }
+  head.befall("ship/head")
   expect recover() is not none
 }
 
 test "a backup with other settings is refused" {
   create("ship", run_size: 2)
   create("backup", run_size: 3)
+  each(Fate.all).befall("ship/head")
   expect recover() == :foreign_backup
 }
 
@@ -205,4 +221,136 @@ test "a backup's journal may have been copied at any point after its head" {
   spoil("backup/journal", "two")
   spoil("ship/journal", "one")
   expect recover() is none and view() == expected
+}
+
+test "a full backup mends a store that has lost any of its files" {
+  sail(run_size: 2)
+  back_up()
+  expected = view()
+  each(Fate.all).befall("ship/head")
+  each(Fate.all).befall("ship/journal")
+  expect recover() is none and view() == expected
+}
+
+test "with no head, damage that looks like a torn write is mended if the journal has the right size" {
+  create("ship", run_size: 1)
+  back_up()
+  (expected, size) = (view(), io.read("ship/journal").size)
+  Scribble { at: marks.slot_size, bytes: [0, 0, 1] }.on(size)
+  Scribble { at: u16(size - marks.slot_size), bytes: marks.blank }.on(size)
+  io.remove("ship/head")
+  expect recover() is none and view() == expected
+}
+
+test "an older backup is refused if the head, the checkpoint or a run shows later changes" {
+  sail(run_size: 1)
+  each(Fate.spoilt, Fate.missing).befall("ship/journal")
+  each(Fate.all).befall("ship/head")
+  each(Fate.kept, Fate.spoilt).befall("ship/checkpoint")
+  expect recover() is not none
+}
+
+test "an empty backup doesn't mend a spoilt head and journal" {
+  create("ship", run_size: 4)
+  journal.create("backup", journal.read_head("ship").settings)
+  for name in ["head", "journal"] { Fate.spoilt.befall("ship/{name}") }
+  expect recover() == :damaged_beyond
+}
+
+test "with no head or an older one, an overwritten journal loses no change that it still shows" (
+  earlier: Actions,
+  later: Actions,
+  from_end: u8,
+  size: u8,
+  is_head_missing: Bool,
+) {
+  create("ship", run_size: 4)
+  act("ship", earlier)
+  back_up()
+  backed_up = view()
+  act("ship", later)
+  expected = view()
+
+  if is_head_missing { io.remove("ship/head") } else { io.copy_file("backup/head", "ship/head") }
+  var contents = io.read("ship/journal")
+  start = max(contents.size - from_end, 0)
+  filler: u8 = each(0, 'x', 0xff)
+  for at in start..each(min(start + size, contents.size), contents.size) { contents[at] = filler }
+  io.save("ship/journal", contents)
+
+  // An older head with no trace of a later mark is just what a crash before a commit leaves.
+  marked_size = marks.last(io.open("ship/journal"))?.size else 0
+  looks_current = not is_head_missing and marked_size <= journal.read_head("ship").journal_size
+  expect recover() is not none or view() == expected or (looks_current and view() == backed_up)
+}
+
+test "with no head, a cut journal is mended by its own backup, and not by another copy's" {
+  sail(run_size: 4)
+  send("backup", ["TWO", "three"])
+  (parted, own, expected) = (files_in("backup"), files_in("ship"), view())
+  parted_at = own["journal"].find_bytes("two") else panic("it was sent")
+
+  for size in 0..own["journal"].size {
+    put_files("ship", Map.of_pairs([("journal", copy own["journal"][..size])]))
+    put_files("backup", parted)
+    expect size < parted_at or recover() == :foreign_backup
+
+    // A cut just after a mark leaves what looks like a store that got no further.
+    put_files("backup", own)
+    if marks.last(io.open("ship/journal"))?.size == size - marks.slot_size {
+      expect recover() == :foreign_backup
+    } else {
+      expect recover() is none and view() == expected
+    }
+  }
+}
+
+test "with no head, a torn write is dropped, but a whole one with no mark is left to the user" {
+  sail(run_size: 4)
+  (before, expected) = (io.read("ship/journal"), view())
+  send("ship", ["four"])
+  written = copy io.read("ship/journal")[..journal.read_head("ship").journal_size]
+
+  for size in before.size..written.size {
+    put_files("ship", Map.of_pairs([("journal", copy written[..size])]))
+    expect recover() is none and view() == expected
+  }
+
+  for wiped_mark in 0..=marks.slot_size + 20 {
+    put_files("ship", Map.of_pairs([("journal", written + List.filled(wiped_mark, u8(0)))]))
+    expect recover() == :unclear_end(before.size)
+  }
+}
+
+test "wherever it's interrupted, it shows nothing wrong, and a second run finishes" (
+  head: Fate,
+  is_journal_lost: Bool,
+  power_cut_seed: u8?,
+) {
+  sail(run_size: 2)
+  expected = view()
+  if is_journal_lost { back_up() }
+  if is_journal_lost { io.remove("ship/journal") } else { spoil("ship/journal", "one") }
+  head.befall("ship/head")
+  damaged = files_in("ship")
+
+  var after = 0, has_finished = false
+  while not has_finished {
+    put_files("ship", damaged)
+    if power_cut_seed is none { Fs.failing_changes = [after] } else { Fs.power_loss_after = after }
+    has_finished = (rebuild_from("ship", "backup") == 3) catch io.Error(_) | Unconfirmed(_) {
+      false
+    }
+
+    Fs.failing_changes = []
+    if power_cut_seed is some(seed) { Disk.restart(seed) }
+
+    seen = view() catch Damaged(_) | FolderProblem(_) {
+      expect not has_finished
+      expected
+    }
+
+    expect seen == expected and recover() is none and view() == expected
+    after += 1
+  }
 }

@@ -30,6 +30,8 @@ Offsets is Bytes {
 
 fn path_of(folder: Path, index: Size) -> Path { "{folder}/run-{index.zero_pad(6)}" }
 
+pub fn exists(folder: Path, index: Size) -> Bool { io.exists(path_of(folder, index)) }
+
 // Saved runs depend on this, so changing it changes the format.
 fn bucket_of(person: Str, bucket_count: Size) -> Size {
   Size(Int(crc.crc32c(0, person)) % bucket_count)

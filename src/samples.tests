@@ -113,6 +113,7 @@ test "an earlier build's backup mends its store, before or after the first chang
   latest: Size = each(130, 131)
   if latest == 131 { send_next() }
   Fs.files["ship/journal"][1000] ^= 1
+  if each(false, true) { io.remove("ship/head") }
   expect recovery.rebuild_from("ship", "backup") == latest
   expect_inboxes(latest)
 }

@@ -6,6 +6,7 @@ groups range from four people to everyone, and some keep crossing the threshold.
 """
 import os
 import random
+import shutil
 import subprocess
 import time
 from concurrent.futures import ThreadPoolExecutor
@@ -97,6 +98,9 @@ for port in range(PORTS):
     lines += call_at(port) + sail()
 half = len(lines) // 2
 timed(f"a batch of {half} changes", lambda: crew("batch", lines=lines[:half]))
+os.mkdir("backup")
+for name in ["head", "journal"]:
+    shutil.copy(f"ship/{name}", "backup")
 for start in range(half, len(lines), 50_000):
     crew("batch", lines=lines[start : start + 50_000])
 
@@ -110,12 +114,22 @@ for threshold in [0, CREW, 32]:
 timed("rebuild", lambda: crew("rebuild"))
 check_inbox("p0")
 
+with open("ship/journal", "r+b") as journal:
+    journal.write(bytes(os.path.getsize("backup/journal")))
+os.remove("ship/head")
+mended = timed("rebuild --from", lambda: crew("rebuild", "--from", "backup"))
+assert mended == [f"indexed {len(texts)} messages"], mended
+check_inbox("p1")
+
 timed(f"a page, with {len(inboxes['p0'])} unread", lambda: crew("inbox", "p0"))
 crew("mark", "p0", inboxes["p0"][-31])
 assert timed("a page, with 30 unread", lambda: crew("inbox", "p0"))[-1].endswith("30 unread, more")
 timed("one send", lambda: crew("send", "all", "Welcome aboard"))
 
-# Senders in separate processes each get a number of their own.
+# Senders in separate processes each get a number of their own, even as the journal is replaced.
 with ThreadPoolExecutor(8) as pool:
+    mending = pool.submit(crew, "rebuild", "--from", "backup")
     receipts = list(pool.map(lambda index: crew("send", "all", f"Hello {index}")[0], range(64)))
 assert sorted(int(receipt.split()[1]) - len(texts) for receipt in receipts) == list(range(2, 66))
+mending.result()
+assert crew("rebuild") == [f"indexed {len(texts) + 65} messages"]
