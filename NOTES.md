@@ -39,3 +39,9 @@
 - If the head's mark is missing, `rebuild` adds it, and cuts off whatever lay beyond the head.
 - The first change to a journal that has no mark checks all of it, so it fails if any is damaged.
 - `init` needs a folder that's new, or has nothing but hidden files.
+- A backup's committed changes include those that its journal has marked beyond its head. If those
+  don't add up, as when a write overtook the copy, `rebuild --from` uses just what the head counts.
+- A store with the same settings and changes will do as a backup, however they were batched, if no
+  earlier build wrote to either.
+- `rebuild --from` exits with 1 if STORE has no head, journal or checkpoint, and with 4 if the disk
+  fails once it has begun to save.

@@ -42,7 +42,8 @@ $ crew ship unread ann
 | `threshold N` | Sets the size of the largest small group. |
 | `groups [PERSON]` | Lists groups, with their sizes and methods. |
 | `batch` | Reads `join`, `leave`, `send`, `mark` and `threshold` lines, and makes all of them or none. A message's text is the rest of its line. |
-| `rebuild` | Checks the whole journal, and makes the index again from it. It also brings an older head up to date. |
+| `rebuild` | Checks the whole journal, and makes the index again from it. It also brings an older head up to date. It never skips a notice. |
+| `rebuild --from BACKUP` | Mends a damaged journal or head from a backup, keeps the later changes, and rebuilds. |
 
 A name has no spaces, commas or control characters. A page keeps each message on one line, with the
 escapes `\\`, `\n`, `\t` and `\u{1b}`. Commands can run at the same time: writers take turns, and
@@ -63,13 +64,12 @@ a failing disk. None of those makes a change. After 4, a change may have been ma
 | `checkpoint` | Memberships past and present, saved positions, and the run that's still filling. |
 
 Everything has a checksum. `rebuild` replaces a damaged run or checkpoint, but a damaged journal or
-head needs a backup. A switch of method moves nothing: it only decides where later pointers go.
+head needs `rebuild --from`. A switch of method moves nothing: it only decides where later pointers go.
 
 The files are also tied to each other, so one from another store, or from a copy that has gone its
 own way, counts as damaged. The checkpoint and the changes after it have to add up to the head's
 fingerprint, the journal's last mark has to match the head, the checkpoint has each run's seal, and
-the index has each message's checksum. These catch accidents, and not forgery. To back up a store
-that's in use, copy its head and then its journal. After you restore those two, run `rebuild`.
+the index has each message's checksum. These catch accidents, and not forgery.
 
 A store from before there were fingerprints still opens. Its index isn't trusted, so each command
 replays the whole journal (0.4 s for a million messages) until the first change or `rebuild`
@@ -79,6 +79,36 @@ With 2,000 crew and a million messages (test/voyage.py), the store takes 131 MB,
 page takes under 10 ms. Counting unread messages visits their pointers, so a page takes 30 ms for
 someone with 260,000 unread. A batch and a rebuild keep their work in memory, which is 130 MB for
 that rebuild, and about 9 bytes for each pointer if the threshold is high.
+
+## Backups and recovery
+To back up a store, even one that's in use, copy its head and then its journal to a folder.
+
+`rebuild --from BACKUP` puts the backup's committed changes in place of that part of the journal,
+whatever it now holds. It gives back the store as it was before the damage, or else changes no file:
+it exits with 1 if BACKUP holds no store, and with 3 if the journal is damaged beyond the backup's
+part, or if the backup is damaged, is another store's or has changes that this one never committed.
+It only reads the backup, takes its turn like any writer, and needs room for a second copy of the
+journal. If it's interrupted, run it again.
+
+It also refuses when the files leave it in doubt. Keep a copy of the store before you overrule it.
+
+| When | To go on |
+|-|-|
+| The index shows changes that neither the journal nor the backup has. | To accept their loss, remove the checkpoint and the runs. |
+| The head is lost or old, and the journal ends in damage, or in whole changes that have no mark. | To accept their loss, cut the journal to the size that the report gives. |
+| The head is another copy's, or the journal is and goes further than the backup. | Remove that file. |
+
+**It can only go by the files that survive,** so there are limits:
+- If the head is lost or old, and the journal's end is gone too, the last changes may leave no trace.
+  A journal that was cut looks like a write that was interrupted. Unless the index shows those
+  changes, the store comes back without them.
+- If the head is lost, and neither the journal nor the checkpoint has anything sound from where a
+  backup differs, a backup that has gone its own way or further is taken for the store's own.
+- The head says which copy a store is. With another copy's head and that copy's backup, the store's
+  own journal is replaced, unless it's longer or the checkpoint sides with it.
+
+To go back to a backup instead, and lose what came after it, restore its head and journal, and run
+`rebuild`.
 
 ## What's proved
 src/history.stet says what each person should see, from nothing but the list of changes. An empty
@@ -113,6 +143,8 @@ And of the order of writing:
 - Opening the journal syncs a folder after it has read the head. That this keeps what a reader has
   seen through a power cut is only tested.
 - The index is saved with its checkpoint last, and with no checkpoint if saving a run failed.
+- `rebuild --from` saves nothing until its checks have passed, and nothing if they refuse. It
+  replaces the journal last. That those are the right checks is only tested.
 
 ## What's checked at run time
 Checksums, seals and the fingerprint are checked on whatever a command reads. So damage to an old
@@ -120,11 +152,11 @@ message shows when a page has it, or at a `rebuild`.
 
 Every command compares the head with the journal's last mark. A change is only acknowledged once its
 mark is on the disk, and no later write removes it. There are two limits:
-- **An earlier build's store may have no mark until its first change or `rebuild`.** Until then, an
-  older head or another copy's journal can go unnoticed and cost acknowledged changes. Run `rebuild`
-  once on each such store.
-- If an older head is put back, and the journal has also lost every later mark, only a newer
-  checkpoint can show it.
+- **An earlier build's store isn't protected until its first change or `rebuild`,** since it may have
+  no mark. Until then, an older head or another copy's journal can go unnoticed and cost acknowledged
+  changes. Run `rebuild` once on each such store.
+- If an older head is put back, and the journal has also lost its last marks to a cut or to heavy
+  damage, those commits look like an interrupted write. Only a newer checkpoint can show them.
 
 ## What's only tested
 - Saving and loading the files, replaying the journal and fetching the right text. These are
@@ -133,6 +165,8 @@ mark is on the disk, and no later write removes it. There are two limits:
 - That a change is all or nothing under kills, power cuts and failing disks, and that commands can
   run at once.
 - That a changed byte, a cut, an older head or a mix of two copies' files is reported, or else does
-  no harm.
+  no harm, and that a wrong head is still reported wherever a write was interrupted.
+- That `rebuild --from` gives back exactly the store or refuses, and that a second run finishes an
+  interrupted one.
 - That reading stays quick for someone who's in many groups, or often comes and goes (test/stays.py).
 - Reading the command line and batches, the defaults, and what's printed.
