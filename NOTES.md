@@ -15,6 +15,11 @@
    even after an interrupted write.
 9. `rebuild --from` gives back exactly the store as it was before the damage, or else refuses and
    changes nothing. README.md gives the limits, where the surviving files can't show a loss.
+10. `who` names exactly the people whose inboxes have the message, each once, whatever the delivery
+    method, and whoever has come or gone since.
+11. I'm shown as confirmed only by my own confirmation of that alert. It waits on me until I confirm,
+    I sign off or it's closed, and never again after that.
+12. Confirming and closing change nobody's inbox or unread count.
 
 ## Other rules
 - Each person has one saved position, and all of their messages up to it are read. Looking at a page
@@ -31,6 +36,9 @@
 - A page shows all the groups that a message went to, including those that the reader wasn't in.
 - Marking an earlier position than the saved one changes nothing. A position beyond the latest
   message is refused, by `mark` and by `inbox --after`.
+- A message's NUMBER is written in digits alone. However many there are, one that's beyond the latest
+  message exits with 1.
+- Someone who has signed off is still known, so they can confirm, and `alerts` accepts their name.
 - Sending the same text again makes a new message, so look at an inbox before you retry after exit
   code 4 or a crash.
 - If a change is stored but the index can't be saved, the command warns and exits with 0.
