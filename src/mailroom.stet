@@ -14,7 +14,11 @@ pub type Change =
 
 pub Change is Bytes { is_saved = true }
 
-pub type Refusal = unknown_group(Text) | unknown_person(Text) | not_sent_yet(Size)
+pub type Refusal =
+  | unknown_group(Text)
+  | unknown_person(Text)
+  | not_sent_yet(Size)
+  | unknown_message(Size)
 
 pub type Mailroom {
   pub readonly roster: Roster,
@@ -33,6 +37,14 @@ pub fn Mailroom.new(threshold: Size) -> Mailroom { Mailroom { roster: Roster.new
 
 pub fn Mailroom.position_of(self, person: Str) -> Size {
   @positions.get(person) else fail Refusal.unknown_person(person)
+}
+
+pub data Reader { person: Text, has_read: Bool }
+
+// The recipients of a message that went to these groups, sorted by name.
+pub fn Mailroom.readers(self, groups: [Text], number: Size) -> List<Reader> {
+  people = @roster.members_at(groups, number).keys().sorted()
+  people.map(person => Reader { person, has_read: @positions[person] >= number })
 }
 
 // A name that nobody has used is most likely mistyped, so only a join can bring in a new one.

@@ -34,6 +34,7 @@ type Command =
   | mark(person: Text, position: Size)  // mark a person's messages as read, up to a position
   | threshold(members: Size)  // set the size of the largest group that counts as small
   | groups(person: Text?)  // list all groups, or one person's, with their sizes and methods
+  | who(number: Text)  // list a message's recipients, and whether each has read it
   | batch  // make the changes on standard input, one on each line: all of them, or none
   | rebuild(Rebuild)  // check the whole journal, and make the index again from it
 
@@ -77,6 +78,7 @@ fn run(folder: Path, command: Command) -> Text {
     :mark(person, position) => write(folder, :mark_read(person, position))
     :threshold(members) => write(folder, :set_threshold(members))
     :groups(person) => list_groups(folder, person)
+    :who(number) => list_recipients(folder, syntax.message_number(number))
     :batch => write_batch(folder, io.read_stdin())
     :rebuild(Rebuild { from: none }) => report.indexed(store.rebuild(folder))
     :rebuild(Rebuild { from: some(from) }) =>
@@ -126,12 +128,21 @@ fn list_groups(folder: Path, person: Str?) -> Text {
   report.groups(opened.room().roster, person)
 }
 
+fn list_recipients(folder: Path, number: Size) -> Text {
+  report.readers(number, Store.open(folder).readers(number))
+}
+
 table Exit     | code: u8 {
   refused      | 1
   misused      | 2
   store_failed | 3
   // The only failure after which a change may have been made.
   unconfirmed  | 4
+}
+
+// A huge number is well formed, so it's refused like any other that isn't a message's.
+fn Exit.of_mistake(mistake: syntax.Mistake) -> Exit {
+  if mistake == :huge_number { :refused } else { :misused }
 }
 
 fn stop(exit: Exit, message: Str) -> u8 {
@@ -144,7 +155,7 @@ fn main() -> u8 {
     return match e {
       Refusal(reason) => stop(:refused, report.refusal(reason))
       BadLine(line) => stop(line.exit, "line {line.number}: {line.message}")
-      syntax.Mistake(mistake) => stop(:misused, mistake.message)
+      syntax.Mistake(mistake) => stop(Exit.of_mistake(mistake), mistake.message)
       journal.FolderProblem(:no_store) =>
         stop(:refused, "there's no store in {options.folder.text()}")
       journal.FolderProblem(:not_empty) => stop(:refused, "{options.folder.text()} isn't empty")

@@ -126,6 +126,25 @@ test "a page resumes from a position, and only marking changes the unread count"
   })
 }
 
+test "who names a message's recipients, whoever has come or gone since" with scenarios {
+  with_ship(() => {
+    _ = crew("batch", input: "join deck bo ann\njoin all cy bo Di\nsend deck,all a\nsend deck b")
+    _ = crew("batch", input: "leave deck ann bo\njoin all ed\nsend deck c\nmark bo 1\nmark ed 3")
+    expect crew("who 1") == "Di unread\nann unread\nbo read\ncy unread\n1: 1 read, 3 unread\n"
+    expect crew("who 2") == "ann unread\nbo unread\n2: 0 read, 2 unread\n"
+    expect crew("who 3") == "3: 0 read, 0 unread\n"
+
+    for number in [0, 4] {
+      expect_failure("who {number}", 1, "there's no message {number}")
+    }
+
+    expect_failure("who 99999999999999999999", 1, "no message has so large a number")
+    for word in ["-1", "1.5", "one", "''", ""] {
+      expect run_command("ship who {word}").exit_code == 2
+    }
+  })
+}
+
 test "a batch acknowledges each line, and one bad line undoes them all" with scenarios {
   with_ship(() => {
     expect crew("batch", input: "join deck ann\r\n\nsend deck Drill at ten\nmark ann 1")

@@ -61,6 +61,10 @@ pub fn Model.inbox(self, person: Person, after: Int) -> List<Int> {
   @delivered.filter(((to, number)) => to == person and number > after).map(((_, number)) => number)
 }
 
+pub fn Model.recipients(self, number: Int) -> List<Person> {
+  Person.all.filter(person => @delivered.has((person, number)))
+}
+
 pub fn Model.is_small(self, group: Group) -> Bool {
   Person.all.count(person => @members.has((group, person))) <= @threshold
 }

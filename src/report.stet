@@ -1,7 +1,7 @@
 // What the command prints. Each result is one or more whole lines.
 import ./frames { Damaged }
 import ./journal { OldHead }
-import ./mailroom { Change, Mailroom, Refusal }
+import ./mailroom { Change, Mailroom, Reader, Refusal }
 import ./recovery
 import ./roster { Roster }
 import ./store { IndexAhead, Reading }
@@ -47,6 +47,17 @@ pub fn page(reading: Reading) -> Text {
 
   ending = if reading.page.has_more { "more" } else { "end" }
   text + "position {reading.page.position}, {reading.unread} unread, {ending}\n"
+}
+
+// A line for each recipient of an ordinary message, and then its tally.
+pub fn readers(number: Size, recipients: [Reader]) -> Text {
+  var text = ""
+  for reader in recipients {
+    text.add("{reader.person} {if reader.has_read { "read" } else { "unread" }}\n")
+  }
+
+  read_count = recipients.count(reader => reader.has_read)
+  text + "{number}: {read_count} read, {recipients.size - read_count} unread\n"
 }
 
 // Keeps a message on one line, so that it can't pass for another or send codes to a terminal.
@@ -102,5 +113,6 @@ pub fn refusal(reason: Refusal) -> Text {
     :unknown_group(group) => "there's no group called {group}"
     :unknown_person(person) => "nobody called {person} has ever joined a group"
     :not_sent_yet(number) => "message {number} hasn't been sent yet"
+    :unknown_message(number) => "there's no message {number}"
   }
 }

@@ -138,3 +138,23 @@ pub fn Roster.stays_of(self, person: Str) -> List<Stay> {
 
   stays
 }
+
+// Everyone who was in one of these groups when this message was sent.
+pub fn Roster.members_at(self, groups: [Text], number: Size) -> Set<Text> {
+  require number <= @latest
+
+  named = Set.of(groups)
+  var people = Set<Text>()
+  for group in groups {
+    members = @groups.get(group) else continue
+    for person, joined in members {
+      if joined < number { people.add(person) }
+    }
+  }
+
+  for stay in @ended {
+    if stay.after < number <= stay.through and named.has(stay.group) { people.add(stay.person) }
+  }
+
+  people
+}

@@ -45,6 +45,12 @@ fn expect_inboxes(latest: Size) {
     expect reading.unread == numbers.count(number => person != 2 or number > 100)
   }
 
+  for number in 1..=latest {
+    people = List.filled_by(40, at => at + 1).filter(person => is_for(person, number))
+    expect opened.readers(number).map(reader => reader.person)
+      == people.map(person => "p{person}").sorted()
+  }
+
   expect opened.room().roster.threshold == 5
 }
 

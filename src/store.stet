@@ -6,7 +6,7 @@ import ./frames { Damaged }
 import ./history
 import ./index { Index, Past, State, files_hold, is_page_after }
 import ./journal { Head, Journal, Prefix, Settings, Turn }
-import ./mailroom { Change, Mailroom, Message }
+import ./mailroom { Change, Mailroom, Message, Reader, Refusal }
 import ./page { Limit, Page }
 import ./run_file
 
@@ -79,8 +79,7 @@ pub fn Store.read_page(self, person: Str, position: Size?, limit: Limit) -> Read
   }
 
   shown = @index.page(person, position, limit)
-  messages = @index.places_of(shown.numbers).map(place => @journal.message_at(place))
-  Reading { page: shown, messages, unread: @count_unread(person) }
+  Reading { page: shown, messages: @messages(shown.numbers), unread: @count_unread(person) }
 }
 
 pub fn Store.count_unread(self, person: Str) -> Size {
@@ -91,6 +90,16 @@ pub fn Store.count_unread(self, person: Str) -> Size {
   }
 
   @index.count_unread(person)
+}
+
+// A message's recipients. The roster knows them, so nobody's pointers have to be read.
+pub fn Store.readers(self, number: Size) -> List<Reader> {
+  if not (1 <= number <= @room().roster.latest) { fail Refusal.unknown_message(number) }
+  @room().readers(@messages([number])[0].groups, number)
+}
+
+fn Store.messages(self, numbers: [Size]) -> List<Message> {
+  @index.places_of(numbers).map(place => @journal.message_at(place))
 }
 
 // Changes to a store, which all count once they're committed, and otherwise don't.

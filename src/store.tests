@@ -42,6 +42,11 @@ fn expect_like(expected: Model, marks: Map<Person, Int>, limit: Limit) {
     expect opened.count_unread(person.name) == unread.size
   }
 
+  for number in 1..=expected.sent {
+    expect opened.readers(number) == expected.recipients(number)
+      .map(person => Reader { person: person.name, has_read: (marks.get(person) else 0) >= number })
+  }
+
   for group in Group.all {
     expect (opened.room().roster.method(group.name) == :inboxes) == expected.is_small(group)
   }

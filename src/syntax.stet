@@ -15,6 +15,7 @@ pub table Mistake | message: Str {
   no_text         | "a message can't be blank"
   bad_line        | "expected join GROUP PERSON..., leave GROUP PERSON..., send GROUPS TEXT, mark PERSON POSITION or threshold MEMBERS"
   bad_number      | "expected a whole number that isn't negative"
+  huge_number     | "no message has so large a number"
 }
 
 pub fn name(word: Str) -> Text {
@@ -66,6 +67,11 @@ fn first_word(text: Str) -> (Str, Str) {
 fn number(word: Str) -> Size {
   digits = word.parse_digits(10) else fail Mistake.bad_number
   Size.of(digits) else fail Mistake.bad_number
+}
+
+pub fn message_number(word: Str) -> Size {
+  if word.is_empty() or not word.bytes.all(byte => byte.is_digit()) { fail Mistake.bad_number }
+  number(word) catch _ { fail Mistake.huge_number }
 }
 
 expect is_name("zoë") and not is_name(each("", "a b", "a,b", "a\nb", "a\u{a0}b"))
