@@ -7,7 +7,9 @@ import ./pointers { is_rising }
 spec fn all_but_last(changes: [Change]) -> [Change] { changes[..max(changes.size - 1, 0)] }
 
 // Messages are numbered from 1, so this is also the latest one's number.
-pub spec fn sent_count(changes: [Change]) -> Int { changes.count(change => change is :send(_)) }
+pub spec fn sent_count(changes: [Change]) -> Int {
+  changes.count(change => change.message() is not none)
+}
 
 pub spec fn is_member(changes: [Change], group: Str, person: Str) -> Bool {
   decreases changes.size
@@ -27,7 +29,7 @@ pub spec fn receives(changes: [Change], person: Str, number: Int) -> Bool {
 
   last = changes.last() else return false
   earlier = all_but_last(changes)
-  if last is :send(message) and number == sent_count(changes) {
+  if last.message() is some(message) and number == sent_count(changes) {
     any group in message.groups { is_member(earlier, group, person) }
   } else {
     receives(earlier, person, number)
@@ -142,7 +144,7 @@ proof fn receipt_is_settled(changes: [Change], later: [Change], person: Str, num
 // No join, leave or threshold, and so no switch of method, changes an inbox or an unread count. Nor
 // does someone else's mark.
 pub proof fn only_my_mail_counts(changes: [Change], change: Change, person: Str, after: Int) {
-  require change is not :send(_)
+  require change.message() is none
   require not (change is :mark_read(reader, _) and reader == person)
   claim inbox(changes + [change], person, after) == inbox(changes, person, after)
   claim unread_count(changes + [change], person) == unread_count(changes, person)

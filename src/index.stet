@@ -130,7 +130,7 @@ fn Index.record(edit self, change: Change, place: Place) {
   }
 
   advance(edit @state.room, change)
-  if change is :send(_) { @state.places.push(place) }
+  if change.message() is not none { @state.places.push(place) }
 }
 
 // `Mailroom.apply`, with its claims put in terms of the history.

@@ -206,8 +206,8 @@ pub fn Journal.verify(self) -> Prefix {
 pub fn Journal.message_at(self, place: Place) -> Message {
   frame = frames.bytes_at(@file, place.offset, @head.journal_size)
   if frames.stored_checksum(frame) != place.checksum { fail @damage() }
-  some(:send(message)) = frames.decode<Change>(frame) else fail @damage()
-  message
+  change = frames.decode<Change>(frame) else fail @damage()
+  change.message() else fail @damage()
 }
 
 // One run's turn at writing. Other writers wait until it's dropped.

@@ -1,5 +1,6 @@
 // The rules of the store, with no files: the changes that can be made, and what each one does.
 import bytes { Bytes }
+import ./alerts { Alerts }
 import ./roster { Roster }
 import ./run { Run }
 
@@ -11,8 +12,17 @@ pub type Change =
   | send(Message)
   | set_threshold(Size)
   | mark_read(person: Text, position: Size)
+  | alert(Message)
 
 pub Change is Bytes { is_saved = true }
+
+// What this change sends, if anything.
+pub fn Change.message(self) -> read Message? {
+  match self {
+    :send(message) | :alert(message) => message
+    else => none
+  }
+}
 
 pub type Refusal =
   | unknown_group(Text)
@@ -26,6 +36,7 @@ pub type Mailroom {
   pub readonly positions: Map<Text, Size> = Map(),
   // The run that new messages are delivered to.
   pub readonly open_run: Run = Run.new(),
+  pub readonly alerts: Alerts = Alerts.new(),
 }
   claim @open_run.inboxes.newest <= @roster.latest and @open_run.logs.newest <= @roster.latest
   // Nobody can have read a message before it's sent.
@@ -53,7 +64,7 @@ pub fn Mailroom.refusal(self, change: Change) -> Refusal? {
     :join(_, _) | :set_threshold(_) => true
     :leave(group, people) => @roster.groups.has(group)
       and every person in people { @positions.has(person) }
-    :send(message) => every group in message.groups { @roster.groups.has(group) }
+    :send(message) | :alert(message) => every group in message.groups { @roster.groups.has(group) }
     :mark_read(person, position) => @positions.has(person) and position <= @roster.latest
   }
 
@@ -63,7 +74,7 @@ pub fn Mailroom.refusal(self, change: Change) -> Refusal? {
       if not @roster.groups.has(group) { return :unknown_group(group) }
       :unknown_person(try people.first_where(person => not @positions.has(person)))
     }
-    :send(message) => {
+    :send(message) | :alert(message) => {
       :unknown_group(try message.groups.first_where(group => not @roster.groups.has(group)))
     }
     :mark_read(person, position) => {
@@ -78,12 +89,12 @@ pub fn Mailroom.apply(edit self, change: Change) {
   claim if fails { identical(self, old self) }
 
   // Nothing but a message changes what anyone can see.
-  claim if change is not :send(_) {
+  claim if change.message() is none {
     @roster.has_same_past(old @roster) and identical(@open_run, old @open_run)
   }
 
   // A message reaches the members that its groups have now, and nobody else.
-  claim if succeeds and change is :send(message) {
+  claim if succeeds and change.message() is some(message) {
     @roster.latest == old @roster.latest + 1 and every person: Text {
       @open_run.reaches(@roster, person, @roster.latest)
         == any group in message.groups { (old @roster).is_member(group, person) }
@@ -137,6 +148,10 @@ pub fn Mailroom.apply(edit self, change: Change) {
     :send(message) => @send(message.groups)
     :set_threshold(threshold) => @roster.set_threshold(threshold)
     :mark_read(person, position) => @positions[person] = max(@positions[person], position)
+    :alert(message) => {
+      @send(message.groups)
+      @alerts.add(@roster.latest, @roster.members_at(message.groups, @roster.latest))
+    }
   }
 }
 

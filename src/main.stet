@@ -29,12 +29,13 @@ type Command =
   | join(group: Text, people: People)  // add people to a group, and create it if it's new
   | leave(group: Text, people: People)  // take people out of a group
   | send(groups: Text, text: cli.AnyText)  // send a message to groups, as in deck,galley
+  | alert(groups: Text, text: cli.AnyText)  // send a message that each recipient has to confirm
   | inbox(person: Text, Paging)  // print a page of a person's messages
   | unread(person: Text)  // count a person's unread messages
   | mark(person: Text, position: Size)  // mark a person's messages as read, up to a position
   | threshold(members: Size)  // set the size of the largest group that counts as small
   | groups(person: Text?)  // list all groups, or one person's, with their sizes and methods
-  | who(number: Text)  // list a message's recipients, and whether each has read it
+  | who(number: Text)  // list a message's recipients, and whether each has read or confirmed it
   | batch  // make the changes on standard input, one on each line: all of them, or none
   | rebuild(Rebuild)  // check the whole journal, and make the index again from it
 
@@ -72,6 +73,8 @@ fn run(folder: Path, command: Command) -> Text {
     :leave(group, people) => write(folder, :leave(syntax.name(group), syntax.names(people)))
     :send(groups, text) =>
       write(folder, :send(syntax.message(groups, system.raw_name_bytes(text.text()))))
+    :alert(groups, text) =>
+      write(folder, :alert(syntax.message(groups, system.raw_name_bytes(text.text()))))
     :inbox(person, paging) =>
       report.page(Store.open(folder).read_page(person, paging.after, paging.limit))
     :unread(person) => "{Store.open(folder).count_unread(person)}\n"
@@ -129,7 +132,9 @@ fn list_groups(folder: Path, person: Str?) -> Text {
 }
 
 fn list_recipients(folder: Path, number: Size) -> Text {
-  report.readers(number, Store.open(folder).readers(number))
+  opened = Store.open(folder)
+  if opened.room().alerts.has(number) { return report.standings(opened.room().alerts, number) }
+  report.readers(number, opened.readers(number))
 }
 
 table Exit     | code: u8 {

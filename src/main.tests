@@ -145,6 +145,23 @@ test "who names a message's recipients, whoever has come or gone since" with sce
   })
 }
 
+test "an alert is sent like any message, and waits on each recipient" with scenarios {
+  with_ship(() => {
+    _ = crew("batch", input: "join deck bo ann\njoin all cy bo Di\nsend deck a")
+    expect crew("alert deck,all 'Drill\nat ten'") == "sent 2, 4 waiting\n"
+    expect_failure("alert deck,dekc b", 1, "there's no group called dekc")
+    expect_failure("alert deck ' '", 2, "a message can't be blank")
+    expect crew("batch", input: "join bar ed\nleave bar ed\nalert bar Anyone there?")
+      .ends_with("\nsent 3, 0 waiting\n")
+
+    expect crew("inbox bo") == "1 deck a\n2! deck,all Drill\\nat ten\nposition 2, 2 unread, end\n"
+    _ = crew("mark bo 3")
+    expect crew("who 2")
+      == "Di waiting\nann waiting\nbo waiting\ncy waiting\n2: 0 confirmed, 4 waiting, 0 excused\n"
+    expect crew("who 3") == "3: 0 confirmed, 0 waiting, 0 excused\n"
+  })
+}
+
 test "a batch acknowledges each line, and one bad line undoes them all" with scenarios {
   with_ship(() => {
     expect crew("batch", input: "join deck ann\r\n\nsend deck Drill at ten\nmark ann 1")

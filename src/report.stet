@@ -1,4 +1,5 @@
 // What the command prints. Each result is one or more whole lines.
+import ./alerts { Alerts }
 import ./frames { Damaged }
 import ./journal { OldHead }
 import ./mailroom { Change, Mailroom, Reader, Refusal }
@@ -13,6 +14,8 @@ pub fn receipt(room: Mailroom, change: Change) -> Text {
     :send(_) => "sent {room.roster.latest}\n"
     :set_threshold(threshold) => "threshold {threshold}\n"
     :mark_read(person, _) => "{person}: read through {room.positions[person]}\n"
+    :alert(_) =>
+      "sent {room.roster.latest}, {room.alerts.tally(room.roster.latest).waiting} waiting\n"
   }
 }
 
@@ -42,7 +45,9 @@ pub fn groups(roster: Roster, person: Str?) -> Text {
 pub fn page(reading: Reading) -> Text {
   var text = ""
   for index, message in reading.messages {
-    text.add("{reading.page.numbers[index]} {message.groups.join(",")} {escape(message.text)}\n")
+    number = reading.page.numbers[index]
+    flag = if reading.alerts.has(number) { "!" } else { "" }
+    text.add("{number}{flag} {message.groups.join(",")} {escape(message.text)}\n")
   }
 
   ending = if reading.page.has_more { "more" } else { "end" }
@@ -58,6 +63,21 @@ pub fn readers(number: Size, recipients: [Reader]) -> Text {
 
   read_count = recipients.count(reader => reader.has_read)
   text + "{number}: {read_count} read, {recipients.size - read_count} unread\n"
+}
+
+// The same for an alert.
+pub fn standings(all: Alerts, number: Size) -> Text {
+  var text = ""
+  for recipient in all.recipients(number) {
+    text.add("{recipient.person} {recipient.standing.name}\n")
+  }
+
+  text + tally_line(all, number)
+}
+
+fn tally_line(all: Alerts, number: Size) -> Text {
+  tally = all.tally(number)
+  "{number}: {tally.confirmed} confirmed, {tally.waiting} waiting, {tally.excused} excused\n"
 }
 
 // Keeps a message on one line, so that it can't pass for another or send codes to a terminal.

@@ -66,7 +66,7 @@ fn Store.catch_up(folder: Path, take log: Journal, take start: Index, prefix: Pr
 
 pub fn Store.room(self) -> read Mailroom { @index.state.room }
 
-pub data Reading { page: Page, messages: List<Message>, unread: Size }
+pub data Reading { page: Page, messages: List<Message>, alerts: Set<Size>, unread: Size }
 
 // The page after a position, or after the person's saved one. `messages` goes with its numbers.
 pub fn Store.read_page(self, person: Str, position: Size?, limit: Limit) -> Reading {
@@ -79,7 +79,8 @@ pub fn Store.read_page(self, person: Str, position: Size?, limit: Limit) -> Read
   }
 
   shown = @index.page(person, position, limit)
-  Reading { page: shown, messages: @messages(shown.numbers), unread: @count_unread(person) }
+  alerts = Set.of(shown.numbers.filter(number => @room().alerts.has(number)))
+  Reading { page: shown, messages: @messages(shown.numbers), alerts, unread: @count_unread(person) }
 }
 
 pub fn Store.count_unread(self, person: Str) -> Size {

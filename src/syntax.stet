@@ -13,7 +13,7 @@ pub table Mistake | message: Str {
   bad_name        | name_rule
   not_utf8        | "the text isn't UTF-8"
   no_text         | "a message can't be blank"
-  bad_line        | "expected join GROUP PERSON..., leave GROUP PERSON..., send GROUPS TEXT, mark PERSON POSITION or threshold MEMBERS"
+  bad_line        | "expected join GROUP PERSON..., leave GROUP PERSON..., send GROUPS TEXT, alert GROUPS TEXT, mark PERSON POSITION or threshold MEMBERS"
   bad_number      | "expected a whole number that isn't negative"
   huge_number     | "no message has so large a number"
 }
@@ -40,9 +40,10 @@ pub fn without_byte_order_mark(input: [u8]) -> [u8] { input.strip_prefix("\u{fef
 pub fn change(line: [u8]) -> Change? {
   text = line.utf8() else fail Mistake.not_utf8
   (verb, rest) = first_word(text)
-  if verb == "send" {
+  if verb is "send" | "alert" {
     (groups, body) = first_word(rest)
-    return :send(message(groups, body))
+    sent = message(groups, body)
+    return if verb == "send" { :send(sent) } else { :alert(sent) }
   }
 
   words = rest.words().list()
