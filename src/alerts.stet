@@ -8,7 +8,7 @@ pub type Standing = confirmed | waiting | excused
 pub data Recipient { person: Text, standing: Standing }
 pub data Tally { confirmed: Size, waiting: Size, excused: Size }
 
-data Alert { unconfirmed: BitSet }
+data Alert { unconfirmed: BitSet, confirmed: BitSet = BitSet.new(), is_closed: Bool = false }
 
 pub type Alerts {
   // Everyone who has had an alert. Nobody is removed, since their position here is their bit.
@@ -26,7 +26,9 @@ pub fn Alerts.has(self, number: Size) -> Bool { @by_number.has(number) }
 pub fn Alerts.standing(self, person: Str, number: Size) -> Standing? {
   alert = try @by_number.get(number)
   bit = try @people.position(person)
-  if alert.unconfirmed.has(bit) { :waiting } else { none }
+  if alert.confirmed.has(bit) { return :confirmed }
+  if not alert.unconfirmed.has(bit) { return none }
+  if alert.is_closed { :excused } else { :waiting }
 }
 
 // Sorted by name.
@@ -39,11 +41,32 @@ pub fn Alerts.recipients(self, number: Size) -> List<Recipient> {
 pub fn Alerts.tally(self, number: Size) -> Tally {
   require @has(number)
 
-  Tally { confirmed: 0, waiting: @by_number[number].unconfirmed.count(), excused: 0 }
+  alert = @by_number[number]
+  waiting = if alert.is_closed { 0 } else { alert.unconfirmed.count() }
+  Tally {
+    confirmed: alert.confirmed.count(),
+    waiting,
+    excused: alert.unconfirmed.count() - waiting,
+  }
 }
 
 pub fn Alerts.add(edit self, number: Size, recipients: Set<Text>) {
   var unconfirmed = BitSet.new()
   for person in recipients { unconfirmed.add(@people.position_or_insert(person, 0)) }
   @by_number[number] = Alert { unconfirmed }
+}
+
+pub fn Alerts.confirm(edit self, person: Str, number: Size) {
+  require @standing(person, number) is not none
+
+  bit = @people.position(person) else panic("a recipient has a bit")
+  edit alert = @by_number[number]
+  alert.unconfirmed.remove(bit)
+  alert.confirmed.add(bit)
+}
+
+pub fn Alerts.close(edit self, number: Size) {
+  require @has(number)
+
+  @by_number[number].is_closed = true
 }

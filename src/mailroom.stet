@@ -13,6 +13,8 @@ pub type Change =
   | set_threshold(Size)
   | mark_read(person: Text, position: Size)
   | alert(Message)
+  | confirm(person: Text, number: Size)
+  | close(number: Size)
 
 pub Change is Bytes { is_saved = true }
 
@@ -29,6 +31,8 @@ pub type Refusal =
   | unknown_person(Text)
   | not_sent_yet(Size)
   | unknown_message(Size)
+  | not_an_alert(Size)
+  | not_a_recipient(person: Text, number: Size)
 
 pub type Mailroom {
   pub readonly roster: Roster,
@@ -66,6 +70,9 @@ pub fn Mailroom.refusal(self, change: Change) -> Refusal? {
       and every person in people { @positions.has(person) }
     :send(message) | :alert(message) => every group in message.groups { @roster.groups.has(group) }
     :mark_read(person, position) => @positions.has(person) and position <= @roster.latest
+    :confirm(person, number) =>
+      @positions.has(person) and @alerts.standing(person, number) is not none
+    :close(number) => @alerts.has(number)
   }
 
   match change {
@@ -81,6 +88,12 @@ pub fn Mailroom.refusal(self, change: Change) -> Refusal? {
       if not @positions.has(person) { return :unknown_person(person) }
       if position > @roster.latest { :not_sent_yet(position) } else { none }
     }
+    :confirm(person, number) => {
+      if not @positions.has(person) { return :unknown_person(person) }
+      if not @alerts.has(number) { return :not_an_alert(number) }
+      if @alerts.standing(person, number) is none { :not_a_recipient(person, number) } else { none }
+    }
+    :close(number) => if @alerts.has(number) { none } else { :not_an_alert(number) }
   }
 }
 
@@ -152,6 +165,8 @@ pub fn Mailroom.apply(edit self, change: Change) {
       @send(message.groups)
       @alerts.add(@roster.latest, @roster.members_at(message.groups, @roster.latest))
     }
+    :confirm(person, number) => @alerts.confirm(person, number)
+    :close(number) => @alerts.close(number)
   }
 }
 

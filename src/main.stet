@@ -30,6 +30,8 @@ type Command =
   | leave(group: Text, people: People)  // take people out of a group
   | send(groups: Text, text: cli.AnyText)  // send a message to groups, as in deck,galley
   | alert(groups: Text, text: cli.AnyText)  // send a message that each recipient has to confirm
+  | confirm(person: Text, number: Text)  // record that a person has seen an alert
+  | close(number: Text)  // excuse everyone who has yet to confirm an alert
   | inbox(person: Text, Paging)  // print a page of a person's messages
   | unread(person: Text)  // count a person's unread messages
   | mark(person: Text, position: Size)  // mark a person's messages as read, up to a position
@@ -75,6 +77,8 @@ fn run(folder: Path, command: Command) -> Text {
       write(folder, :send(syntax.message(groups, system.raw_name_bytes(text.text()))))
     :alert(groups, text) =>
       write(folder, :alert(syntax.message(groups, system.raw_name_bytes(text.text()))))
+    :confirm(person, number) => write(folder, :confirm(person, syntax.message_number(number)))
+    :close(number) => write(folder, :close(syntax.message_number(number)))
     :inbox(person, paging) =>
       report.page(Store.open(folder).read_page(person, paging.after, paging.limit))
     :unread(person) => "{Store.open(folder).count_unread(person)}\n"
@@ -110,7 +114,7 @@ fn write_batch(folder: Path, input: [u8]) -> Text {
   var writer = Writer.open(folder), receipts = ""
   for index, line in syntax.without_byte_order_mark(input).lines() {
     parsed = syntax.change(line) catch mistake {
-      fail BadLine { number: index + 1, exit: :misused, message: mistake.message }
+      fail BadLine { number: index + 1, exit: Exit.of_mistake(mistake), message: mistake.message }
     }
 
     change = parsed else continue

@@ -162,6 +162,51 @@ test "an alert is sent like any message, and waits on each recipient" with scena
   })
 }
 
+test "confirming and closing can be repeated, and change no inbox" with scenarios {
+  with_ship(() => {
+    _ = crew("batch", input: "join all ann bo cy\nalert all a\nalert all b")
+    inbox = crew("inbox ann")
+    for _ in 0..2 { expect crew("confirm ann 1") == "ann: confirmed 1\n" }
+    for _ in 0..2 {
+      expect crew("close 1") == "1: 1 confirmed, 0 waiting, 2 excused\n"
+    }
+
+    expect crew("confirm cy 1") == "cy: confirmed 1\n"
+
+    expect crew("who 1")
+      == "ann confirmed\nbo excused\ncy confirmed\n1: 2 confirmed, 0 waiting, 1 excused\n"
+    expect crew("who 2").ends_with("\n2: 0 confirmed, 3 waiting, 0 excused\n")
+    expect crew("inbox ann") == inbox
+  })
+}
+
+test "only an alert can be confirmed or closed, and only a recipient confirms" with scenarios {
+  with_ship(() => {
+    _ = crew("batch", input: "join deck ann\nalert deck a\njoin deck bo\nsend deck b\nalert deck c")
+    for (command, exit_code, message) in [
+      ("confirm zed 1", 1, "nobody called zed has ever joined a group"),
+      ("confirm bo 1", 1, "alert 1 didn't go to bo"),
+      ("confirm ann 2", 1, "2 isn't an alert"),
+      ("confirm ann 4", 1, "4 isn't an alert"),
+      ("close 0", 1, "0 isn't an alert"),
+      ("close 2", 1, "2 isn't an alert"),
+      ("close 99999999999999999999", 1, syntax.Mistake.huge_number.message),
+      ("confirm ann 1.0", 2, syntax.Mistake.bad_number.message),
+      ("close one", 2, syntax.Mistake.bad_number.message),
+    ] {
+      expect_failure(command, exit_code, message)
+      expect_failure("batch", exit_code, "line 2: {message}", input: "confirm ann 1\n{command}")
+    }
+
+    for command in ["confirm ann -1", "close -1", "confirm ann", "close 1 3"] {
+      expect run_command("ship {command}").exit_code == 2
+      expect run_command("ship batch", input: command).exit_code == 2
+    }
+
+    expect crew("who 1") == "ann waiting\n1: 0 confirmed, 1 waiting, 0 excused\n"
+  })
+}
+
 test "a batch acknowledges each line, and one bad line undoes them all" with scenarios {
   with_ship(() => {
     expect crew("batch", input: "join deck ann\r\n\nsend deck Drill at ten\nmark ann 1")

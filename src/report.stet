@@ -16,6 +16,8 @@ pub fn receipt(room: Mailroom, change: Change) -> Text {
     :mark_read(person, _) => "{person}: read through {room.positions[person]}\n"
     :alert(_) =>
       "sent {room.roster.latest}, {room.alerts.tally(room.roster.latest).waiting} waiting\n"
+    :confirm(person, number) => "{person}: confirmed {number}\n"
+    :close(number) => tally_line(room.alerts, number)
   }
 }
 
@@ -134,5 +136,7 @@ pub fn refusal(reason: Refusal) -> Text {
     :unknown_person(person) => "nobody called {person} has ever joined a group"
     :not_sent_yet(number) => "message {number} hasn't been sent yet"
     :unknown_message(number) => "there's no message {number}"
+    :not_an_alert(number) => "{number} isn't an alert"
+    :not_a_recipient(person, number) => "alert {number} didn't go to {person}"
   }
 }
