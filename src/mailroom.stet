@@ -213,6 +213,9 @@ fn Mailroom.leave(edit self, group: Str, people: [Text]) {
     }
 
     @roster.leave(group, person)
+    if @alerts.count() > 0 and not @roster.is_aboard(person) {
+      @alerts.sign_off(person, @roster.latest)
+    }
   }
 }
 

@@ -207,6 +207,23 @@ test "only an alert can be confirmed or closed, and only a recipient confirms" w
   })
 }
 
+test "signing off excuses a person, even partway through a batch and if they come back"
+    with scenarios {
+  with_ship(() => {
+    _ = crew("batch", input: "join deck ann bo cy\nalert deck a\nconfirm cy 1")
+    _ = crew("batch", input: "join bar ann\nleave deck ann bo cy\njoin bar bo cy\nalert bar b")
+    expect crew("who 1")
+      == "ann waiting\nbo excused\ncy confirmed\n1: 1 confirmed, 1 waiting, 1 excused\n"
+    expect crew("who 2").ends_with("\n2: 0 confirmed, 3 waiting, 0 excused\n")
+
+    _ = crew("leave bar ann")
+    expect crew("confirm bo 1") == "bo: confirmed 1\n"
+    expect crew("who 1")
+      == "ann excused\nbo confirmed\ncy confirmed\n1: 2 confirmed, 0 waiting, 1 excused\n"
+    expect crew("confirm ann 2") == "ann: confirmed 2\n"
+  })
+}
+
 test "a batch acknowledges each line, and one bad line undoes them all" with scenarios {
   with_ship(() => {
     expect crew("batch", input: "join deck ann\r\n\nsend deck Drill at ten\nmark ann 1")

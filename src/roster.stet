@@ -17,13 +17,25 @@ pub type Roster {
   // Each group's members, with what `latest` was when they joined. An empty group stays listed.
   pub readonly groups: Map<Text, Map<Text, Size>> = Map(),
   ended: List<Stay> = [],
+  // How many groups each person is in. It isn't saved, and is only kept once `is_aboard` needs it.
+  group_counts: Map<Text, Int>? = none,
 }
   claim every _, members in @groups {
     every _, joined in members { joined <= @latest }
   }
   claim every stay in @ended { stay.through <= @latest }
+  claim if @group_counts is some(counts) { counts_agree(counts, @groups) }
 
-pub Roster is Bytes
+pub Roster is Bytes { skip group_counts }
+
+spec fn counts_agree(counts: Map<Text, Int>, groups: Map<Text, Map<Text, Size>>) -> Bool {
+  (every person, count in counts {
+    count == groups.values().count(members => members.has(person))
+  })
+    and every _, members in groups {
+      every person, _ in members { counts.has(person) }
+    }
+}
 
 pub spec fn Roster.is_member(self, group: Str, person: Str) -> Bool {
   @groups.get(group) is some(members) and members.has(person)
@@ -53,6 +65,26 @@ pub fn Roster.new(threshold: Size) -> Roster {
 
 pub fn Roster.size_of(self, group: Str) -> Size { @groups.get(group)?.size else 0 }
 
+// Whether the person is in any group. Only the first call has to go through them all.
+pub fn Roster.is_aboard(edit self, person: Str) -> Bool {
+  claim result == any group: Text { @is_member(group, person) }
+  claim identical(self, Roster { ..old self, group_counts: @group_counts })
+
+  if @group_counts is none { @group_counts = count_groups(@groups) }
+  @group_counts?.get(person) is some(count) and count > 0
+}
+
+fn count_groups(groups: Map<Text, Map<Text, Size>>) -> Map<Text, Int> {
+  claim counts_agree(result, groups)
+
+  var counts = Map<Text, Int>()
+  for _, members in groups {
+    for person, _ in members { counts.increment(person) }
+  }
+
+  counts
+}
+
 pub fn Roster.method(self, group: Str) -> Method {
   claim (result == :inboxes) == (not @groups.has(group) or @groups[group].size <= @threshold)
 
@@ -74,7 +106,9 @@ pub fn Roster.join(edit self, group: Str, person: Str) {
   }
 
   edit members = @groups.get_or_insert(group, Map())
-  if not members.has(person) { members[person] = @latest }
+  if members.has(person) { return }
+  members[person] = @latest
+  if edit @group_counts is some(counts) { counts.increment(person) }
 }
 
 // It does nothing if the person isn't a member.
@@ -87,6 +121,7 @@ pub fn Roster.leave(edit self, group: Str, person: Str) {
   edit members = @groups.get(group) else return
   joined = members.swap_remove(person) else return
   @ended.push(Stay { person, group, after: joined, through: @latest })
+  if edit @group_counts is some(counts) { counts[person] -= 1 }
 }
 
 // Moves on by one message, whose number is then `latest`.

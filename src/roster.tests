@@ -1,3 +1,5 @@
+import bytes
+
 fn spans(roster: Roster, person: Str) -> List<Text> {
   roster.stays_of(person).map(stay => "{stay.group} {stay.after}..{stay.through}")
 }
@@ -38,4 +40,19 @@ test "a group switches method as it crosses the threshold" {
 
   roster.set_threshold(1)
   expect roster.method("deck") == :log
+}
+
+test "someone is aboard until they leave their last group, even across a checkpoint" {
+  var roster = Roster.new(threshold: 2)
+  if each(false, true) { expect not roster.is_aboard("ann") }
+  for group in ["deck", "deck", "bar"] { roster.join(group, "ann") }
+  if each(false, true) {
+    roster = bytes.try_decode<Roster>(bytes.encode(roster)) else panic("it didn't read back")
+  }
+
+  for _ in 0..2 { roster.leave("bar", "ann") }
+  expect roster.is_aboard("ann") and not roster.is_aboard("bo")
+
+  roster.leave("deck", "ann")
+  expect not roster.is_aboard("ann")
 }
