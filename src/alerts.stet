@@ -45,17 +45,27 @@ pub fn Alerts.tally(self, number: Size) -> Tally {
   require @has(number)
 
   alert = @by_number[number]
-  waiting = if alert.is_closed {
-    0
-  } else {
-    alert.unconfirmed.list().count(bit => @signed_off.value_at(bit) < number)
-  }
-
+  waiting = @waiting_count(number)
   Tally {
     confirmed: alert.confirmed.count(),
     waiting,
     excused: alert.unconfirmed.count() - waiting,
   }
+}
+
+fn Alerts.waiting_count(self, number: Size) -> Size {
+  require @has(number)
+
+  alert = @by_number[number]
+  if alert.is_closed { return 0 }
+  alert.unconfirmed.list().count(bit => @signed_off.value_at(bit) < number)
+}
+
+// The alerts that wait on this person, or else on anyone, oldest first.
+pub fn Alerts.waiting_on(self, person: Str?) -> List<Size> {
+  numbers = @by_number.keys().sorted()
+  name = person else return numbers.filter(number => @waiting_count(number) > 0)
+  numbers.filter(number => @standing(name, number) == :waiting)
 }
 
 pub fn Alerts.add(edit self, number: Size, recipients: Set<Text>) {

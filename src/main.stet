@@ -38,6 +38,7 @@ type Command =
   | threshold(members: Size)  // set the size of the largest group that counts as small
   | groups(person: Text?)  // list all groups, or one person's, with their sizes and methods
   | who(number: Text)  // list a message's recipients, and whether each has read or confirmed it
+  | alerts(person: Text?)  // list the alerts that wait on anyone, or on one person
   | batch  // make the changes on standard input, one on each line: all of them, or none
   | rebuild(Rebuild)  // check the whole journal, and make the index again from it
 
@@ -86,6 +87,7 @@ fn run(folder: Path, command: Command) -> Text {
     :threshold(members) => write(folder, :set_threshold(members))
     :groups(person) => list_groups(folder, person)
     :who(number) => list_recipients(folder, syntax.message_number(number))
+    :alerts(person) => report.open_alerts(Store.open(folder).open_alerts(person))
     :batch => write_batch(folder, io.read_stdin())
     :rebuild(Rebuild { from: none }) => report.indexed(store.rebuild(folder))
     :rebuild(Rebuild { from: some(from) }) =>

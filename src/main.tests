@@ -224,6 +224,66 @@ test "signing off excuses a person, even partway through a batch and if they com
   })
 }
 
+test "alerts lists those that wait on anyone, or on one person" with scenarios {
+  with_ship(() => {
+    expect crew("alerts") == ""
+    _ = crew("batch", input: "join all ann bo cy\nalert all a\\b\tc\nalert all d\nalert all e")
+    _ = crew("batch", input: "confirm ann 1\nclose 2\nleave all cy")
+    expect crew("alerts") == "1 (1 waiting) all a\\\\b\\tc\n3 (2 waiting) all e\n"
+    expect crew("alerts ann") == "3 (2 waiting) all e\n"
+    expect crew("alerts cy") == ""
+    expect_failure("alerts zed", 1, "nobody called zed has ever joined a group")
+
+    _ = crew("batch", input: "confirm ann 3\nleave all bo")
+    expect crew("alerts") == ""
+  })
+}
+
+// Each line of a batch, with its receipt.
+const drill_day: List<(Text, Text)> = [
+  ("join deck ann bo", "deck: 2 members, by inboxes"),
+  ("join all ann bo cy Di", "all: 4 members, by log"),
+  ("alert deck,all Drill at ten", "sent 1, 4 waiting"),
+  ("send all Welcome to Lisbon", "sent 2"),
+  ("alert deck Check the davits", "sent 3, 2 waiting"),
+  ("alert all Gale warning", "sent 4, 4 waiting"),
+  ("confirm ann 1", "ann: confirmed 1"),
+  ("confirm ann 1", "ann: confirmed 1"),
+  ("mark bo 4", "bo: read through 4"),
+  ("leave deck bo", "deck: 1 member, by inboxes"),
+  ("leave all cy", "all: 3 members, by log"),
+  ("join all cy ed", "all: 5 members, by log"),
+  ("confirm Di 4", "Di: confirmed 4"),
+  ("close 4", "4: 1 confirmed, 0 waiting, 3 excused"),
+  ("confirm cy 4", "cy: confirmed 4"),
+  ("close 4", "4: 2 confirmed, 0 waiting, 2 excused"),
+]
+
+test "a day of drills is on record, and both kinds of rebuild keep it" with scenarios {
+  scenarios.run(main, autostart: false, () => {
+    _ = crew(each("init --threshold 2", "init --threshold 2 --run-size 2"))
+    receipts = crew("batch", input: drill_day.map(line => line.0).join("\n"))
+    expect receipts == drill_day.map(line => "{line.1}\n").join("")
+
+    copy_files("ship", "backup", ["head", "journal"])
+    if each(false, true) {
+      spoil("ship/journal", "Drill")
+      _ = crew("rebuild --from backup")
+    } else if each(false, true) {
+      _ = crew("rebuild")
+    }
+
+    expect crew("who 1")
+      == "Di waiting\nann confirmed\nbo waiting\ncy excused\n1: 1 confirmed, 2 waiting, 1 excused\n"
+    expect crew("who 2") == "Di unread\nann unread\nbo read\ncy unread\n2: 1 read, 3 unread\n"
+    expect crew("alerts bo")
+      == "1 (2 waiting) deck,all Drill at ten\n3 (2 waiting) deck Check the davits\n"
+    expect crew("inbox ann")
+      == "1! deck,all Drill at ten\n2 all Welcome to Lisbon\n3! deck Check the davits\n4! all Gale warning\nposition 4, 4 unread, end\n"
+    expect_failure("confirm ed 1", 1, "alert 1 didn't go to ed")
+  })
+}
+
 test "a batch acknowledges each line, and one bad line undoes them all" with scenarios {
   with_ship(() => {
     expect crew("batch", input: "join deck ann\r\n\nsend deck Drill at ten\nmark ann 1")

@@ -2,10 +2,10 @@
 import ./alerts { Alerts }
 import ./frames { Damaged }
 import ./journal { OldHead }
-import ./mailroom { Change, Mailroom, Reader, Refusal }
+import ./mailroom { Change, Mailroom, Message, Reader, Refusal }
 import ./recovery
 import ./roster { Roster }
-import ./store { IndexAhead, Reading }
+import ./store { IndexAhead, OpenAlert, Reading }
 
 // Acknowledges a change, given the mailroom just after it.
 pub fn receipt(room: Mailroom, change: Change) -> Text {
@@ -49,7 +49,7 @@ pub fn page(reading: Reading) -> Text {
   for index, message in reading.messages {
     number = reading.page.numbers[index]
     flag = if reading.alerts.has(number) { "!" } else { "" }
-    text.add("{number}{flag} {message.groups.join(",")} {escape(message.text)}\n")
+    text.add("{number}{flag} {groups_and_text(message)}\n")
   }
 
   ending = if reading.page.has_more { "more" } else { "end" }
@@ -81,6 +81,17 @@ fn tally_line(all: Alerts, number: Size) -> Text {
   tally = all.tally(number)
   "{number}: {tally.confirmed} confirmed, {tally.waiting} waiting, {tally.excused} excused\n"
 }
+
+pub fn open_alerts(listed: [OpenAlert]) -> Text {
+  var text = ""
+  for alert in listed {
+    text.add("{alert.number} ({alert.waiting} waiting) {groups_and_text(alert.message)}\n")
+  }
+
+  text
+}
+
+fn groups_and_text(message: Message) -> Text { "{message.groups.join(",")} {escape(message.text)}" }
 
 // Keeps a message on one line, so that it can't pass for another or send codes to a terminal.
 fn escape(text: Str) -> Text {

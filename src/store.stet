@@ -99,6 +99,21 @@ pub fn Store.readers(self, number: Size) -> List<Reader> {
   @room().readers(@messages([number])[0].groups, number)
 }
 
+pub data OpenAlert { number: Size, waiting: Size, message: Message }
+
+// The alerts that wait on this person, or else on anyone. Their counts always cover everyone.
+pub fn Store.open_alerts(self, person: Str?) -> List<OpenAlert> {
+  if person is some(name) { _ = @room().position_of(name) }
+  numbers = @room().alerts.waiting_on(person)
+  var found = List<OpenAlert>()
+  for at, message in @messages(numbers) {
+    number = numbers[at]
+    found.push(OpenAlert { number, waiting: @room().alerts.tally(number).waiting, message })
+  }
+
+  found
+}
+
 fn Store.messages(self, numbers: [Size]) -> List<Message> {
   @index.places_of(numbers).map(place => @journal.message_at(place))
 }
