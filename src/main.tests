@@ -557,6 +557,29 @@ test "two commands at once act as if one ran after the other" with scenarios {
   })
 }
 
+// The next message fills a run.
+fn with_open_alert(scene: fn()) {
+  with_ship(() => {
+    _ = crew("batch", input: "join all ann bo cy\nalert all a")
+    scene()
+  })
+}
+
+const alert_views: List<Text> = ["ship who 1", "ship alerts"]
+
+test "whatever fails, an alert, a confirmation or a close is made completely or not at all"
+    with scenarios {
+  command = each("ship alert all b", "ship confirm ann 1", "ship close 1")
+  with_open_alert(() => check_all_or_nothing(command, reads: alert_views, ignored_files: [
+    "ship/checkpoint", "ship/run-000000",
+  ]))
+}
+
+test "a confirmation counts, whatever else runs at the same time" with scenarios {
+  other = each("confirm bo 1", "close 1", "leave all ann", "alert all b", "who 1", "alerts")
+  with_open_alert(() => check_concurrent("ship confirm ann 1", "ship {other}", reads: alert_views))
+}
+
 test "of two inits at once, one succeeds" with scenarios {
   scenarios.run(
     main,

@@ -1,6 +1,7 @@
-// A slow and obvious store, written from SPEC.md: it hands each message to everyone who belongs to
+// A slow and obvious store, written from the spec: it hands each message to everyone who belongs to
 // one of its groups, and knows nothing of pointers, logs or runs.
 
+import ./alerts { Standing }
 import ./mailroom { Change, Message }
 
 // With so few names, generated steps keep meeting the same people and groups. The groups' names
@@ -15,6 +16,7 @@ pub type Step =
   | send(Group)
   | send_to_two(Group, Group)
   | threshold(Threshold)
+  | alert(Group, Group)
 
 // The same step, for the real store. A message's text is its number. The model doesn't use this.
 pub fn Step.as_change(self, next_number: Int) -> Change {
@@ -25,6 +27,8 @@ pub fn Step.as_change(self, next_number: Int) -> Change {
     :send_to_two(first, second) =>
       :send(Message { groups: [first.name, second.name], text: "{next_number}" })
     :threshold(threshold) => :set_threshold(threshold)
+    :alert(first, second) =>
+      :alert(Message { groups: [first.name, second.name], text: "{next_number}" })
   }
 }
 
@@ -33,6 +37,9 @@ pub data Model {
   threshold: Int = 2,
   sent: Int = 0,
   delivered: List<(Person, Int)> = [],
+  alerts: List<Int> = [],
+  waiting: Set<(Person, Int)> = Set(),
+  confirmed: Set<(Person, Int)> = Set(),
 }
 
 // Steps that make every name known, so that no later one is refused.
@@ -43,11 +50,33 @@ pub fn first_steps() -> List<Step> {
 pub fn Model.apply(edit self, step: Step) {
   match step {
     :join(group, person) => _ = @members.add((group, person))
-    :leave(group, person) => _ = @members.swap_remove((group, person))
+    :leave(group, person) => {
+      _ = @members.swap_remove((group, person))
+      if not Group.all.any(other => @members.has((other, person))) {
+        @waiting.retain(((on, _)) => on != person)
+      }
+    }
     :send(group) => @send([group])
     :send_to_two(first, second) => @send([first, second])
     :threshold(threshold) => @threshold = threshold
+    :alert(first, second) => {
+      @send([first, second])
+      @alerts.push(@sent)
+      for person in @recipients(@sent) { @waiting.add((person, @sent)) }
+    }
   }
+}
+
+pub fn Model.confirm(edit self, person: Person, number: Int) {
+  @waiting.swap_remove((person, number))
+  @confirmed.add((person, number))
+}
+
+pub fn Model.close(edit self, number: Int) { @waiting.retain(((_, alert)) => alert != number) }
+
+pub fn Model.standing(self, recipient: Person, number: Int) -> Standing {
+  if @confirmed.has((recipient, number)) { return :confirmed }
+  if @waiting.has((recipient, number)) { :waiting } else { :excused }
 }
 
 fn Model.send(edit self, groups: [Group]) {

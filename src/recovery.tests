@@ -7,7 +7,7 @@ import ./store { Store, Writer }
 with Fs, Disk, FileInfo, FileControl = FakeDisk.new()
 
 type Few = Int where 1 <= it <= 4
-type Action = step(Step) | mark(Person) | commit
+type Action = step(Step) | mark(Person) | confirm(Person) | close | commit
 type Actions = List<Action> where it.size <= 8
 type Files = Map<Text, List<u8>>
 
@@ -23,6 +23,14 @@ fn act(folder: Path, actions: [Action]) {
       latest = writer.room().roster.latest
       if action is :step(step) { writer.apply(step.as_change(latest + 1)) }
       if action is :mark(person) { writer.apply(:mark_read(person.name, latest)) }
+      if action is :confirm(person)
+          and writer.room().alerts.waiting_on(person.name).last() is some(number) {
+        writer.apply(:confirm(person.name, number))
+      }
+
+      if action is :close and writer.room().alerts.waiting_on(none).first() is some(number) {
+        writer.apply(:close(number))
+      }
     }
 
     writer.commit()
@@ -58,11 +66,20 @@ fn spoil(path: Path, text: Str) {
 // Everything that the store's users can see.
 fn view() -> List<Text> {
   opened = Store.open("ship")
-  opened.room().positions.map((person, position) => {
+  var seen = opened.room().positions.map((person, position) => {
     report.page(opened.read_page(person, 0, limit: 999))
       + report.groups(opened.room().roster, person)
       + "{person} has read through {position}"
+      + report.open_alerts(opened.open_alerts(person))
   })
+
+  for number in 1..=opened.room().roster.latest {
+    if opened.room().alerts.has(number) {
+      seen.push(report.standings(opened.room().alerts, number))
+    }
+  }
+
+  seen
 }
 
 // Returns why it was refused, if it was, and checks that it left alone what it should have.

@@ -1,12 +1,20 @@
 import io
 import system { FakeDisk }
+import ./alerts { Recipient, Standing }
 import ./model { Group, Model, Person, Step }
 
 with Fs, Disk, FileInfo, FileControl = FakeDisk.new()
 
 type Few = Int where 1 <= it <= 4
 
-type Action = step(Step) | mark(Person, back: Few) | commit | lose_checkpoint | rebuild
+type Action =
+  | step(Step)
+  | mark(Person, back: Few)
+  | confirm(Person, pick: u8)
+  | close(pick: u8)
+  | commit
+  | lose_checkpoint
+  | rebuild
 
 fn create_ship(run_size: journal.RunSize) {
   journal.create("ship", journal.Settings { threshold: 2, run_size })
@@ -52,7 +60,39 @@ fn expect_like(expected: Model, marks: Map<Person, Int>, limit: Limit) {
   }
 }
 
-test "pages, unread counts and methods match the model, across runs and checkpoints" (
+fn expect_alerts_like(expected: Model) {
+  opened = Store.open("ship")
+  for number in expected.alerts {
+    recipients = expected.recipients(number)
+      .map(person => Recipient { person: person.name, standing: expected.standing(person, number) })
+
+    tally = opened.room().alerts.tally(number)
+    expect opened.room().alerts.recipients(number) == recipients
+    expect [tally.confirmed, tally.waiting, tally.excused]
+      == Standing.all.map(standing => recipients.count(one => one.standing == standing))
+  }
+
+  for person in Person.all {
+    flagged = expected.inbox(person, after: 0).filter(number => expected.alerts.has(number))
+    expect opened.read_page(person.name, 0, limit: expected.sent + 1).alerts.keys() == flagged
+    expect open_alerts(opened, person.name)
+      == waiting_counts(expected).filter(((number, _)) => expected.waiting.has((person, number)))
+  }
+
+  expect open_alerts(opened, none) == waiting_counts(expected).filter(((_, count)) => count > 0)
+}
+
+fn waiting_counts(expected: Model) -> List<(Int, Int)> {
+  expected.alerts.map(number => (number, expected.waiting.count(((_, alert)) => alert == number)))
+}
+
+fn open_alerts(opened: Store, person: Str?) -> List<(Int, Int)> {
+  listed = opened.open_alerts(person)
+  expect listed.all(alert => alert.message.text == "{alert.number}")
+  listed.map(alert => (Int(alert.number), Int(alert.waiting)))
+}
+
+test "pages, unread counts, methods and alerts match the model, across runs and checkpoints" (
   actions: List<Action>,
   run_size: Few,
   limit: Few,
@@ -70,6 +110,19 @@ test "pages, unread counts and methods match the model, across runs and checkpoi
         pending.push(:mark_read(person.name, position))
         marks[person] = max(marks.get(person) else 0, position)
       }
+      :confirm(person, pick) => {
+        own = expected.alerts.filter(number => expected.recipients(number).has(person))
+        if own.is_empty() { continue }
+        number = own[Int(pick) % own.size]
+        pending.push(:confirm(person.name, number))
+        expected.confirm(person, number)
+      }
+      :close(pick) => {
+        if expected.alerts.is_empty() { continue }
+        number = expected.alerts[Int(pick) % expected.alerts.size]
+        pending.push(:close(number))
+        expected.close(number)
+      }
       :commit => commit(replace(edit pending, []))
       :lose_checkpoint => io.remove("ship/checkpoint")
       :rebuild => _ = rebuild("ship")
@@ -77,6 +130,7 @@ test "pages, unread counts and methods match the model, across runs and checkpoi
   }
 
   expect_like(expected, marks, limit)
+  expect_alerts_like(expected)
 }
 
 fn notice(text: Str) -> Change { :send(Message { groups: ["deck"], text }) }
@@ -209,7 +263,7 @@ fn files_after(steps: [Step], run_size: Few) -> Map<Text, List<u8>> {
   var sent = 0
   for step in model.first_steps() + steps {
     change = step.as_change(sent + 1)
-    if change is :send(_) { sent += 1 }
+    if change.message() is not none { sent += 1 }
     commit([change])
   }
 
