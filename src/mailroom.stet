@@ -163,7 +163,7 @@ pub fn Mailroom.apply(edit self, change: Change) {
     :mark_read(person, position) => @positions[person] = max(@positions[person], position)
     :alert(message) => {
       @send(message.groups)
-      @alerts.add(@roster.latest, @roster.members_at(message.groups, @roster.latest))
+      @alerts.add(@roster.latest, @roster.members_since(message.groups, @roster.latest))
     }
     :confirm(person, number) => @alerts.confirm(person, number)
     :close(number) => @alerts.close(number)

@@ -174,11 +174,8 @@ pub fn Roster.stays_of(self, person: Str) -> List<Stay> {
   stays
 }
 
-// Everyone who was in one of these groups when this message was sent.
-pub fn Roster.members_at(self, groups: [Text], number: Size) -> Set<Text> {
-  require number <= @latest
-
-  named = Set.of(groups)
+// Everyone who's in one of these groups, and has been since before this message.
+pub fn Roster.members_since(self, groups: [Text], number: Size) -> Set<Text> {
   var people = Set<Text>()
   for group in groups {
     members = @groups.get(group) else continue
@@ -187,6 +184,15 @@ pub fn Roster.members_at(self, groups: [Text], number: Size) -> Set<Text> {
     }
   }
 
+  people
+}
+
+// Everyone who was in one of these groups when this message was sent.
+pub fn Roster.members_at(self, groups: [Text], number: Size) -> Set<Text> {
+  require number <= @latest
+
+  named = Set.of(groups)
+  var people = @members_since(groups, number)
   for stay in @ended {
     if stay.after < number <= stay.through and named.has(stay.group) { people.add(stay.person) }
   }

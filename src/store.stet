@@ -13,6 +13,9 @@ import ./run_file
 // A writer saves a new checkpoint once there's this much journal to replay.
 const checkpoint_interval_bytes = 256 * 1024
 
+// Or this many alerts, since replaying one visits each of its recipients.
+const checkpoint_interval_alerts = 32
+
 // The size and the fingerprint say which prefix of the journal the state was made from.
 data Checkpoint { state: State, journal_size: Size, fingerprint: u64? }
 Checkpoint is Bytes { is_saved = true }
@@ -21,7 +24,13 @@ Checkpoint is Bytes { is_saved = true }
 pub data IndexAhead { path: Text }
 
 // The store as it was when it was opened. Later changes by others don't show in it.
-pub type Store { folder: Path, journal: Journal, index: Index, checkpointed_size: Size }
+pub type Store {
+  folder: Path,
+  journal: Journal,
+  index: Index,
+  checkpointed_size: Size,
+  checkpointed_alerts: Size,
+}
 
 pub fn Store.open(folder: Path) -> Store {
   // Writers save the head and then the checkpoint, so reading them the other way round needs no
@@ -56,12 +65,13 @@ fn Store.from_start(folder: Path, take log: Journal) -> Store {
 
 // `start` is what the changes in `prefix` add up to.
 fn Store.catch_up(folder: Path, take log: Journal, take start: Index, prefix: Prefix) -> Store {
+  checkpointed_alerts = start.state.room.alerts.count()
   var index = start
   _ = log.replay(prefix, (change, entry) => {
     index.apply(change, entry) catch _ { fail log.damage() }  // A refused change is never written.
   })
 
-  Store { folder, journal: log, index, checkpointed_size: prefix.size }
+  Store { folder, journal: log, index, checkpointed_size: prefix.size, checkpointed_alerts }
 }
 
 pub fn Store.room(self) -> read Mailroom { @index.state.room }
@@ -160,7 +170,12 @@ pub fn Writer.commit(take self) {
 
   @turn.commit()
   to_replay = @turn.head.journal_size - @store.checkpointed_size
-  if @store.index.unsaved.is_empty() and to_replay < checkpoint_interval_bytes { return }
+  new_alerts = @room().alerts.count() - @store.checkpointed_alerts
+  if @store.index.unsaved.is_empty()
+      and to_replay < checkpoint_interval_bytes
+      and new_alerts < checkpoint_interval_alerts {
+    return
+  }
 
   // The changes count by now, and readers can replay them, so the commit hasn't failed.
   save_index(@store.folder, @store.index, @turn.head) catch e {

@@ -149,6 +149,17 @@ test "a checkpoint is saved when a run fills, or when there's much to replay" {
   expect opened.count_unread("ann") == 4
 }
 
+test "a checkpoint is saved when there are many alerts to replay" {
+  create_ship(run_size: 100)
+  drill = Change.alert(Message { groups: ["deck"], text: "drill" })
+  commit([Change.join("deck", ["ann"])] + List.filled(checkpoint_interval_alerts - 1, drill))
+  expect not io.exists("ship/checkpoint")
+
+  commit([drill])
+  commit([drill])
+  expect Store.open("ship").checkpointed_alerts == checkpoint_interval_alerts
+}
+
 test "a new threshold still decides where pointers go, after a checkpoint or a rebuild" {
   create_ship(run_size: 2)
   commit([:join("deck", ["ann"]), :set_threshold(0), notice("a"), notice("b")])
