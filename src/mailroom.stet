@@ -1,7 +1,7 @@
 // The rules of the store, with no files: the changes that can be made, and what each one does.
 import bytes { Bytes }
-import ./alerts { Alerts }
-import ./roster { Roster }
+import ./alerts { Alerts, Standing }
+import ./roster { Roster, sorted_names }
 import ./run { Run }
 
 pub data Message { groups: List<Text>, text: Text }
@@ -45,6 +45,7 @@ pub type Mailroom {
   claim @open_run.inboxes.newest <= @roster.latest and @open_run.logs.newest <= @roster.latest
   // Nobody can have read a message before it's sent.
   claim every _, position in @positions { position <= @roster.latest }
+  claim @alerts.ends_by(@roster.latest)
 
 pub Mailroom is Bytes
 
@@ -58,7 +59,17 @@ pub data Reader { person: Text, has_read: Bool }
 
 // The recipients of a message that went to these groups, sorted by name.
 pub fn Mailroom.readers(self, groups: [Text], number: Size) -> List<Reader> {
-  people = @roster.members_at(groups, number).keys().sorted()
+  claim every person: Text {
+    result.any(reader => reader.person == person)
+      == any group in groups { @roster.belonged(group, person, number) }
+  }
+
+  claim every i in 1..result.size { result[i - 1].person < result[i].person }
+  claim every reader in result {
+    reader.has_read == ((@positions.get(reader.person) else 0) >= number)
+  }
+
+  people = sorted_names(@roster.members_at(groups, number))
   people.map(person => Reader { person, has_read: @positions[person] >= number })
 }
 
@@ -154,6 +165,20 @@ pub fn Mailroom.apply(edit self, change: Change) {
     every person in people { @positions.has(person) }
   }
 
+  // Only an alert makes an alert, and everyone's standing changes just as the change says.
+  claim if succeeds {
+    every number: Size {
+      @alerts.has(number)
+        == ((old @alerts).has(number) or (change is :alert(_) and number == @roster.latest))
+    }
+  }
+
+  claim if succeeds {
+    every person: Text, number: Size {
+      @alerts.standing(person, number) == standing_after(change, old self, person, number)
+    }
+  }
+
   if @refusal(change) is some(refusal) { fail refusal }
   match change {
     :join(group, people) => @join(group, people)
@@ -177,6 +202,26 @@ spec fn is_member_after(change: Change, roster: Roster, group: Str, person: Str)
     :leave(left, people) => was_member and not (group == left and people.has(person))
     else => was_member
   }
+}
+
+spec fn standing_after(change: Change, room: Mailroom, person: Str, number: Size) -> Standing? {
+  earlier = room.alerts.standing(person, number)
+  match change {
+    :alert(message)
+      if number == room.roster.latest + 1
+        and message.groups.any(group => room.roster.is_member(group, person)) => :waiting
+    :confirm(confirmer, confirmed) if confirmer == person and confirmed == number => :confirmed
+    :close(closed) if closed == number and earlier == :waiting => :excused
+    :leave(left, people)
+      if people.has(person)
+        and earlier == :waiting
+        and not is_in_another(room.roster, left, person) => :excused
+    else => earlier
+  }
+}
+
+spec fn is_in_another(roster: Roster, group: Str, person: Str) -> Bool {
+  any other: Text { other != group and roster.is_member(other, person) }
 }
 
 // Hands over the open run, and starts an empty one, so that no message is in two runs.
@@ -210,6 +255,13 @@ fn Mailroom.leave(edit self, group: Str, people: [Text]) {
     invariant every g: Text, p: Text {
       @roster.is_member(g, p)
         == ((old @roster).is_member(g, p) and not (g == group and people[..at].has(p)))
+    }
+
+    invariant every p: Text, n: Size {
+      earlier = (old @alerts).standing(p, n)
+      has_signed_off = people[..at].has(p) and not is_in_another(old @roster, group, p)
+      @alerts.standing(p, n)
+        == if has_signed_off and earlier == :waiting { :excused } else { earlier }
     }
 
     @roster.leave(group, person)

@@ -78,11 +78,30 @@ fn count_groups(groups: Map<Text, Map<Text, Size>>) -> Map<Text, Int> {
   claim counts_agree(result, groups)
 
   var counts = Map<Text, Int>()
-  for _, members in groups {
-    for person, _ in members { counts.increment(person) }
+  for at in 0..groups.size {
+    invariant every p: Text {
+      (counts.get(p) else 0) == groups.values()[..at].count(members => members.has(p))
+    }
+
+    count_members(edit counts, groups.value_at(at))
   }
 
   counts
+}
+
+fn count_members(edit counts: Map<Text, Int>, members: Map<Text, Size>) {
+  claim every p: Text {
+    (counts.get(p) else 0) == ((old counts).get(p) else 0) + Int(members.has(p))
+  }
+
+  for person, _ in members {
+    invariant every p: Text {
+      (counts.get(p) else 0)
+        == ((old counts).get(p) else 0) + Int(members.has(p) and not _rest.has(p))
+    }
+
+    counts.get_or_insert(person, 0) += 1
+  }
 }
 
 pub fn Roster.method(self, group: Str) -> Method {
@@ -108,7 +127,7 @@ pub fn Roster.join(edit self, group: Str, person: Str) {
   edit members = @groups.get_or_insert(group, Map())
   if members.has(person) { return }
   members[person] = @latest
-  if edit @group_counts is some(counts) { counts.increment(person) }
+  if edit @group_counts is some(counts) { counts.get_or_insert(person, 0) += 1 }
 }
 
 // It does nothing if the person isn't a member.
@@ -174,12 +193,30 @@ pub fn Roster.stays_of(self, person: Str) -> List<Stay> {
   stays
 }
 
+pub spec fn Roster.is_member_since(self, group: Str, person: Str, number: Size) -> Bool {
+  @groups.get(group) is some(members) and members.get(person) is some(joined) and joined < number
+}
+
 // Everyone who's in one of these groups, and has been since before this message.
 pub fn Roster.members_since(self, groups: [Text], number: Size) -> Set<Text> {
+  claim every p: Text {
+    result.has(p) == any group in groups { @is_member_since(group, p, number) }
+  }
+
   var people = Set<Text>()
-  for group in groups {
+  for at, group in groups {
+    invariant every p: Text {
+      people.has(p) == any g in groups[..at] { @is_member_since(g, p, number) }
+    }
+
     members = @groups.get(group) else continue
+    spec earlier = people
     for person, joined in members {
+      invariant every p: Text {
+        people.has(p)
+          == (earlier.has(p) or (@is_member_since(group, p, number) and not _rest.has(p)))
+      }
+
       if joined < number { people.add(person) }
     }
   }
@@ -190,12 +227,30 @@ pub fn Roster.members_since(self, groups: [Text], number: Size) -> Set<Text> {
 // Everyone who was in one of these groups when this message was sent.
 pub fn Roster.members_at(self, groups: [Text], number: Size) -> Set<Text> {
   require number <= @latest
+  claim every p: Text {
+    result.has(p) == any group in groups { @belonged(group, p, number) }
+  }
 
   named = Set.of(groups)
   var people = @members_since(groups, number)
-  for stay in @ended {
+  spec staying = people
+  for at, stay in @ended {
+    invariant every p: Text {
+      people.has(p)
+        == (staying.has(p) or any done in @ended[..at] {
+          done.person == p and done.covers(number) and groups.has(done.group)
+        })
+    }
+
     if stay.after < number <= stay.through and named.has(stay.group) { people.add(stay.person) }
   }
 
   people
+}
+
+pub fn sorted_names(people: Set<Text>) -> List<Text> {
+  claim every person: Text { result.has(person) == people.has(person) }
+  claim every i in 1..result.size { result[i - 1] < result[i] }
+
+  people.keys().sorted()
 }
