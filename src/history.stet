@@ -1,6 +1,7 @@
-// What SPEC.md asks for, worked out from nothing but the list of changes that were made. It knows
+// What the spec asks for, worked out from nothing but the list of changes that were made. It knows
 // nothing of stays, pointers, logs or runs. Only claims use it, and index.stet is proved against
 // it.
+import ./alerts { Standing }
 import ./mailroom { Change }
 import ./pointers { is_rising }
 
@@ -142,7 +143,7 @@ proof fn receipt_is_settled(changes: [Change], later: [Change], person: Str, num
 }
 
 // No join, leave or threshold, and so no switch of method, changes an inbox or an unread count. Nor
-// does someone else's mark.
+// does a confirmation, a close or someone else's mark.
 pub proof fn only_my_mail_counts(changes: [Change], change: Change, person: Str, after: Int) {
   require change.message() is none
   require not (change is :mark_read(reader, _) and reader == person)
@@ -169,4 +170,78 @@ pub proof fn a_position_keeps(
   received_joins(changes, person, after, position, sent_count(changes))
   received_joins(changes + later, person, after, position, sent_count(changes + later))
   the_past_is_settled(changes, later, person, after, position)
+}
+
+// The groups that this message went to.
+pub spec fn groups_of(changes: [Change], number: Int) -> [Text] {
+  decreases changes.size
+  claim result.is_empty() or 1 <= number <= sent_count(changes)
+
+  last = changes.last() else return []
+  if last.message() is some(message) and number == sent_count(changes) { return message.groups }
+  groups_of(all_but_last(changes), number)
+}
+
+pub spec fn is_alert(changes: [Change], number: Int) -> Bool {
+  decreases changes.size
+  claim if result { 1 <= number <= sent_count(changes) }
+
+  last = changes.last() else return false
+  (last is :alert(_) and number == sent_count(changes)) or is_alert(all_but_last(changes), number)
+}
+
+// Whether the last change closes this alert, or leaves the person in no group at all.
+pub spec fn last_excuses(changes: [Change], person: Str, number: Int) -> Bool {
+  match changes.last() {
+    some(:close(closed)) => closed == number
+    some(:leave(_, people)) => people.has(person)
+      and every group: Text { not is_member(changes, group, person) }
+    else => false
+  }
+}
+
+spec fn is_confirmation(change: Change, person: Str, number: Int) -> Bool {
+  change is :confirm(confirmer, confirmed) and confirmer == person and confirmed == number
+}
+
+pub spec fn standing(changes: [Change], person: Str, number: Int) -> Standing? {
+  decreases changes.size
+
+  // An alert's recipients are just the people whose inboxes have it.
+  claim (result is not none) == (is_alert(changes, number) and receives(changes, person, number))
+
+  last = changes.last() else return none
+  earlier = standing(all_but_last(changes), person, number) else {
+    is_new =
+      last is :alert(_) and number == sent_count(changes) and receives(changes, person, number)
+    return if is_new { :waiting } else { none }
+  }
+
+  if is_confirmation(last, person, number) { return :confirmed }
+  if earlier == :waiting and last_excuses(changes, person, number) { :excused } else { earlier }
+}
+
+// Nobody else can confirm for me, and nor can a mark, a close or my confirming another alert.
+pub proof fn only_i_confirm(changes: [Change], person: Str, number: Int) {
+  require standing(changes, person, number) == :confirmed
+  decreases changes.size
+  claim any change in changes {
+    change is :confirm(who, what) and who == person and what == number
+  }
+
+  if standing(all_but_last(changes), person, number) == :confirmed {
+    only_i_confirm(all_but_last(changes), person, number)
+  }
+}
+
+// Whatever happens later, I'm never chased again, and I never lose a confirmation.
+pub proof fn never_waits_again(changes: [Change], later: [Change], person: Str, number: Int) {
+  require standing(changes, person, number) is some(:confirmed | :excused)
+  decreases later.size
+  claim standing(changes + later, person, number) == :confirmed
+    or standing(changes + later, person, number) == standing(changes, person, number)
+
+  if later.size > 0 {
+    never_waits_again(changes, all_but_last(later), person, number)
+  }
 }

@@ -51,6 +51,19 @@ spec fn room_follows(room: Mailroom, changes: [Change]) -> Bool {
     }
 }
 
+// Whether the room knows who got each message, and where they stand if it's an alert.
+spec fn knows_recipients(room: Mailroom, changes: [Change]) -> Bool {
+  (every number: Size { room.alerts.has(number) == history.is_alert(changes, number) })
+    and (every person: Text, number: Size {
+      room.alerts.standing(person, number) == history.standing(changes, person, number)
+    })
+    and every person: Text, number: Size {
+      history.receives(changes, person, number) == any group in history.groups_of(changes, number) {
+        room.roster.belonged(group, person, number)
+      }
+    }
+}
+
 // The number of messages that come before a run.
 spec fn run_start(index: Int, run_size: Int) -> Int { index * run_size }
 
@@ -64,6 +77,7 @@ spec fn Index.has_runs_of(self, past: Past) -> Bool {
   roster = @state.room.roster
   open_start = run_start(@state.seals.size, @run_size)
   room_follows(@state.room, past.changes)
+    and knows_recipients(@state.room, past.changes)
     and past.full_runs.size == @state.seals.size
     and roster.latest == open_start + @state.places.size
     and covers(@state.room.open_run, roster, past.changes, open_start, roster.latest)
@@ -141,6 +155,16 @@ fn advance(edit room: Mailroom, change: Change) {
     }
   }
 
+  claim every past: Past {
+    if succeeds
+        and room_follows(old room, past.changes)
+        and knows_recipients(old room, past.changes) {
+      knows_recipients(room, past.changes + [change])
+    }
+  } by {
+    standings_advance(old room, past.changes, change)
+  }
+
   // The open run grows to cover the new message, if there is one.
   claim every past: Past, after: Size {
     if succeeds
@@ -168,6 +192,21 @@ fn advance(edit room: Mailroom, change: Change) {
   }
 
   room.apply(change)
+}
+
+// The mailroom's rule for one change is the history's.
+proof fn standings_advance(room: Mailroom, changes: [Change], change: Change) {
+  require room_follows(room, changes) and knows_recipients(room, changes)
+  require room.refusal(change) is none
+  claim every person: Text, number: Size {
+    mailroom.standing_after(change, room, person, number)
+      == history.standing(changes + [change], person, number)
+  } by {
+    prove (changes + [change])[..changes.size] == changes
+    prove history.sent_count(changes + [change])
+      == history.sent_count(changes) + Int(change.message() is not none)
+    cases change
+  }
 }
 
 fn Index.close_run(edit self, seal: Seal) {

@@ -204,7 +204,7 @@ spec fn is_member_after(change: Change, roster: Roster, group: Str, person: Str)
   }
 }
 
-spec fn standing_after(change: Change, room: Mailroom, person: Str, number: Size) -> Standing? {
+pub spec fn standing_after(change: Change, room: Mailroom, person: Str, number: Size) -> Standing? {
   earlier = room.alerts.standing(person, number)
   match change {
     :alert(message)

@@ -2,6 +2,7 @@
 // it: a file for each full run, and a checkpoint with the rest of the state. Opening a store loads
 // the checkpoint, and replays the little of the journal that came after it.
 import bytes { Bytes }
+import ./alerts { Recipient }
 import ./frames { Damaged }
 import ./history
 import ./index { Index, Past, State, files_hold, is_page_after }
@@ -103,10 +104,34 @@ pub fn Store.count_unread(self, person: Str) -> Size {
   @index.count_unread(person)
 }
 
+// What the next claim takes on trust: the journal gave back the groups that the message went to.
+spec fn journal_gave_groups(past: Past) -> Bool {
+  every Mailroom.readers(_, groups, number) returned _ {
+    groups == history.groups_of(past.changes, number)
+  }
+}
+
 // A message's recipients. The roster knows them, so nobody's pointers have to be read.
 pub fn Store.readers(self, number: Size) -> List<Reader> {
+  claim (fails Refusal) == not (1 <= number <= @room().roster.latest)
+  claim every past: Past, person: Text {
+    if succeeds and @index.follows(past) and journal_gave_groups(past) {
+      result.any(reader => reader.person == person)
+        == history.inbox(past.changes, person, after: 0).has(number)
+    }
+  }
+
   if not (1 <= number <= @room().roster.latest) { fail Refusal.unknown_message(number) }
   @room().readers(@messages([number])[0].groups, number)
+}
+
+// `who` lists an alert's recipients from the index alone.
+pub proof fn who_is_exact(index: Index, past: Past, number: Size, listed: Recipient) {
+  require index.follows(past) and index.state.room.alerts.has(number)
+  claim index.state.room.alerts.recipients(number).has(listed)
+    == (history.standing(past.changes, listed.person, number) == listed.standing)
+  claim (history.standing(past.changes, listed.person, number) is not none)
+    == history.inbox(past.changes, listed.person, after: 0).has(number)
 }
 
 pub data OpenAlert { number: Size, waiting: Size, message: Message }
