@@ -84,18 +84,28 @@ fn Alerts.waiting_count(self, number: Size) -> Size {
   alert.unconfirmed.list().count(bit => @signed_off.value_at(bit) < number)
 }
 
+pub spec fn Alerts.waits_on(self, person: Str?, number: Size) -> Bool {
+  name = person else return any anyone: Text { @standing(anyone, number) == :waiting }
+  @standing(name, number) == :waiting
+}
+
 // The alerts that wait on this person, or else on anyone, oldest first.
 pub fn Alerts.waiting_on(self, person: Str?) -> List<Size> {
   claim result.is_sorted()
-  claim every number: Size {
-    result.has(number) == any p: Text {
-      (person is none or person == p) and @standing(p, number) == :waiting
+  claim every n: Size { result.has(n) == @waits_on(person, n) }
+
+  var found = List<Size>()
+  for number, _ in @by_number {
+    is_waiting = if person is some(name) {
+      @standing(name, number) == :waiting
+    } else {
+      @waiting_count(number) > 0
     }
+
+    if is_waiting { found.push(number) }
   }
 
-  numbers = @by_number.keys().sorted()
-  name = person else return numbers.filter(number => @waiting_count(number) > 0)
-  numbers.filter(number => @standing(name, number) == :waiting)
+  found.sorted()
 }
 
 pub fn Alerts.add(edit self, number: Size, recipients: Set<Text>) {
