@@ -2,6 +2,7 @@
 // and read passes every other test, so long as both sides change together.
 import io
 import system { FakeDisk }
+import ./alerts { Tally }
 import ./frames { Damaged }
 import ./journal
 import ./mailroom { Change, Message }
@@ -14,13 +15,15 @@ const format_1 = embed "samples/format-1/"
 const format_2 = embed "samples/format-2/"  // It adds fingerprints, seals and places.
 const format_3 = embed "samples/format-3/"  // It adds the journal's end mark.
 const format_4 = embed "samples/format-4/"  // It keeps every mark, and adds the blank slots.
+const format_5 = embed "samples/format-5/"  // It adds alerts.
 
 fn put_sample(format: Int) {
   match format {
     1 => put_files(format_1)
     2 => put_files(format_2)
     3 => put_files(format_3)
-    else => put_files(format_4)
+    4 => put_files(format_4)
+    else => put_files(format_5)
   }
 }
 
@@ -61,7 +64,7 @@ fn send_next() {
 }
 
 test "a store that an earlier build wrote can be read, added to and rebuilt" {
-  put_sample(each(1, 2, 3, 4))
+  put_sample(each(1, 2, 3, 4, 5))
   expect_inboxes(latest: 130)
 
   send_next()
@@ -71,14 +74,38 @@ test "a store that an earlier build wrote can be read, added to and rebuilt" {
   expect_inboxes(latest: 131)
 }
 
+test "an earlier build's store takes alerts, and knows who signs off" {
+  put_sample(each(1, 2, 3, 4, 5))
+  var writer = Writer.open("ship")
+  writer.apply(:alert(Message { groups: ["all"], text: "m131" }))
+  writer.apply(:confirm("p2", 131))
+  writer.apply(:leave("all", ["p3", "p40"]))  // Only p3 is still in another group.
+  writer.commit()
+  expect Store.open("ship").room().alerts.tally(131)
+    == Tally { confirmed: 1, waiting: 37, excused: 1 }
+}
+
+test "the sample's alerts pin their layout, in the checkpoint and in the journal" {
+  put_sample(5)
+  if each(false, true) { _ = store.rebuild("ship") }
+
+  opened = Store.open("ship")
+  saved = opened.room().alerts
+  expect saved.standing("p1", 20) == :waiting
+  expect saved.standing("p40", 20) == :excused and saved.standing("p3", 20) == :confirmed
+  expect saved.tally(20) == Tally { confirmed: 1, waiting: 38, excused: 1 }
+  expect saved.tally(40) == Tally { confirmed: 1, waiting: 0, excused: 39 }
+  expect saved.tally(130) == Tally { confirmed: 0, waiting: 0, excused: 39 }
+}
+
 test "the later samples are read from their indexes, so they pin the layout of a run" {
-  put_sample(each(2, 3, 4))
+  put_sample(each(2, 3, 4, 5))
   io.save("ship/run-000000", "")
   expect expect_inboxes(latest: 130) fails Damaged { path: "ship/run-000000" }
 }
 
 test "the latest samples' marks are read, so they pin the layout of those" {
-  put_sample(each(3, 4))
+  put_sample(each(3, 4, 5))
   journal.create("new", journal.Settings { threshold: 32, run_size: 120 })
   io.copy_file("new/head", "ship/head")
   expect expect_inboxes(latest: 130) fails journal.OldHead { .. }
@@ -112,7 +139,7 @@ test "an index with no fingerprint isn't read, and a change or a rebuild replace
 }
 
 test "an earlier build's backup mends its store, before or after the first change" {
-  put_sample(each(1, 2, 3, 4))
+  put_sample(each(1, 2, 3, 4, 5))
   io.make_folders("backup")
   for name in ["head", "journal"] { io.copy_file("ship/{name}", "backup/{name}") }
 

@@ -10,7 +10,11 @@ people() { seq -f 'p%g' "$1" | tr '\n' ' '; }
 
 notices() {
   for number in $(seq "$1" "$2"); do
-    if [ $((number % 10)) = 0 ]; then echo "send all m$number"; else echo "send deck m$number"; fi
+    case $number in
+      20 | 40 | 130) echo "alert all m$number" ;;
+      *0) echo "send all m$number" ;;
+      *) echo "send deck m$number" ;;
+    esac
   done
 }
 
@@ -21,6 +25,10 @@ notices() {
   echo "join all $(people 40)"
   echo "join deck $(people 30)"
   notices 1 60
+  echo "confirm p3 20"
+  echo "close 40"
+  echo "leave all p40"
+  echo "join all p40"
   echo "leave all p1"
   echo "join deck p31"
   notices 61 123
@@ -30,4 +38,8 @@ notices() {
 } | "$program" "$folder" batch > /dev/null
 
 # These are only in the journal.
-notices 126 130 | "$program" "$folder" batch > /dev/null
+{
+  notices 126 130
+  echo "confirm p4 40"
+  echo "close 130"
+} | "$program" "$folder" batch > /dev/null
