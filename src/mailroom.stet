@@ -20,6 +20,10 @@ pub Change is Bytes { is_saved = true }
 
 // What this change sends, if anything.
 pub fn Change.message(self) -> read Message? {
+  // history.stet goes by this too, so no other claim would notice a slip here.
+  claim (result is not none) == (self is :send(_) | :alert(_))
+  claim if result is some(sent) { self == :send(sent) or self == :alert(sent) }
+
   match self {
     :send(message) | :alert(message) => message
     else => none
