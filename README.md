@@ -36,12 +36,17 @@ $ crew ship unread ann
 | `init [--threshold N] [--run-size N]` | Makes a store. By default a group of up to 32 is small, and a run has 8,192 messages. |
 | `join GROUP PERSON...`, `leave GROUP PERSON...` | Changes a group. Joining creates it if it's new. |
 | `send GROUP[,GROUP...] TEXT` | Sends a message, and prints its number. |
+| `alert GROUP[,GROUP...] TEXT` | Sends a message that each recipient has to confirm. Pages show `!` after its number. |
+| `confirm PERSON NUMBER` | Records that a recipient has seen an alert. It doesn't mark it as read. |
+| `close NUMBER` | Excuses everyone who's still waiting, and prints the alert's tally. |
+| `who NUMBER` | Lists any message's recipients, with where each stands, and then its tally. |
+| `alerts [PERSON]` | Lists the alerts that wait on anyone, or on one person, oldest first. |
 | `inbox PERSON [--after N] [--limit N]` | Prints a page, by default 20 messages from the saved position, and then the position to resume from. |
 | `mark PERSON POSITION` | Saves how far a person has read. |
 | `unread PERSON` | Counts their messages after that. |
 | `threshold N` | Sets the size of the largest small group. |
 | `groups [PERSON]` | Lists groups, with their sizes and methods. |
-| `batch` | Reads `join`, `leave`, `send`, `mark` and `threshold` lines, and makes all of them or none. A message's text is the rest of its line. |
+| `batch` | Reads `join`, `leave`, `send`, `alert`, `confirm`, `close`, `mark` and `threshold` lines, and makes all of them or none. A message's text is the rest of its line. |
 | `rebuild` | Checks the whole journal, and makes the index again from it. It also brings an older head up to date. It never skips a notice. |
 | `rebuild --from BACKUP` | Mends a damaged journal or head from a backup, keeps the later changes, and rebuilds. |
 
@@ -50,10 +55,49 @@ escapes `\\`, `\n`, `\t` and `\u{1b}`. Commands can run at the same time: writer
 readers wait for nobody.
 
 A script should write `send -- GROUPS TEXT`, or else a text that's just `-h` or `--help` prints the
-help, exits with 0 and isn't sent. A name that starts with a dash needs `--` before it too.
+help, exits with 0 and isn't sent. The same goes for `alert`. A name that starts with a dash needs
+`--` before it too.
 
 The exit code is 1 if the store refuses, 2 for a mistake in the command, and 3 for a damaged file or
 a failing disk. None of those makes a change. After 4, a change may have been made.
+
+## Alerts
+```console
+$ crew ship alert cabins,all 'Muster at noon'
+sent 4, 3 waiting
+$ crew ship confirm ann 4
+ann: confirmed 4
+$ crew ship leave all cy
+all: 1 member, by inboxes
+$ crew ship who 4
+ann confirmed
+bo waiting
+cy excused
+4: 1 confirmed, 1 waiting, 1 excused
+$ crew ship alerts bo
+4 (1 waiting) cabins,all Muster at noon
+$ crew ship close 4
+4: 1 confirmed, 0 waiting, 2 excused
+```
+
+A recipient is `waiting` until they confirm, or are `excused` by a close or by signing off. An
+excused person can still confirm. For an ordinary message, `who` says `read` or `unread`, by each
+person's saved position.
+
+Someone signs off when a `leave` puts them in no group, even partway through a batch, and joining
+again doesn't undo it. **So to move someone out of their only group, join the new one first.**
+
+These times are for 2,000 crew, 200,000 messages and 1,000 alerts to everyone, 99% confirmed, over a
+voyage that replaces 4,000 people (test/drills.py). The store takes 100 MB.
+
+| Command | Time |
+|-|-|
+| A send, a page, a confirmation, `who` or `alerts PERSON` | 5 to 7 ms |
+| `alerts` | 8 to 10 ms, and 18 ms with 1,000 more that nobody has confirmed |
+| `rebuild` | 0.3 s, and 0.6 s with `--from` |
+
+Every command loads the checkpoint, where each alert takes up to two bits for everyone who has ever
+had one. That's 1.4 MB here. With 100,000 alerts to cabins of four, it's 19 MB, and `who` takes 60 ms.
 
 ## The files
 | File | What it holds |
@@ -61,7 +105,7 @@ a failing disk. None of those makes a change. After 4, a change may have been ma
 | `journal` | Every change, with the only copy of each message, and after each commit a mark that says which head it went with. |
 | `head` | How much of the journal counts, with a fingerprint of that part. Saving it commits a change. |
 | `run-NNNNNN` | The inbox pointers and group logs for one stretch of messages. It never changes. |
-| `checkpoint` | Memberships past and present, saved positions, and the run that's still filling. |
+| `checkpoint` | Memberships past and present, saved positions, where everyone stands on each alert, and the run that's still filling. |
 
 Everything has a checksum. `rebuild` replaces a damaged run or checkpoint, but a damaged journal or
 head needs `rebuild --from`. A switch of method moves nothing: it only decides where later pointers go.
@@ -73,7 +117,8 @@ the index has each message's checksum. These catch accidents, and not forgery.
 
 A store from before there were fingerprints still opens. Its index isn't trusted, so each command
 replays the whole journal (0.4 s for a million messages) until the first change or `rebuild`
-replaces the index. Earlier builds can't read a journal that this one has added changes to.
+replaces the index. Don't go back to an earlier build once this one has written to a store: it would
+report the new checkpoint, and any alert in the journal, as damaged.
 
 With 2,000 crew and a million messages (test/voyage.py), the store takes 131 MB, and a send or a
 page takes under 10 ms. Counting unread messages visits their pointers, so a page takes 30 ms for
@@ -120,18 +165,24 @@ index, across any number of runs:
   before that position is used.
 - The unread count is the number of the person's messages after the furthest position they marked.
 - No join, leave or new threshold, and so no switch of method, changes an inbox or an unread count.
+  Nor does a confirmation or a close.
+- The people that `who` finds are just those whose inboxes have the message, each once and by name.
+- A recipient is confirmed only by their own confirmation of that alert. It waits on them until they
+  confirm, they sign off or it's closed, and never again. A confirmation is never undone.
+- The alerts that `alerts` finds are just those that wait on anyone, or on that person, oldest first.
 - Finding a page or a count is refused only for someone who has never joined a group, or a position
   that hasn't come yet.
 
 **These proofs stop at the files.** They're about messages' numbers and not their text. They take on
-trust that a run's file gives back the run that was closed, and that opening a store loads the
-checkpoint that was saved and replays the changes that followed it.
+trust that a run's file gives back the run that was closed, that the journal gives `who` the groups
+that an ordinary message went to, and that opening a store loads the checkpoint that was saved and
+replays the changes that followed it.
 
 In memory, it's also proved that:
 - A message is put in the inboxes of its groups that are no larger than the threshold, in the logs
   of the others, and nowhere else. The threshold stays until it's set again.
-- A change is refused only for an unknown name or a position that hasn't come yet, and then it
-  changes nothing.
+- A change is refused only for an unknown name, a position that hasn't come yet, a number that isn't
+  an alert's or a confirmation from someone who isn't a recipient, and then it changes nothing.
 - When a run is dealt into buckets, the one that a person's name leads to has just their pointers
   under that name.
 
@@ -161,6 +212,7 @@ mark is on the disk, and no later write removes it. There are two limits:
 ## What's only tested
 - Saving and loading the files, replaying the journal and fetching the right text. These are
   compared with a plain model, on generated histories and on the million messages.
+- The counts in tallies and in `alerts`, and the `!` on a page, which are compared with the model too.
 - That stores which earlier builds wrote still read the same. src/samples has one for each format.
 - That a change is all or nothing under kills, power cuts and failing disks, and that commands can
   run at once.
