@@ -163,6 +163,27 @@ fn advance(edit room: Mailroom, change: Change) {
     }
   } by {
     standings_advance(old room, past.changes, change)
+    prove every person: Text, number: Size {
+      room.alerts.standing(person, number)
+        == history.standing(past.changes + [change], person, number)
+    }
+
+    // Who belonged for an earlier message is settled, and for a new one it's the present members.
+    prove every group: Text, person: Text, number: Size {
+      room.roster.belonged(group, person, number)
+        == if number <= old room.roster.latest {
+          (old room.roster).belonged(group, person, number)
+        } else {
+          number == room.roster.latest and (old room.roster).is_member(group, person)
+        }
+    }
+
+    prove every person: Text, number: Size {
+      history.receives(past.changes + [change], person, number)
+        == any group in history.groups_of(past.changes + [change], number) {
+          room.roster.belonged(group, person, number)
+        }
+    }
   }
 
   // The open run grows to cover the new message, if there is one.

@@ -209,6 +209,7 @@ spec fn is_member_after(change: Change, roster: Roster, group: Str, person: Str)
 }
 
 pub spec fn standing_after(change: Change, room: Mailroom, person: Str, number: Size) -> Standing? {
+  opaque
   earlier = room.alerts.standing(person, number)
   match change {
     :alert(message)
