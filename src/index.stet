@@ -163,27 +163,7 @@ fn advance(edit room: Mailroom, change: Change) {
     }
   } by {
     standings_advance(old room, past.changes, change)
-    prove every person: Text, number: Size {
-      room.alerts.standing(person, number)
-        == history.standing(past.changes + [change], person, number)
-    }
-
-    // Who belonged for an earlier message is settled, and for a new one it's the present members.
-    prove every group: Text, person: Text, number: Size {
-      room.roster.belonged(group, person, number)
-        == if number <= old room.roster.latest {
-          (old room.roster).belonged(group, person, number)
-        } else {
-          number == room.roster.latest and (old room.roster).is_member(group, person)
-        }
-    }
-
-    prove every person: Text, number: Size {
-      history.receives(past.changes + [change], person, number)
-        == any group in history.groups_of(past.changes + [change], number) {
-          room.roster.belonged(group, person, number)
-        }
-    }
+    stays_advance(old room, room.roster, past.changes, change)
   }
 
   // The open run grows to cover the new message, if there is one.
@@ -227,6 +207,22 @@ proof fn standings_advance(room: Mailroom, changes: [Change], change: Change) {
     prove history.sent_count(changes + [change])
       == history.sent_count(changes) + Int(change.message() is not none)
     cases change
+  }
+}
+
+proof fn stays_advance(room: Mailroom, later: Roster, changes: [Change], change: Change) {
+  require room_follows(room, changes) and knows_recipients(room, changes)
+  require later.carries_on(room.roster)
+  require later.latest == room.roster.latest + Int(change.message() is not none)
+  claim every person: Text, number: Size {
+    history.receives(changes + [change], person, number)
+      == any group in history.groups_of(changes + [change], number) {
+        later.belonged(group, person, number)
+      }
+  } by {
+    prove (changes + [change])[..changes.size] == changes
+    prove history.sent_count(changes + [change]) == later.latest
+    cases number <= room.roster.latest
   }
 }
 

@@ -141,6 +141,8 @@ pub fn Mailroom.apply(edit self, change: Change) {
       or run.reaches(@roster, person, number) == run.reaches(old @roster, person, number)
   }
 
+  claim @roster.carries_on(old @roster)
+
   // People come and go just as the change says.
   claim if succeeds {
     every group: Text, person: Text {

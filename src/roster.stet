@@ -57,6 +57,18 @@ pub spec fn Roster.has_same_past(self, other: Roster) -> Bool {
   }
 }
 
+// Who belonged for an earlier message is as it was, and for a new one it's the earlier members.
+pub spec fn Roster.carries_on(self, earlier: Roster) -> Bool {
+  every group: Text, person: Text, number: Size {
+    @belonged(group, person, number)
+      == if number <= earlier.latest {
+        earlier.belonged(group, person, number)
+      } else {
+        number <= @latest and earlier.is_member(group, person)
+      }
+  }
+}
+
 pub fn Roster.new(threshold: Size) -> Roster {
   claim result.latest == 0 and result.threshold == threshold and result.groups.is_empty()
 
