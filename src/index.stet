@@ -222,7 +222,6 @@ proof fn stays_advance(room: Mailroom, later: Roster, changes: [Change], change:
   } by {
     prove (changes + [change])[..changes.size] == changes
     prove history.sent_count(changes + [change]) == later.latest
-    cases number <= room.roster.latest
   }
 }
 
