@@ -20,13 +20,24 @@
 11. I'm shown as confirmed only by my own confirmation of that alert. It waits on me until I confirm,
     I sign off or it's closed, and never again after that.
 12. Confirming and closing change nobody's inbox or unread count.
+13. No two people ever have the same name at the same time.
+14. A rename changes no group's size or method, and one that's refused changes nothing.
+15. Under a new name I'm the same person, with the same groups, inbox, saved position and standing on
+    each alert. Whoever takes my old name gets none of those.
 
 ## Other rules
 - Each person has one saved position, and all of their messages up to it are read. Looking at a page
   marks nothing.
 - Someone who has left a group keeps the messages that it got while they belonged.
 - No number is printed with thousands commas.
-- Only `join` brings in a new person or group. Any other command refuses a name that it doesn't know.
+- Only `join` brings in a new person or group. Any other command refuses a name that it doesn't know,
+  apart from the NEW of a `rename`.
+- Every list shows and sorts people by their present names, even for a message from before a rename.
+- After a rename, the old name is refused in the same words as any unknown one, and is free for a
+  `join` or a `rename`.
+- `rename` exits with 2 if either word isn't a valid name, and otherwise with 1 if OLD is unknown or
+  someone else is called NEW. Renaming someone to their own name succeeds and changes nothing.
+- A rename alters no message's text and no group's name.
 - Joining a group that you're in, or leaving one that you aren't in, succeeds and changes nothing.
 - A group that has emptied still exists. A message to it gets a number, and reaches nobody.
 - Names are compared exactly, so `Ann` and `ann` are two people. A person and a group may share one.
@@ -39,6 +50,7 @@
 - A message's NUMBER is written in digits alone. However many there are, one that's beyond the latest
   message exits with 1.
 - Someone who has signed off is still known, so they can confirm, and `alerts` accepts their name.
+  They can be renamed, and until then their name stays taken.
 - Sending the same text again makes a new message, so look at an inbox before you retry after exit
   code 4 or a crash.
 - If a change is stored but the index can't be saved, the command warns and exits with 0.
