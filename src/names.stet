@@ -1,0 +1,57 @@
+// What people are called. The index files each person under a key that never changes, so a rename
+// has nothing to move, even in the runs that are already saved.
+//
+// Every name has a key of its own, whether or not anyone has that name. At first it's the name
+// itself, which is how stores from before there were renames have it. A rename swaps two names'
+// keys: the new name gets the person's, and the old one gets a key with nothing filed under it, for
+// whoever joins by that name next. So a key may spell someone else's name, and is never shown.
+import bytes { Bytes }
+
+// It only lists the names that have been in a swap.
+pub type Names { key_by_name: Map<Text, Text> = Map(), name_by_key: Map<Text, Text> = Map() }
+  claim every name, key in @key_by_name { @name_by_key.get(key) == name and @name_by_key.has(name) }
+  claim every key, name in @name_by_key { @key_by_name.get(name) == key and @key_by_name.has(key) }
+
+pub Names is Bytes
+
+pub fn Names.new() -> Names {
+  claim every name: Text { result.key_of(name) == name }
+
+  Names {}
+}
+
+pub fn Names.key_of(self, name: Str) -> Str { @key_by_name.get(name) else name }
+
+pub fn Names.name_of(self, key: Str) -> Str { @name_by_key.get(key) else key }
+
+pub fn Names.swap(edit self, first: Str, second: Str) {
+  claim @key_of(first) == (old self).key_of(second) and @key_of(second) == (old self).key_of(first)
+  claim every name: Text {
+    name == first or name == second or @key_of(name) == (old self).key_of(name)
+  }
+
+  if first == second { return }
+  first_key: Text = @key_of(first)
+  second_key: Text = @key_of(second)
+  @key_by_name[first] = second_key
+  @key_by_name[second] = first_key
+  @name_by_key[first_key] = second
+  @name_by_key[second_key] = first
+}
+
+test "a key follows its person, and the name that they give up gets an unused one" {
+  var names = Names.new()
+  names.swap("anne", "ann")
+  names.swap("ann", "Ann")
+  expect names.key_of("Ann") == "anne" and names.name_of("anne") == "Ann"
+  expect names.key_of("anne") == "ann" and names.key_of("ann") == "Ann"
+  expect names.key_of("bo") == "bo" and names.name_of("bo") == "bo"
+}
+
+test "after any swaps, each name's key leads back to it" (swaps: List<(u8, u8)>) {
+  var names = Names.new()
+  for (first, second) in swaps { names.swap("p{first % 5}", "p{second % 5}") }
+  for number in 0..=5 {
+    expect names.name_of(names.key_of("p{number}")) == "p{number}"
+  }
+}
