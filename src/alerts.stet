@@ -1,8 +1,8 @@
 // Where each recipient of each alert stands. Every command loads this with the checkpoint, so an
-// alert keeps bits for its recipients, and not their names.
+// alert keeps bits for its recipients, and not their names. People go by their keys (names.stet).
 import bitset { BitSet }
 import bytes { Bytes }
-import ./roster { sorted_names }
+import ./names { Names }
 
 pub type Standing = confirmed | waiting | excused
 
@@ -47,19 +47,19 @@ pub fn Alerts.standing(self, person: Str, number: Size) -> Standing? {
   if alert.is_closed or @signed_off.value_at(bit) >= number { :excused } else { :waiting }
 }
 
-// Sorted by name.
-pub fn Alerts.recipients(self, number: Size) -> List<Recipient> {
+// Each is given by name, and they're sorted by that.
+pub fn Alerts.recipients(self, number: Size, names: Names) -> List<Recipient> {
   claim every person: Text, standing: Standing {
-    result.has(Recipient { person, standing }) == (@standing(person, number) == standing)
+    result.has(Recipient { person, standing })
+      == (@standing(names.key_of(person), number) == standing)
   }
 
   claim every i in 1..result.size { result[i - 1].person < result[i].person }
 
-  people =
-    sorted_names(Set.of(@signed_off.keys().filter(person => @standing(person, number) is not none)))
-  people.map(person => Recipient {
+  keys = Set.of(@signed_off.keys().filter(key => @standing(key, number) is not none))
+  names.sorted(keys).map(person => Recipient {
     person,
-    standing: @standing(person, number) else panic("only recipients were kept"),
+    standing: @standing(names.key_of(person), number) else panic("only recipients were kept"),
   })
 }
 

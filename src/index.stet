@@ -246,8 +246,8 @@ fn Index.close_run(edit self, seal: Seal) {
 // What the claims about reading take on trust: each file that was read gave back that person's part
 // of the run that was closed.
 pub spec fn files_hold(past: Past) -> Bool {
-  every Index.load_run(_, index, person) returned loaded {
-    past.full_runs.get(index) is some(closed) and loaded.has_part_of(closed, person)
+  every Index.load_run(_, index, key) returned loaded {
+    past.full_runs.get(index) is some(closed) and loaded.has_part_of(closed, key)
   }
 }
 
@@ -265,6 +265,8 @@ pub spec fn is_page_after(
     and inbox == shown.numbers + history.inbox(changes, person, shown.position)
     and after <= shown.position <= history.sent_count(changes)
 }
+
+fn Index.key_of(self, person: Str) -> Str { @state.room.names.key_of(person) }
 
 // The page after a position, or after the person's saved one.
 pub fn Index.page(self, person: Str, position: Size?, limit: Limit) -> Page {
@@ -286,7 +288,7 @@ pub fn Index.page(self, person: Str, position: Size?, limit: Limit) -> Page {
   after = position else saved
   if after > @state.room.roster.latest { fail Refusal.not_sent_yet(after) }
 
-  stays = @state.room.roster.stays_of(person)
+  stays = @state.room.roster.stays_of(@key_of(person))
   var waiting = List<Size>(), index = after / @run_size
   while index <= @state.seals.size and waiting.size <= limit {
     invariant every past: Past {
@@ -319,7 +321,7 @@ pub fn Index.count_unread(self, person: Str) -> Size {
   }
 
   after = @state.room.position_of(person)
-  stays = @state.room.roster.stays_of(person)
+  stays = @state.room.roster.stays_of(@key_of(person))
   var count: Size = 0, index = after / @run_size
   prove every past: Past {
     if @follows(past) { @read_so_far(past, person, after, index).is_empty() }
@@ -352,7 +354,7 @@ pub fn Index.count_unread(self, person: Str) -> Size {
 // A person's messages above `after`, in one run.
 fn Index.inbox_in(self, index: Size, person: Str, stays: [Stay], after: Size) -> List<Size> {
   proved require index <= @state.seals.size
-  proved require @state.room.roster.has_stays(person, stays)
+  proved require @state.room.roster.has_stays(@key_of(person), stays)
   claim every past: Past {
     if succeeds and @follows(past) and files_hold(past) {
       @read_so_far(past, person, after, index + 1)
@@ -362,12 +364,13 @@ fn Index.inbox_in(self, index: Size, person: Str, stays: [Stay], after: Size) ->
 
   // This lets the run pass over the stays that ended before it began.
   from = max(after, Size(index * @run_size))
+  key = @key_of(person)
   numbers = if index == @state.seals.size {
-    @state.room.open_run.inbox(person, stays, from)
+    @state.room.open_run.inbox(key, stays, from)
   } else if @unsaved.get(index) is some(full) {
-    full.run.inbox(person, stays, from)
+    full.run.inbox(key, stays, from)
   } else {
-    @load_run(index, person).inbox(person, stays, from)
+    @load_run(index, key).inbox(key, stays, from)
   }
 
   prove every past: Past {
@@ -382,8 +385,8 @@ fn Index.inbox_in(self, index: Size, person: Str, stays: [Stay], after: Size) ->
   numbers
 }
 
-fn Index.load_run(self, index: Size, person: Str) -> Run {
-  RunFile.open(@folder, index, @state.seals[index]).run_for(person)
+fn Index.load_run(self, index: Size, key: Str) -> Run {
+  RunFile.open(@folder, index, @state.seals[index]).run_for(key)
 }
 
 // Where these messages are in the journal.

@@ -1,7 +1,9 @@
 // The rules of the store, with no files: the changes that can be made, and what each one does.
+// Its callers give people's names, and its parts file them under their keys (names.stet).
 import bytes { Bytes }
 import ./alerts { Alerts, Standing }
-import ./roster { Roster, sorted_names }
+import ./names { Names }
+import ./roster { Roster }
 import ./run { Run }
 
 pub data Message { groups: List<Text>, text: Text }
@@ -40,11 +42,12 @@ pub type Refusal =
 
 pub type Mailroom {
   pub readonly roster: Roster,
-  // How far each person has read. Everyone who has ever joined a group is here.
+  // How far each person has read, by key. Everyone who has ever joined a group is here.
   pub readonly positions: Map<Text, Size> = Map(),
   // The run that new messages are delivered to.
   pub readonly open_run: Run = Run.new(),
   pub readonly alerts: Alerts = Alerts.new(),
+  pub readonly names: Names = Names.new(),
 }
   claim @open_run.inboxes.newest <= @roster.latest and @open_run.logs.newest <= @roster.latest
   // Nobody can have read a message before it's sent.
@@ -55,9 +58,15 @@ pub Mailroom is Bytes
 
 pub fn Mailroom.new(threshold: Size) -> Mailroom { Mailroom { roster: Roster.new(threshold) } }
 
-pub fn Mailroom.position_of(self, person: Str) -> Size {
-  @positions.get(person) else fail Refusal.unknown_person(person)
+// Whether anyone has this name, even if they've signed off.
+pub fn Mailroom.knows(self, person: Str) -> Bool { @positions.has(@names.key_of(person)) }
+
+pub fn Mailroom.known_key(self, person: Str) -> Str {
+  if not @knows(person) { fail Refusal.unknown_person(person) }
+  @names.key_of(person)
 }
+
+pub fn Mailroom.position_of(self, person: Str) -> Size { @positions[@known_key(person)] }
 
 pub data Reader { person: Text, has_read: Bool }
 
@@ -73,8 +82,14 @@ pub fn Mailroom.readers(self, groups: [Text], number: Size) -> List<Reader> {
     reader.has_read == ((@positions.get(reader.person) else 0) >= number)
   }
 
-  people = sorted_names(@roster.members_at(groups, number))
-  people.map(person => Reader { person, has_read: @positions[person] >= number })
+  people = @names.sorted(@roster.members_at(groups, number))
+  people.map(person => Reader { person, has_read: @positions[@names.key_of(person)] >= number })
+}
+
+// The alerts that wait on this person, or else on anyone, oldest first.
+pub fn Mailroom.waiting_on(self, person: Str?) -> List<Size> {
+  name = person else return @alerts.waiting_on(none)
+  @alerts.waiting_on(@known_key(name))
 }
 
 // A name that nobody has used is most likely mistyped, so only a join can bring in a new one.
@@ -94,19 +109,20 @@ pub fn Mailroom.refusal(self, change: Change) -> Refusal? {
     :join(_, _) | :set_threshold(_) => none
     :leave(group, people) => {
       if not @roster.groups.has(group) { return :unknown_group(group) }
-      :unknown_person(try people.first_where(person => not @positions.has(person)))
+      :unknown_person(try people.first_where(person => not @knows(person)))
     }
     :send(message) | :alert(message) => {
       :unknown_group(try message.groups.first_where(group => not @roster.groups.has(group)))
     }
     :mark_read(person, position) => {
-      if not @positions.has(person) { return :unknown_person(person) }
+      if not @knows(person) { return :unknown_person(person) }
       if position > @roster.latest { :not_sent_yet(position) } else { none }
     }
     :confirm(person, number) => {
-      if not @positions.has(person) { return :unknown_person(person) }
+      if not @knows(person) { return :unknown_person(person) }
       if not @alerts.has(number) { return :not_an_alert(number) }
-      if @alerts.standing(person, number) is none { :not_a_recipient(person, number) } else { none }
+      standing = @alerts.standing(@names.key_of(person), number)
+      if standing is none { :not_a_recipient(person, number) } else { none }
     }
     :close(number) => if @alerts.has(number) { none } else { :not_an_alert(number) }
   }
@@ -191,12 +207,15 @@ pub fn Mailroom.apply(edit self, change: Change) {
     :leave(group, people) => @leave(group, people)
     :send(message) => @send(message.groups)
     :set_threshold(threshold) => @roster.set_threshold(threshold)
-    :mark_read(person, position) => @positions[person] = max(@positions[person], position)
+    :mark_read(person, position) => {
+      key = @names.key_of(person)
+      @positions[key] = max(@positions[key], position)
+    }
     :alert(message) => {
       @send(message.groups)
       @alerts.add(@roster.latest, @roster.members_since(message.groups, @roster.latest))
     }
-    :confirm(person, number) => @alerts.confirm(person, number)
+    :confirm(person, number) => @alerts.confirm(@names.key_of(person), number)
     :close(number) => @alerts.close(number)
   }
 }
@@ -251,8 +270,9 @@ fn Mailroom.join(edit self, group: Str, people: [Text]) {
         == ((old @roster).is_member(g, p) or (g == group and people[..at].has(p)))
     }
 
-    @roster.join(group, person)
-    if not @positions.has(person) { @positions[person] = 0 }
+    key = @names.key_of(person)
+    @roster.join(group, key)
+    if not @positions.has(key) { @positions[key] = 0 }
   }
 }
 
@@ -271,10 +291,9 @@ fn Mailroom.leave(edit self, group: Str, people: [Text]) {
         == if has_signed_off and earlier == :waiting { :excused } else { earlier }
     }
 
-    @roster.leave(group, person)
-    if @alerts.count() > 0 and not @roster.is_aboard(person) {
-      @alerts.sign_off(person, @roster.latest)
-    }
+    key = @names.key_of(person)
+    @roster.leave(group, key)
+    if @alerts.count() > 0 and not @roster.is_aboard(key) { @alerts.sign_off(key, @roster.latest) }
   }
 }
 

@@ -1,7 +1,8 @@
 import ./model { Model, Person, Step }
 
 fn inbox(room: Mailroom, person: Str, after: Size = 0) -> List<Int> {
-  room.open_run.inbox(person, room.roster.stays_of(person), after).map(number => Int(number))
+  key = room.names.key_of(person)
+  room.open_run.inbox(key, room.roster.stays_of(key), after).map(number => Int(number))
 }
 
 fn notice(groups: List<Text>) -> Change { :send(Message { groups, text: "notice" }) }

@@ -85,7 +85,7 @@ fn run(folder: Path, command: Command) -> Text {
     :unread(person) => "{Store.open(folder).count_unread(person)}\n"
     :mark(person, position) => write(folder, :mark_read(person, position))
     :threshold(members) => write(folder, :set_threshold(members))
-    :groups(person) => list_groups(folder, person)
+    :groups(person) => report.groups(Store.open(folder).room(), person)
     :who(number) => list_recipients(folder, syntax.message_number(number))
     :alerts(person) => report.open_alerts(Store.open(folder).open_alerts(person))
     :batch => write_batch(folder, io.read_stdin())
@@ -131,15 +131,9 @@ fn write_batch(folder: Path, input: [u8]) -> Text {
   receipts
 }
 
-fn list_groups(folder: Path, person: Str?) -> Text {
-  opened = Store.open(folder)
-  if person is some(name) { _ = opened.room().position_of(name) }
-  report.groups(opened.room().roster, person)
-}
-
 fn list_recipients(folder: Path, number: Size) -> Text {
   opened = Store.open(folder)
-  if opened.room().alerts.has(number) { return report.standings(opened.room().alerts, number) }
+  if opened.room().alerts.has(number) { return report.standings(opened.room(), number) }
   report.readers(number, opened.readers(number))
 }
 

@@ -24,6 +24,16 @@ pub fn Names.key_of(self, name: Str) -> Str { @key_by_name.get(name) else name }
 
 pub fn Names.name_of(self, key: Str) -> Str { @name_by_key.get(key) else key }
 
+// The names that these keys have now, in order.
+pub fn Names.sorted(self, keys: Set<Text>) -> List<Text> {
+  claim every name: Text { result.has(name) == keys.has(@key_of(name)) }
+  claim every i in 1..result.size { result[i - 1] < result[i] }
+
+  var found = Set<Text>()
+  for key in keys { found.add(@name_of(key)) }
+  found.keys().sorted()
+}
+
 pub fn Names.swap(edit self, first: Str, second: Str) {
   claim @key_of(first) == (old self).key_of(second) and @key_of(second) == (old self).key_of(first)
   claim every name: Text {

@@ -48,7 +48,7 @@ pub fn between(numbers: [Size], after: Size, through: Size) -> [Size] {
   numbers[start..end]
 }
 
-// A list of pointers for each name, which is a person's or a group's. None is above `newest`.
+// A list of pointers for each group's name or person's key. None is above `newest`.
 pub type Lists { by_name: Map<Text, List<Size>> = Map(), pub readonly newest: Size = 0 }
   claim every _, numbers in @by_name { is_rising(numbers) }
   claim every _, numbers in @by_name {

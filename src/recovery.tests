@@ -24,11 +24,11 @@ fn act(folder: Path, actions: [Action]) {
       if action is :step(step) { writer.apply(step.as_change(latest + 1)) }
       if action is :mark(person) { writer.apply(:mark_read(person.name, latest)) }
       if action is :confirm(person)
-          and writer.room().alerts.waiting_on(person.name).last() is some(number) {
+          and writer.room().waiting_on(person.name).last() is some(number) {
         writer.apply(:confirm(person.name, number))
       }
 
-      if action is :close and writer.room().alerts.waiting_on(none).first() is some(number) {
+      if action is :close and writer.room().waiting_on(none).first() is some(number) {
         writer.apply(:close(number))
       }
     }
@@ -66,17 +66,16 @@ fn spoil(path: Path, text: Str) {
 // Everything that the store's users can see.
 fn view() -> List<Text> {
   opened = Store.open("ship")
-  var seen = opened.room().positions.map((person, position) => {
+  var seen = opened.room().positions.map((key, position) => {
+    person = opened.room().names.name_of(key)
     report.page(opened.read_page(person, 0, limit: 999))
-      + report.groups(opened.room().roster, person)
+      + report.groups(opened.room(), person)
       + "{person} has read through {position}"
       + report.open_alerts(opened.open_alerts(person))
   })
 
   for number in 1..=opened.room().roster.latest {
-    if opened.room().alerts.has(number) {
-      seen.push(report.standings(opened.room().alerts, number))
-    }
+    if opened.room().alerts.has(number) { seen.push(report.standings(opened.room(), number)) }
   }
 
   seen

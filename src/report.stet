@@ -13,7 +13,7 @@ pub fn receipt(room: Mailroom, change: Change) -> Text {
     :join(group, _) | :leave(group, _) => group_line(room.roster, group)
     :send(_) => "sent {room.roster.latest}\n"
     :set_threshold(threshold) => "threshold {threshold}\n"
-    :mark_read(person, _) => "{person}: read through {room.positions[person]}\n"
+    :mark_read(person, _) => "{person}: read through {room.positions[room.names.key_of(person)]}\n"
     :alert(_) =>
       "sent {room.roster.latest}, {room.alerts.tally(room.roster.latest).waiting} waiting\n"
     :confirm(person, number) => "{person}: confirmed {number}\n"
@@ -33,10 +33,12 @@ fn counted(count: Size, noun: Str) -> Text {
 }
 
 // Every group, or just those that one person is in, sorted by name.
-pub fn groups(roster: Roster, person: Str?) -> Text {
+pub fn groups(room: Mailroom, person: Str?) -> Text {
+  key: Str? = if person is some(name) { room.known_key(name) } else { none }
+  roster = room.roster
   var text = ""
   for group in roster.groups.keys().sorted() {
-    if person is some(member) and not roster.groups[group].has(member) { continue }
+    if key is some(member) and not roster.groups[group].has(member) { continue }
     text.add(group_line(roster, group))
   }
 
@@ -68,13 +70,13 @@ pub fn readers(number: Size, recipients: [Reader]) -> Text {
 }
 
 // The same for an alert.
-pub fn standings(all: Alerts, number: Size) -> Text {
+pub fn standings(room: Mailroom, number: Size) -> Text {
   var text = ""
-  for recipient in all.recipients(number) {
+  for recipient in room.alerts.recipients(number, room.names) {
     text.add("{recipient.person} {recipient.standing.name}\n")
   }
 
-  text + tally_line(all, number)
+  text + tally_line(room.alerts, number)
 }
 
 fn tally_line(all: Alerts, number: Size) -> Text {

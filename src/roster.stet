@@ -1,5 +1,5 @@
 // Who belongs to which group, and who once did. Time here is counted in messages: they're numbered
-// from 1, and a join or a leave falls between two of them.
+// from 1, and a join or a leave falls between two of them. People go by their keys (names.stet).
 import bytes { Bytes }
 
 // A person was in a group for the messages above `after`, up to and including `through`.
@@ -258,11 +258,4 @@ pub fn Roster.members_at(self, groups: [Text], number: Size) -> Set<Text> {
   }
 
   people
-}
-
-pub fn sorted_names(people: Set<Text>) -> List<Text> {
-  claim every person: Text { result.has(person) == people.has(person) }
-  claim every i in 1..result.size { result[i - 1] < result[i] }
-
-  people.keys().sorted()
 }

@@ -1,6 +1,7 @@
 // A run has the pointers to a stretch of consecutive messages: in people's inboxes for what went to
 // small groups, and in groups' logs for what went to large ones. A pointer stays where it was first
-// written, so a group that switches method has nothing to move.
+// written, so a group that switches method has nothing to move. People go by their keys
+// (names.stet), so nor does a rename.
 import ./pointers { Lists, is_rising }
 import ./roster { Roster, Stay }
 

@@ -1,6 +1,6 @@
 // A full run is saved in a file of its own, which never changes. It has a frame of `Contents`, and
 // then one for the messages' places, one for the logs, and one for each bucket of inboxes. People
-// are spread over the buckets by a hash of their names, so a reader fetches little but their own.
+// are spread over the buckets by a hash of their keys, so a reader fetches little but their own.
 import bytes { Bytes }
 import crc
 import io

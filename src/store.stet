@@ -128,7 +128,7 @@ pub fn Store.readers(self, number: Size) -> List<Reader> {
 // `who` lists an alert's recipients from the index alone.
 pub proof fn who_is_exact(index: Index, past: Past, number: Size, listed: Recipient) {
   require index.follows(past) and index.state.room.alerts.has(number)
-  claim index.state.room.alerts.recipients(number).has(listed)
+  claim index.state.room.alerts.recipients(number, index.state.room.names).has(listed)
     == (history.standing(past.changes, listed.person, number) == listed.standing)
   claim (history.standing(past.changes, listed.person, number) is not none)
     == history.inbox(past.changes, listed.person, after: 0).has(number)
@@ -138,8 +138,7 @@ pub data OpenAlert { number: Size, waiting: Size, message: Message }
 
 // The alerts that wait on this person, or else on anyone. Their counts always cover everyone.
 pub fn Store.open_alerts(self, person: Str?) -> List<OpenAlert> {
-  if person is some(name) { _ = @room().position_of(name) }
-  numbers = @room().alerts.waiting_on(person)
+  numbers = @room().waiting_on(person)
   var found = List<OpenAlert>()
   for at, message in @messages(numbers) {
     number = numbers[at]

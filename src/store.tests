@@ -67,7 +67,7 @@ fn expect_alerts_like(expected: Model) {
       .map(person => Recipient { person: person.name, standing: expected.standing(person, number) })
 
     tally = opened.room().alerts.tally(number)
-    expect opened.room().alerts.recipients(number) == recipients
+    expect opened.room().alerts.recipients(number, opened.room().names) == recipients
     expect [tally.confirmed, tally.waiting, tally.excused]
       == Standing.all.map(standing => recipients.count(one => one.standing == standing))
   }
