@@ -17,6 +17,7 @@ pub type Change =
   | alert(Message)
   | confirm(person: Text, number: Size)
   | close(number: Size)
+  | rename(from: Text, to: Text)
 
 pub Change is Bytes { is_saved = true }
 
@@ -39,6 +40,7 @@ pub type Refusal =
   | unknown_message(Size)
   | not_an_alert(Size)
   | not_a_recipient(person: Text, number: Size)
+  | name_taken(Text)
 
 pub type Mailroom {
   pub readonly roster: Roster,
@@ -92,7 +94,7 @@ pub fn Mailroom.waiting_on(self, person: Str?) -> List<Size> {
   @alerts.waiting_on(@known_key(name))
 }
 
-// A name that nobody has used is most likely mistyped, so only a join can bring in a new one.
+// A name that nobody has used is most likely mistyped, so only a join can bring in someone new.
 pub fn Mailroom.refusal(self, change: Change) -> Refusal? {
   claim (result is none) == match change {
     :join(_, _) | :set_threshold(_) => true
@@ -103,6 +105,7 @@ pub fn Mailroom.refusal(self, change: Change) -> Refusal? {
     :confirm(person, number) =>
       @positions.has(person) and @alerts.standing(person, number) is not none
     :close(number) => @alerts.has(number)
+    :rename(from, to) => @knows(from) and (to == from or not @knows(to))
   }
 
   match change {
@@ -125,6 +128,10 @@ pub fn Mailroom.refusal(self, change: Change) -> Refusal? {
       if standing is none { :not_a_recipient(person, number) } else { none }
     }
     :close(number) => if @alerts.has(number) { none } else { :not_an_alert(number) }
+    :rename(from, to) => {
+      if not @knows(from) { return :unknown_person(from) }
+      if to != from and @knows(to) { :name_taken(to) } else { none }
+    }
   }
 }
 
@@ -217,6 +224,7 @@ pub fn Mailroom.apply(edit self, change: Change) {
     }
     :confirm(person, number) => @alerts.confirm(@names.key_of(person), number)
     :close(number) => @alerts.close(number)
+    :rename(from, to) => @names.swap(from, to)
   }
 }
 

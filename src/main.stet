@@ -28,6 +28,7 @@ type Command =
   | init(Init)  // make a new store
   | join(group: Text, people: People)  // add people to a group, and create it if it's new
   | leave(group: Text, people: People)  // take people out of a group
+  | rename(old: Text, new: Text)  // give a person another name
   | send(groups: Text, text: cli.AnyText)  // send a message to groups, as in deck,galley
   | alert(groups: Text, text: cli.AnyText)  // send a message that each recipient has to confirm
   | confirm(person: Text, number: Text)  // record that a person has seen an alert
@@ -74,6 +75,7 @@ fn run(folder: Path, command: Command) -> Text {
     }
     :join(group, people) => write(folder, :join(syntax.name(group), syntax.names(people)))
     :leave(group, people) => write(folder, :leave(syntax.name(group), syntax.names(people)))
+    :rename(from, to) => write(folder, :rename(syntax.name(from), syntax.name(to)))
     :send(groups, text) =>
       write(folder, :send(syntax.message(groups, system.raw_name_bytes(text.text()))))
     :alert(groups, text) =>

@@ -18,6 +18,7 @@ pub fn receipt(room: Mailroom, change: Change) -> Text {
       "sent {room.roster.latest}, {room.alerts.tally(room.roster.latest).waiting} waiting\n"
     :confirm(person, number) => "{person}: confirmed {number}\n"
     :close(number) => tally_line(room.alerts, number)
+    :rename(from, to) => "{to}: renamed from {from}\n"
   }
 }
 
@@ -151,5 +152,6 @@ pub fn refusal(reason: Refusal) -> Text {
     :unknown_message(number) => "there's no message {number}"
     :not_an_alert(number) => "{number} isn't an alert"
     :not_a_recipient(person, number) => "alert {number} didn't go to {person}"
+    :name_taken(name) => "someone else is called {name}"
   }
 }

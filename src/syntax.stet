@@ -13,7 +13,7 @@ pub table Mistake | message: Str {
   bad_name        | name_rule
   not_utf8        | "the text isn't UTF-8"
   no_text         | "a message can't be blank"
-  bad_line        | "expected join GROUP PERSON..., leave GROUP PERSON..., send GROUPS TEXT, alert GROUPS TEXT, confirm PERSON NUMBER, close NUMBER, mark PERSON POSITION or threshold MEMBERS"
+  bad_line        | "expected join GROUP PERSON..., leave GROUP PERSON..., rename OLD NEW, send GROUPS TEXT, alert GROUPS TEXT, confirm PERSON NUMBER, close NUMBER, mark PERSON POSITION or threshold MEMBERS"
   bad_number      | "expected a whole number that isn't negative"
   huge_number     | "no message has so large a number"
 }
@@ -51,6 +51,7 @@ pub fn change(line: [u8]) -> Change? {
     ("", _) => none
     ("join", 2..) => :join(name(words[0]), names(words[1..]))
     ("leave", 2..) => :leave(name(words[0]), names(words[1..]))
+    ("rename", 2) => :rename(name(words[0]), name(words[1]))
     ("mark", 2) => :mark_read(name(words[0]), number(words[1]))
     ("threshold", 1) => :set_threshold(number(words[0]))
     ("confirm", 2) => :confirm(name(words[0]), message_number(words[1]))
