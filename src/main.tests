@@ -690,6 +690,24 @@ test "a confirmation counts, whatever else runs at the same time" with scenarios
   with_open_alert(() => check_concurrent("ship confirm ann 1", "ship {other}", reads: alert_views))
 }
 
+const name_views: List<Text> = ["ship who 1", "ship inbox ann", "ship inbox zoe"]
+
+test "whatever fails, a rename is made completely or not at all" with scenarios {
+  (command, input) =
+    each(("ship rename ann zoe", ""), ("ship batch", "rename ann zoe\njoin all ann\nsend all b"))
+
+  with_open_alert(
+    () => check_all_or_nothing(command, input: input, reads: name_views, ignored_files: [
+      "ship/checkpoint", "ship/run-000000",
+    ])
+  )
+}
+
+test "two commands at once can't give out the same name, or use one that's gone" with scenarios {
+  other = each("rename bo zoe", "rename ann Ann", "join all zoe", "confirm ann 1", "who 1")
+  with_open_alert(() => check_concurrent("ship rename ann zoe", "ship {other}", reads: name_views))
+}
+
 test "of two inits at once, one succeeds" with scenarios {
   scenarios.run(
     main,

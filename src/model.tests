@@ -7,6 +7,7 @@ import ./mailroom { Change, Message }
 // With so few names, generated steps keep meeting the same people and groups. The groups' names
 // are equally long, so that different histories often have their messages at the same offsets.
 pub type Person = ann | bo | cy
+pub type Name = ann | bo | cy | deck
 pub type Group = deck | mess
 pub type Threshold = Int where 0 <= it <= 3
 
@@ -19,10 +20,10 @@ pub type Step =
   | alert(Group, Group)
 
 // The same step, for the real store. A message's text is its number. The model doesn't use this.
-pub fn Step.as_change(self, next_number: Int) -> Change {
+pub fn Step.as_change(self, next_number: Int, names: Map<Person, Name> = Map()) -> Change {
   match self {
-    :join(group, person) => :join(group.name, [person.name])
-    :leave(group, person) => :leave(group.name, [person.name])
+    :join(group, person) => :join(group.name, [names.get(person)?.name else person.name])
+    :leave(group, person) => :leave(group.name, [names.get(person)?.name else person.name])
     :send(group) => :send(Message { groups: [group.name], text: "{next_number}" })
     :send_to_two(first, second) =>
       :send(Message { groups: [first.name, second.name], text: "{next_number}" })
@@ -33,6 +34,8 @@ pub fn Step.as_change(self, next_number: Int) -> Change {
 }
 
 pub data Model {
+  // What those who have ever joined are called. Nothing else here depends on it.
+  names: Map<Person, Name> = Map(),
   members: Set<(Group, Person)> = Set(),
   threshold: Int = 2,
   sent: Int = 0,
@@ -49,7 +52,10 @@ pub fn first_steps() -> List<Step> {
 
 pub fn Model.apply(edit self, step: Step) {
   match step {
-    :join(group, person) => _ = @members.add((group, person))
+    :join(group, person) => {
+      if not @names.has(person) { @names[person] = @free_names()[0] }
+      _ = @members.add((group, person))
+    }
     :leave(group, person) => {
       _ = @members.swap_remove((group, person))
       if not Group.all.any(other => @members.has((other, person))) {
@@ -65,6 +71,12 @@ pub fn Model.apply(edit self, step: Step) {
       for person in @recipients(@sent) { @waiting.add((person, @sent)) }
     }
   }
+}
+
+pub fn Model.name_of(self, person: Person) -> Str { @names[person].name }
+
+pub fn Model.free_names(self) -> List<Name> {
+  Name.all.filter(name => not @names.values().has(name))
 }
 
 pub fn Model.confirm(edit self, person: Person, number: Int) {
@@ -91,7 +103,9 @@ pub fn Model.inbox(self, person: Person, after: Int) -> List<Int> {
 }
 
 pub fn Model.recipients(self, number: Int) -> List<Person> {
-  Person.all.filter(person => @delivered.has((person, number)))
+  Person.all
+    .filter(person => @delivered.has((person, number)))
+    .sorted_by(person => @name_of(person))
 }
 
 pub fn Model.is_small(self, group: Group) -> Bool {

@@ -7,7 +7,15 @@ import ./store { Store, Writer }
 with Fs, Disk, FileInfo, FileControl = FakeDisk.new()
 
 type Few = Int where 1 <= it <= 4
-type Action = step(Step) | mark(Person) | confirm(Person) | close | commit
+
+type Action =
+  | step(Step)
+  | mark(Person)
+  | confirm(Person)
+  | close
+  | trade_names(Person, Person)
+  | commit
+
 type Actions = List<Action> where it.size <= 8
 type Files = Map<Text, List<u8>>
 
@@ -30,6 +38,12 @@ fn act(folder: Path, actions: [Action]) {
 
       if action is :close and writer.room().waiting_on(none).first() is some(number) {
         writer.apply(:close(number))
+      }
+
+      if action is :trade_names(first, second) and first != second {
+        writer.apply(:rename(first.name, "spare"))
+        writer.apply(:rename(second.name, first.name))
+        writer.apply(:rename("spare", second.name))
       }
     }
 

@@ -1,7 +1,7 @@
 import io
 import system { FakeDisk }
 import ./alerts { Recipient, Standing }
-import ./model { Group, Model, Person, Step }
+import ./model { Group, Model, Name, Person, Step }
 
 with Fs, Disk, FileInfo, FileControl = FakeDisk.new()
 
@@ -12,6 +12,7 @@ type Action =
   | mark(Person, back: Few)
   | confirm(Person, pick: u8)
   | close(pick: u8)
+  | rename(Person, Name)
   | commit
   | lose_checkpoint
   | rebuild
@@ -44,15 +45,22 @@ fn expect_like(expected: Model, marks: Map<Person, Int>, limit: Limit) {
   for person in Person.all {
     all = expected.inbox(person, after: 0)
     unread = expected.inbox(person, after: marks.get(person) else 0)
-    expect read_to_end(opened, person.name, 0, limit) == all.map(number => (number, "{number}"))
-    expect read_to_end(opened, person.name, none, limit)
+    expect read_to_end(opened, expected.name_of(person), 0, limit)
+      == all.map(number => (number, "{number}"))
+    expect read_to_end(opened, expected.name_of(person), none, limit)
       == unread.map(number => (number, "{number}"))
-    expect opened.count_unread(person.name) == unread.size
+    expect opened.count_unread(expected.name_of(person)) == unread.size
   }
 
   for number in 1..=expected.sent {
-    expect opened.readers(number) == expected.recipients(number)
-      .map(person => Reader { person: person.name, has_read: (marks.get(person) else 0) >= number })
+    expect opened.readers(number) == expected.recipients(number).map(person => Reader {
+      person: expected.name_of(person),
+      has_read: (marks.get(person) else 0) >= number,
+    })
+  }
+
+  for name in expected.free_names() {
+    expect opened.count_unread(name.name) fails Refusal.unknown_person(_)
   }
 
   for group in Group.all {
@@ -63,8 +71,10 @@ fn expect_like(expected: Model, marks: Map<Person, Int>, limit: Limit) {
 fn expect_alerts_like(expected: Model) {
   opened = Store.open("ship")
   for number in expected.alerts {
-    recipients = expected.recipients(number)
-      .map(person => Recipient { person: person.name, standing: expected.standing(person, number) })
+    recipients = expected.recipients(number).map(person => Recipient {
+      person: expected.name_of(person),
+      standing: expected.standing(person, number),
+    })
 
     tally = opened.room().alerts.tally(number)
     expect opened.room().alerts.recipients(number, opened.room().names) == recipients
@@ -74,8 +84,9 @@ fn expect_alerts_like(expected: Model) {
 
   for person in Person.all {
     flagged = expected.inbox(person, after: 0).filter(number => expected.alerts.has(number))
-    expect opened.read_page(person.name, 0, limit: expected.sent + 1).alerts.keys() == flagged
-    expect open_alerts(opened, person.name)
+    expect opened.read_page(expected.name_of(person), 0, limit: expected.sent + 1).alerts.keys()
+      == flagged
+    expect open_alerts(opened, expected.name_of(person))
       == waiting_counts(expected).filter(((number, _)) => expected.waiting.has((person, number)))
   }
 
@@ -92,29 +103,29 @@ fn open_alerts(opened: Store, person: Str?) -> List<(Int, Int)> {
   listed.map(alert => (Int(alert.number), Int(alert.waiting)))
 }
 
-test "pages, unread counts, methods and alerts match the model, across runs and checkpoints" (
-  actions: List<Action>,
-  run_size: Few,
-  limit: Few,
-) {
+// Everyone has to have joined by the end. Until they do, they're left out of the actions.
+fn compare_with_model(actions: [Action], run_size: Few, limit: Few) {
   create_ship(run_size)
   var expected = Model {}, marks = Map<Person, Int>(), pending = List<Change>()
-  for action in model.first_steps().map(step => Action.step(step)) + actions + [:commit] {
+  for action in actions + [:commit] {
     match action {
+      :step(:leave(_, person)) | :mark(person, _) | :rename(person, _)
+        if not expected.names.has(person) => {}
       :step(step) => {
-        pending.push(step.as_change(expected.sent + 1))
+        next_number = expected.sent + 1
         expected.apply(step)
+        pending.push(step.as_change(next_number, expected.names))
       }
       :mark(person, back) => {
         position = max(expected.sent + 1 - back, 0)
-        pending.push(:mark_read(person.name, position))
+        pending.push(:mark_read(expected.name_of(person), position))
         marks[person] = max(marks.get(person) else 0, position)
       }
       :confirm(person, pick) => {
         own = expected.alerts.filter(number => expected.recipients(number).has(person))
         if own.is_empty() { continue }
         number = own[Int(pick) % own.size]
-        pending.push(:confirm(person.name, number))
+        pending.push(:confirm(expected.name_of(person), number))
         expected.confirm(person, number)
       }
       :close(pick) => {
@@ -122,6 +133,11 @@ test "pages, unread counts, methods and alerts match the model, across runs and 
         number = expected.alerts[Int(pick) % expected.alerts.size]
         pending.push(:close(number))
         expected.close(number)
+      }
+      :rename(person, name) => {
+        if expected.names.any((other, taken) => other != person and taken == name) { continue }
+        pending.push(:rename(expected.name_of(person), name.name))
+        expected.names[person] = name
       }
       :commit => commit(replace(edit pending, []))
       :lose_checkpoint => io.remove("ship/checkpoint")
@@ -131,6 +147,27 @@ test "pages, unread counts, methods and alerts match the model, across runs and 
 
   expect_like(expected, marks, limit)
   expect_alerts_like(expected)
+}
+
+fn as_actions(steps: [Step]) -> List<Action> { steps.map(step => Action.step(step)) }
+
+test "pages, unread counts, methods and alerts match the model, across runs and checkpoints" (
+  actions: List<Action>,
+  run_size: Few,
+  limit: Few,
+) {
+  compare_with_model(as_actions(model.first_steps()) + actions, run_size, limit)
+}
+
+test "they still match when people join under names that others have given up" (
+  earlier: List<Action>,
+  later: List<Action>,
+  run_size: Few,
+  limit: Few,
+) {
+  alone = as_actions([:join(:deck, :ann), :join(:mess, :ann), :alert(:deck, :mess)])
+  arrivals = [Action.rename(:ann, :deck)] + earlier + as_actions(model.first_steps())
+  compare_with_model(alone + arrivals + later, run_size, limit)
 }
 
 fn notice(text: Str) -> Change { :send(Message { groups: ["deck"], text }) }
