@@ -75,7 +75,7 @@ def sail():
     return lines
 
 
-def check():
+def check(reader="p0"):
     for number in rng.sample(sorted(standings), 20):
         states = list(standings[number].values())
         tally = ", ".join(f"{states.count(state)} {state}" for state in ["confirmed", "waiting", "excused"])
@@ -86,14 +86,14 @@ def check():
     counts = {number: list(people.values()).count("waiting") for number, people in standings.items()}
     listed = {number: f"{number} ({count} waiting) all Drill {number}" for number, count in counts.items() if count}
     assert crew("alerts") == list(listed.values())
-    assert crew("alerts", "p0") == [line for number, line in listed.items() if standings[number]["p0"] == "waiting"]
+    assert crew("alerts", reader) == [line for number, line in listed.items() if standings[number][reader] == "waiting"]
 
 
-def check_speed(label, limit):
+def check_speed(label, limit, reader="p0"):
     print(label)
-    for command in ["send all Hello", "inbox p0", "confirm p0 200", "who 199", "who 200000", "alerts", "alerts p0"]:
+    for command in ["send all Hello", f"inbox {reader}", f"confirm {reader} 200", "who 199", "who 200000", "alerts", f"alerts {reader}"]:
         assert timed(*command.split()) < limit, command
-    confirm("p0", 200)
+    confirm(reader, 200)
 
 
 crew("init")
@@ -115,5 +115,17 @@ latest = int(crew("send", "all", "Hello")[0].split()[1])
 crew("batch", lines=[alert(latest + 1 + index) for index in range(1000)])
 check()
 check_speed("With 1,000 more alerts that nobody has confirmed:", limit)
+
+# Everyone who has ever been aboard takes the next one's name, whether or not they've signed off.
+groups, page = crew("groups"), crew("inbox", "p0")
+names = sorted({person for people in standings.values() for person in people})
+renamed = dict(zip(names, names[1:] + names[:1]))
+moves = [(names[-1], "spare"), *reversed(list(zip(names, names[1:]))), ("spare", names[0])]
+crew("batch", lines=[f"rename {old} {new}" for old, new in moves])
+standings = {number: {renamed[person]: state for person, state in people.items()} for number, people in standings.items()}
+check(renamed["p0"])
+assert (crew("groups"), crew("inbox", renamed["p0"])) == (groups, page)
+check_speed("With everyone renamed:", limit, renamed["p0"])
+assert min(timed("rename", f"p{number}", f"P{number}", runs=1) for number in range(5)) < limit
 timed("alert", "all", "Drill")
 timed("close", 200_000)
