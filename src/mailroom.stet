@@ -224,7 +224,7 @@ pub fn Mailroom.apply(edit self, change: Change) {
     }
     :confirm(person, number) => @alerts.confirm(@names.key_of(person), number)
     :close(number) => @alerts.close(number)
-    :rename(from, to) => @names.swap(from, to)
+    :rename(from, to) => @rename(from, to)
   }
 }
 
@@ -303,6 +303,15 @@ fn Mailroom.leave(edit self, group: Str, people: [Text]) {
     @roster.leave(group, key)
     if @alerts.count() > 0 and not @roster.is_aboard(key) { @alerts.sign_off(key, @roster.latest) }
   }
+}
+
+fn Mailroom.rename(edit self, from: Str, to: Str) {
+  if from == to { return }
+  @names.swap(from, to)
+
+  // The old name gets its own key back if nobody is filed under that. Otherwise the checkpoint
+  // would list every name that anyone has ever had.
+  if not @positions.has(from) { @names.swap(from, copy @names.name_of(from)) }
 }
 
 fn Mailroom.send(edit self, groups: [Text]) {

@@ -1,3 +1,4 @@
+import bytes
 import ./model { Model, Person, Step }
 
 fn inbox(room: Mailroom, person: Str, after: Size = 0) -> List<Int> {
@@ -36,4 +37,15 @@ test "unknown names are refused" {
   expect room.apply(:leave("dekc", ["ann"])) fails :unknown_group("dekc")
   expect room.apply(:leave("deck", ["ann", "nan"])) fails :unknown_person("nan")
   expect room.roster.latest == 0 and room.roster.size_of("deck") == 1
+}
+
+test "names that a person has been through take no room" {
+  var room = Mailroom.new(threshold: 1)
+  room.apply(:join("deck", ["p10"]))
+  room.apply(notice(["deck"]))
+  room.apply(:rename("p10", "p11"))
+  size = bytes.encode(room).size
+
+  for number in 11..99 { room.apply(:rename("p{number}", "p{number + 1}")) }
+  expect bytes.encode(room).size == size and inbox(room, "p99") == [1]
 }

@@ -7,7 +7,7 @@
 // whoever joins by that name next. So a key may spell someone else's name, and is never shown.
 import bytes { Bytes }
 
-// It only lists the names that have been in a swap.
+// It only lists the names that aren't their own keys.
 pub type Names { key_by_name: Map<Text, Text> = Map(), name_by_key: Map<Text, Text> = Map() }
   claim every name, key in @key_by_name { @name_by_key.get(key) == name and @name_by_key.has(name) }
   claim every key, name in @name_by_key { @key_by_name.get(name) == key and @key_by_name.has(key) }
@@ -43,10 +43,14 @@ pub fn Names.swap(edit self, first: Str, second: Str) {
   if first == second { return }
   first_key: Text = @key_of(first)
   second_key: Text = @key_of(second)
-  @key_by_name[first] = second_key
-  @key_by_name[second] = first_key
-  @name_by_key[first_key] = second
-  @name_by_key[second_key] = first
+  link(edit @key_by_name, first, second_key)
+  link(edit @key_by_name, second, first_key)
+  link(edit @name_by_key, first_key, second)
+  link(edit @name_by_key, second_key, first)
+}
+
+fn link(edit links: Map<Text, Text>, from: Str, to: Str) {
+  if from == to { links.swap_remove(from) } else { links[from] = to }
 }
 
 test "a key follows its person, and the name that they give up gets an unused one" {
