@@ -1,6 +1,6 @@
 // What the spec asks for, worked out from nothing but the list of changes that were made. It knows
-// nothing of stays, pointers, logs or runs. Only claims use it, and index.stet is proved against
-// it.
+// nothing of keys, stays, pointers, logs or runs. Only claims use it, and index.stet is proved
+// against it. A `person` is whoever has that name after the last of the changes.
 import ./alerts { Standing }
 import ./mailroom { Change }
 import ./pointers { is_rising }
@@ -12,28 +12,59 @@ pub spec fn sent_count(changes: [Change]) -> Int {
   changes.count(change => change.message() is not none)
 }
 
-pub spec fn is_member(changes: [Change], group: Str, person: Str) -> Bool {
+// What the person was called just before this change. A name that it gave up is nobody's.
+pub spec fn name_before(change: Change, person: Str) -> Str? {
+  match change {
+    :rename(from, to) if person == to => from
+    :rename(from, _) if person == from => none
+    else => person
+  }
+}
+
+// The same, before all of these changes.
+pub spec fn name_before_all(changes: [Change], person: Str) -> Str? {
+  decreases changes.size
+
+  last = changes.last() else return person
+  name_before_all(all_but_last(changes), try name_before(last, person))
+}
+
+// Whether the person has ever joined a group.
+pub spec fn is_known(changes: [Change], person: Str) -> Bool {
   decreases changes.size
 
   last = changes.last() else return false
+  name = name_before(last, person) else return false
+  (last is :join(_, people) and people.has(person)) or is_known(all_but_last(changes), name)
+}
+
+pub spec fn is_member(changes: [Change], group: Str, person: Str) -> Bool {
+  decreases changes.size
+  claim if result { is_known(changes, person) }
+
+  last = changes.last() else return false
+  name = name_before(last, person) else return false
   match last {
     :join(joined, people) if joined == group and people.has(person) => true
     :leave(left, people) if left == group and people.has(person) => false
-    else => is_member(all_but_last(changes), group, person)
+    else => is_member(all_but_last(changes), group, name)
   }
 }
 
 // Whether this message went to a group that the person was in when it was sent.
 pub spec fn receives(changes: [Change], person: Str, number: Int) -> Bool {
   decreases changes.size
-  claim if result { 1 <= number <= sent_count(changes) }
+  claim if result {
+    1 <= number <= sent_count(changes) and is_known(changes, person)
+  }
 
   last = changes.last() else return false
+  name = name_before(last, person) else return false
   earlier = all_but_last(changes)
   if last.message() is some(message) and number == sent_count(changes) {
     any group in message.groups { is_member(earlier, group, person) }
   } else {
-    receives(earlier, person, number)
+    receives(earlier, name, number)
   }
 }
 
@@ -43,7 +74,8 @@ pub spec fn saved_position(changes: [Change], person: Str) -> Int {
   claim result >= 0
 
   last = changes.last() else return 0
-  earlier = saved_position(all_but_last(changes), person)
+  name = name_before(last, person) else return 0
+  earlier = saved_position(all_but_last(changes), name)
   if last is :mark_read(reader, marked) and reader == person {
     max(earlier, marked)
   } else {
@@ -114,43 +146,67 @@ pub proof fn resuming_is_exact(changes: [Change], person: Str, after: Int, count
 }
 
 // Nothing that happens later alters who received a message, so an inbox only grows at its end.
+// Here and below, `renamed` is what the person is called after `later`, which may be just the same.
 pub proof fn the_past_is_settled(
   changes: [Change],
   later: [Change],
   person: Str,
+  renamed: Str,
   after: Int,
   through: Int,
 ) {
-  require through <= sent_count(changes)
+  require through <= sent_count(changes) and name_before_all(later, renamed) == person
   decreases through - after
-  claim received(changes + later, person, after, through)
+  claim received(changes + later, renamed, after, through)
     == received(changes, person, after, through)
 
   if after < through {
-    the_past_is_settled(changes, later, person, after, through - 1)
-    receipt_is_settled(changes, later, person, through)
+    the_past_is_settled(changes, later, person, renamed, after, through - 1)
+    receipt_is_settled(changes, later, person, renamed, through)
   }
 }
 
-proof fn receipt_is_settled(changes: [Change], later: [Change], person: Str, number: Int) {
-  require number <= sent_count(changes)
+proof fn receipt_is_settled(
+  changes: [Change],
+  later: [Change],
+  person: Str,
+  renamed: Str,
+  number: Int,
+) {
+  require number <= sent_count(changes) and name_before_all(later, renamed) == person
   decreases later.size
-  claim receives(changes + later, person, number) == receives(changes, person, number)
+  claim receives(changes + later, renamed, number) == receives(changes, person, number)
 
-  if later.size > 0 {
-    receipt_is_settled(changes, all_but_last(later), person, number)
+  if later.last() is some(last) and name_before(last, renamed) is some(name) {
+    receipt_is_settled(changes, all_but_last(later), person, name, number)
   }
 }
 
 // No join, leave or threshold, and so no switch of method, changes an inbox or an unread count. Nor
-// does a confirmation, a close or someone else's mark.
-pub proof fn only_my_mail_counts(changes: [Change], change: Change, person: Str, after: Int) {
-  require change.message() is none
+// does a confirmation, a close, a rename or someone else's mark.
+pub proof fn only_my_mail_counts(
+  changes: [Change],
+  change: Change,
+  person: Str,
+  renamed: Str,
+  after: Int,
+) {
+  require change.message() is none and name_before(change, renamed) == person
   require not (change is :mark_read(reader, _) and reader == person)
-  claim inbox(changes + [change], person, after) == inbox(changes, person, after)
-  claim unread_count(changes + [change], person) == unread_count(changes, person)
+  claim inbox(changes + [change], renamed, after) == inbox(changes, person, after)
+  claim unread_count(changes + [change], renamed) == unread_count(changes, person)
 
-  the_past_is_settled(changes, [change], person, after, sent_count(changes))
+  the_past_is_settled(changes, [change], person, renamed, after, sent_count(changes))
+}
+
+// Whoever joins under a free name starts with nothing, whoever had that name before.
+pub proof fn newcomers_inherit_nothing(changes: [Change], join: Change, person: Str, number: Int) {
+  require join is :join(_, _) and not is_known(changes, person)
+  claim not receives(changes + [join], person, number)
+  claim standing(changes + [join], person, number) is none
+  claim every group: Text {
+    if is_member(changes + [join], group, person) { join is :join(joined, _) and joined == group }
+  }
 }
 
 // A position stays good, whatever happens before it's used: if it left off just after `seen` when
@@ -159,17 +215,18 @@ pub proof fn a_position_keeps(
   changes: [Change],
   later: [Change],
   person: Str,
+  renamed: Str,
   after: Int,
   seen: [Int],
   position: Int,
 ) {
-  require after <= position <= sent_count(changes)
+  require after <= position <= sent_count(changes) and name_before_all(later, renamed) == person
   require inbox(changes, person, after) == seen + inbox(changes, person, position)
-  claim inbox(changes + later, person, after) == seen + inbox(changes + later, person, position)
+  claim inbox(changes + later, renamed, after) == seen + inbox(changes + later, renamed, position)
 
   received_joins(changes, person, after, position, sent_count(changes))
-  received_joins(changes + later, person, after, position, sent_count(changes + later))
-  the_past_is_settled(changes, later, person, after, position)
+  received_joins(changes + later, renamed, after, position, sent_count(changes + later))
+  the_past_is_settled(changes, later, person, renamed, after, position)
 }
 
 // The groups that this message went to.
@@ -211,7 +268,8 @@ pub spec fn standing(changes: [Change], person: Str, number: Int) -> Standing? {
   claim (result is not none) == (is_alert(changes, number) and receives(changes, person, number))
 
   last = changes.last() else return none
-  earlier = standing(all_but_last(changes), person, number) else {
+  name = try name_before(last, person)
+  earlier = standing(all_but_last(changes), name, number) else {
     is_new =
       last is :alert(_) and number == sent_count(changes) and receives(changes, person, number)
     return if is_new { :waiting } else { none }
@@ -225,23 +283,34 @@ pub spec fn standing(changes: [Change], person: Str, number: Int) -> Standing? {
 pub proof fn only_i_confirm(changes: [Change], person: Str, number: Int) {
   require standing(changes, person, number) == :confirmed
   decreases changes.size
-  claim any change in changes {
-    change is :confirm(who, what) and who == person and what == number
+  claim any at, change in changes {
+    change is :confirm(who, what)
+      and name_before_all(changes[at + 1..], person) == who
+      and what == number
   }
 
-  if standing(all_but_last(changes), person, number) == :confirmed {
-    only_i_confirm(all_but_last(changes), person, number)
+  if changes.last() is some(last)
+      and name_before(last, person) is some(name)
+      and standing(all_but_last(changes), name, number) == :confirmed {
+    only_i_confirm(all_but_last(changes), name, number)
   }
 }
 
 // Whatever happens later, I'm never chased again, and I never lose a confirmation.
-pub proof fn never_waits_again(changes: [Change], later: [Change], person: Str, number: Int) {
+pub proof fn never_waits_again(
+  changes: [Change],
+  later: [Change],
+  person: Str,
+  renamed: Str,
+  number: Int,
+) {
   require standing(changes, person, number) is some(:confirmed | :excused)
+  require name_before_all(later, renamed) == person
   decreases later.size
-  claim standing(changes + later, person, number) == :confirmed
-    or standing(changes + later, person, number) == standing(changes, person, number)
+  claim standing(changes + later, renamed, number) == :confirmed
+    or standing(changes + later, renamed, number) == standing(changes, person, number)
 
-  if later.size > 0 {
-    never_waits_again(changes, all_but_last(later), person, number)
+  if later.last() is some(last) and name_before(last, renamed) is some(name) {
+    never_waits_again(changes, all_but_last(later), person, name, number)
   }
 }

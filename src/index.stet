@@ -1,6 +1,6 @@
 // The index is what the journal's changes add up to: the mailroom, and the runs that have filled.
 // An inbox is read from it a run at a time.
-part proofs/reading
+part proofs/reading, proofs/renaming
 
 import bytes { Bytes }
 import ./frames { Seal }
@@ -34,20 +34,23 @@ pub type Index {
 pub spec data Past { changes: List<Change>, full_runs: List<Run> }
 
 // Whether the run gives each person just their messages above `after`, up to `through`.
-spec fn covers(run: Run, roster: Roster, changes: [Change], after: Int, through: Int) -> Bool {
+spec fn covers(run: Run, room: Mailroom, changes: [Change], after: Int, through: Int) -> Bool {
   run.logs.newest <= through and every person: Text, number: Size {
-    run.reaches(roster, person, number)
+    run.reaches(room.roster, room.names.key_of(person), number)
       == (after < number <= through and history.receives(changes, person, number))
   }
 }
 
 spec fn room_follows(room: Mailroom, changes: [Change]) -> Bool {
   room.roster.latest == history.sent_count(changes)
+    and (every person: Text { room.knows(person) == history.is_known(changes, person) })
     and (every group: Text, person: Text {
-      room.roster.is_member(group, person) == history.is_member(changes, group, person)
+      room.roster.is_member(group, room.names.key_of(person))
+        == history.is_member(changes, group, person)
     })
     and every person: Text {
-      (room.positions.get(person) else 0) == history.saved_position(changes, person)
+      (room.positions.get(room.names.key_of(person)) else 0)
+        == history.saved_position(changes, person)
     }
 }
 
@@ -55,11 +58,12 @@ spec fn room_follows(room: Mailroom, changes: [Change]) -> Bool {
 spec fn knows_recipients(room: Mailroom, changes: [Change]) -> Bool {
   (every number: Size { room.alerts.has(number) == history.is_alert(changes, number) })
     and (every person: Text, number: Size {
-      room.alerts.standing(person, number) == history.standing(changes, person, number)
+      room.alerts.standing(room.names.key_of(person), number)
+        == history.standing(changes, person, number)
     })
     and every person: Text, number: Size {
       history.receives(changes, person, number) == any group in history.groups_of(changes, number) {
-        room.roster.belonged(group, person, number)
+        room.roster.belonged(group, room.names.key_of(person), number)
       }
     }
 }
@@ -80,16 +84,16 @@ spec fn Index.has_runs_of(self, past: Past) -> Bool {
     and knows_recipients(@state.room, past.changes)
     and past.full_runs.size == @state.seals.size
     and roster.latest == open_start + @state.places.size
-    and covers(@state.room.open_run, roster, past.changes, open_start, roster.latest)
-    and all_cover(past.full_runs, roster, past.changes, @run_size)
+    and covers(@state.room.open_run, @state.room, past.changes, open_start, roster.latest)
+    and all_cover(past.full_runs, @state.room, past.changes, @run_size)
     and every index, full in @unsaved {
       index < past.full_runs.size and identical(full.run, past.full_runs[index])
     }
 }
 
-spec fn all_cover(runs: [Run], roster: Roster, changes: [Change], run_size: Int) -> Bool {
+spec fn all_cover(runs: [Run], room: Mailroom, changes: [Change], run_size: Int) -> Bool {
   every index, run in runs {
-    covers(run, roster, changes, run_start(index, run_size), run_start(index + 1, run_size))
+    covers(run, room, changes, run_start(index, run_size), run_start(index + 1, run_size))
   }
 }
 
@@ -153,6 +157,8 @@ fn advance(edit room: Mailroom, change: Change) {
     if succeeds and room_follows(old room, past.changes) {
       room_follows(room, past.changes + [change])
     }
+  } by {
+    if change is :rename(_, _) { rename_advances(old room, room, past.changes, change) }
   }
 
   claim every past: Past {
@@ -162,8 +168,12 @@ fn advance(edit room: Mailroom, change: Change) {
       knows_recipients(room, past.changes + [change])
     }
   } by {
-    standings_advance(old room, past.changes, change)
-    stays_advance(old room, room.roster, past.changes, change)
+    if change is :rename(_, _) {
+      rename_advances(old room, room, past.changes, change)
+    } else {
+      standings_advance(old room, past.changes, change)
+      stays_advance(old room, room.roster, past.changes, change)
+    }
   }
 
   // The open run grows to cover the new message, if there is one.
@@ -171,15 +181,11 @@ fn advance(edit room: Mailroom, change: Change) {
     if succeeds
         and room_follows(old room, past.changes)
         and after <= old room.roster.latest
-        and covers(
-          old room.open_run,
-          old room.roster,
-          past.changes,
-          after,
-          old room.roster.latest,
-        ) {
-      covers(room.open_run, room.roster, past.changes + [change], after, room.roster.latest)
+        and covers(old room.open_run, old room, past.changes, after, old room.roster.latest) {
+      covers(room.open_run, room, past.changes + [change], after, room.roster.latest)
     }
+  } by {
+    if change is :rename(_, _) { rename_advances(old room, room, past.changes, change) }
   }
 
   // A full run covers what it did before.
@@ -187,9 +193,11 @@ fn advance(edit room: Mailroom, change: Change) {
     if succeeds
         and room_follows(old room, past.changes)
         and through <= old room.roster.latest
-        and covers(run, old room.roster, past.changes, after, through) {
-      covers(run, room.roster, past.changes + [change], after, through)
+        and covers(run, old room, past.changes, after, through) {
+      covers(run, room, past.changes + [change], after, through)
     }
+  } by {
+    if change is :rename(_, _) { rename_advances(old room, room, past.changes, change) }
   }
 
   room.apply(change)
@@ -198,7 +206,7 @@ fn advance(edit room: Mailroom, change: Change) {
 // The mailroom's rule for one change is the history's.
 proof fn standings_advance(room: Mailroom, changes: [Change], change: Change) {
   require room_follows(room, changes) and knows_recipients(room, changes)
-  require room.refusal(change) is none
+  require room.refusal(change) is none and change is not :rename(_, _)
   claim every person: Text, number: Size {
     mailroom.standing_after(change, room, person, number)
       == history.standing(changes + [change], person, number)
@@ -212,12 +220,12 @@ proof fn standings_advance(room: Mailroom, changes: [Change], change: Change) {
 
 proof fn stays_advance(room: Mailroom, later: Roster, changes: [Change], change: Change) {
   require room_follows(room, changes) and knows_recipients(room, changes)
-  require later.carries_on(room.roster)
+  require later.carries_on(room.roster) and change is not :rename(_, _)
   require later.latest == room.roster.latest + Int(change.message() is not none)
   claim every person: Text, number: Size {
     history.receives(changes + [change], person, number)
       == any group in history.groups_of(changes + [change], number) {
-        later.belonged(group, person, number)
+        later.belonged(group, room.names.key_of(person), number)
       }
   } by {
     prove (changes + [change])[..changes.size] == changes
@@ -271,7 +279,7 @@ fn Index.key_of(self, person: Str) -> Str { @state.room.names.key_of(person) }
 // The page after a position, or after the person's saved one.
 pub fn Index.page(self, person: Str, position: Size?, limit: Limit) -> Page {
   claim (fails Refusal)
-    == (not @state.room.positions.has(person) or (position else 0) > @state.room.roster.latest)
+    == (not @state.room.knows(person) or (position else 0) > @state.room.roster.latest)
   claim every past: Past {
     if succeeds and @follows(past) and files_hold(past) {
       is_page_after(
@@ -313,7 +321,7 @@ pub fn Index.page(self, person: Str, position: Size?, limit: Limit) -> Page {
 }
 
 pub fn Index.count_unread(self, person: Str) -> Size {
-  claim (fails Refusal) == not @state.room.positions.has(person)
+  claim (fails Refusal) == not @state.room.knows(person)
   claim every past: Past {
     if succeeds and @follows(past) and files_hold(past) {
       result == history.unread_count(past.changes, person)

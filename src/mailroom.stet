@@ -76,12 +76,12 @@ pub data Reader { person: Text, has_read: Bool }
 pub fn Mailroom.readers(self, groups: [Text], number: Size) -> List<Reader> {
   claim every person: Text {
     result.any(reader => reader.person == person)
-      == any group in groups { @roster.belonged(group, person, number) }
+      == any group in groups { @roster.belonged(group, @names.key_of(person), number) }
   }
 
   claim every i in 1..result.size { result[i - 1].person < result[i].person }
   claim every reader in result {
-    reader.has_read == ((@positions.get(reader.person) else 0) >= number)
+    reader.has_read == ((@positions.get(@names.key_of(reader.person)) else 0) >= number)
   }
 
   people = @names.sorted(@roster.members_at(groups, number))
@@ -90,6 +90,18 @@ pub fn Mailroom.readers(self, groups: [Text], number: Size) -> List<Reader> {
 
 // The alerts that wait on this person, or else on anyone, oldest first.
 pub fn Mailroom.waiting_on(self, person: Str?) -> List<Size> {
+  claim fails == (person is some(name) and not @knows(name))
+  claim if succeeds {
+    result.is_sorted() and every number: Size {
+      result.has(number)
+        == if person is some(name) {
+          @alerts.standing(@names.key_of(name), number) == :waiting
+        } else {
+          @alerts.waits_on(none, number)
+        }
+    }
+  }
+
   name = person else return @alerts.waiting_on(none)
   @alerts.waiting_on(@known_key(name))
 }
@@ -98,12 +110,11 @@ pub fn Mailroom.waiting_on(self, person: Str?) -> List<Size> {
 pub fn Mailroom.refusal(self, change: Change) -> Refusal? {
   claim (result is none) == match change {
     :join(_, _) | :set_threshold(_) => true
-    :leave(group, people) => @roster.groups.has(group)
-      and every person in people { @positions.has(person) }
+    :leave(group, people) => @roster.groups.has(group) and every person in people { @knows(person) }
     :send(message) | :alert(message) => every group in message.groups { @roster.groups.has(group) }
-    :mark_read(person, position) => @positions.has(person) and position <= @roster.latest
+    :mark_read(person, position) => @knows(person) and position <= @roster.latest
     :confirm(person, number) =>
-      @positions.has(person) and @alerts.standing(person, number) is not none
+      @knows(person) and @alerts.standing(@names.key_of(person), number) is not none
     :close(number) => @alerts.has(number)
     :rename(from, to) => @knows(from) and (to == from or not @knows(to))
   }
@@ -169,7 +180,8 @@ pub fn Mailroom.apply(edit self, change: Change) {
   // People come and go just as the change says.
   claim if succeeds {
     every group: Text, person: Text {
-      @roster.is_member(group, person) == is_member_after(change, old @roster, group, person)
+      @roster.is_member(group, (old @names).key_of(person))
+        == is_member_after(change, old self, group, person)
     }
   }
 
@@ -178,20 +190,28 @@ pub fn Mailroom.apply(edit self, change: Change) {
     == if change is :set_threshold(threshold) { threshold } else { old @roster.threshold }
 
   // Only marking moves a saved position, and only that person's, and only forward.
-  claim every person, position in old @positions {
-    @positions.get(person)
-      == if succeeds and change is :mark_read(reader, marked) and reader == person {
+  claim every key, position in old @positions {
+    @positions.get(key)
+      == if succeeds and change is :mark_read(reader, marked) and @names.key_of(reader) == key {
         max(position, marked)
       } else {
         position
       }
   }
 
-  claim every person, position in @positions { (old @positions).has(person) or position == 0 }
+  claim every key, position in @positions { (old @positions).has(key) or position == 0 }
 
   // Whoever joins is known from then on, so their inbox is never refused.
-  claim if change is :join(_, people) {
-    every person in people { @positions.has(person) }
+  claim every person: Text {
+    @positions.has((old @names).key_of(person))
+      == ((old self).knows(person) or (change is :join(_, people) and people.has(person)))
+  }
+
+  // Only a rename changes a name, and it changes nothing else, such as a group's size or method.
+  claim if change is :rename(from, to) {
+    fails or @is_renamed(old self, from, to)
+  } else {
+    identical(@names, old @names)
   }
 
   // Only an alert makes an alert, and everyone's standing changes just as the change says.
@@ -204,7 +224,8 @@ pub fn Mailroom.apply(edit self, change: Change) {
 
   claim if succeeds {
     every person: Text, number: Size {
-      @alerts.standing(person, number) == standing_after(change, old self, person, number)
+      @alerts.standing((old @names).key_of(person), number)
+        == standing_after(change, old self, person, number)
     }
   }
 
@@ -228,8 +249,21 @@ pub fn Mailroom.apply(edit self, change: Change) {
   }
 }
 
-spec fn is_member_after(change: Change, roster: Roster, group: Str, person: Str) -> Bool {
-  was_member = roster.is_member(group, person)
+// Everyone keeps their key, and all that's filed under it. Unused keys may have changed places.
+pub spec fn Mailroom.is_renamed(self, earlier: Mailroom, from: Str, to: Str) -> Bool {
+  identical(self, Mailroom { ..earlier, names: @names }) and every name: Text {
+    if name == to {
+      @names.key_of(name) == earlier.names.key_of(from)
+    } else if name != from and earlier.knows(name) {
+      @names.key_of(name) == earlier.names.key_of(name)
+    } else {
+      not @knows(name)
+    }
+  }
+}
+
+spec fn is_member_after(change: Change, room: Mailroom, group: Str, person: Str) -> Bool {
+  was_member = room.roster.is_member(group, room.names.key_of(person))
   match change {
     :join(joined, people) => was_member or (group == joined and people.has(person))
     :leave(left, people) => was_member and not (group == left and people.has(person))
@@ -239,17 +273,17 @@ spec fn is_member_after(change: Change, roster: Roster, group: Str, person: Str)
 
 pub spec fn standing_after(change: Change, room: Mailroom, person: Str, number: Size) -> Standing? {
   opaque
-  earlier = room.alerts.standing(person, number)
+  key = room.names.key_of(person)
+  earlier = room.alerts.standing(key, number)
   match change {
     :alert(message)
       if number == room.roster.latest + 1
-        and message.groups.any(group => room.roster.is_member(group, person)) => :waiting
+        and message.groups.any(group => room.roster.is_member(group, key)) => :waiting
     :confirm(confirmer, confirmed) if confirmer == person and confirmed == number => :confirmed
     :close(closed) if closed == number and earlier == :waiting => :excused
     :leave(left, people)
-      if people.has(person)
-        and earlier == :waiting
-        and not is_in_another(room.roster, left, person) => :excused
+      if people.has(person) and earlier == :waiting and not is_in_another(room.roster, left, key) =>
+        :excused
     else => earlier
   }
 }
@@ -271,11 +305,14 @@ fn Mailroom.join(edit self, group: Str, people: [Text]) {
   for at, person in people {
     invariant @roster.has_same_past(old @roster)
     invariant every p, position in old @positions { @positions.get(p) == position }
-    invariant every joined in people[..at] { @positions.has(joined) }
+    invariant every p: Text {
+      @positions.has(p) == ((old @positions).has(p) or people[..at].has(@names.name_of(p)))
+    }
+
     invariant every p, position in @positions { position == ((old @positions).get(p) else 0) }
     invariant every g: Text, p: Text {
       @roster.is_member(g, p)
-        == ((old @roster).is_member(g, p) or (g == group and people[..at].has(p)))
+        == ((old @roster).is_member(g, p) or (g == group and people[..at].has(@names.name_of(p))))
     }
 
     key = @names.key_of(person)
@@ -289,12 +326,14 @@ fn Mailroom.leave(edit self, group: Str, people: [Text]) {
     invariant @roster.has_same_past(old @roster)
     invariant every g: Text, p: Text {
       @roster.is_member(g, p)
-        == ((old @roster).is_member(g, p) and not (g == group and people[..at].has(p)))
+        == ((old @roster).is_member(g, p)
+          and not (g == group and people[..at].has(@names.name_of(p))))
     }
 
     invariant every p: Text, n: Size {
       earlier = (old @alerts).standing(p, n)
-      has_signed_off = people[..at].has(p) and not is_in_another(old @roster, group, p)
+      has_signed_off =
+        people[..at].has(@names.name_of(p)) and not is_in_another(old @roster, group, p)
       @alerts.standing(p, n)
         == if has_signed_off and earlier == :waiting { :excused } else { earlier }
     }
@@ -306,6 +345,10 @@ fn Mailroom.leave(edit self, group: Str, people: [Text]) {
 }
 
 fn Mailroom.rename(edit self, from: Str, to: Str) {
+  proved require @knows(from) and (to == from or not @knows(to))
+  claim @is_renamed(old self, from, to)
+  claim if from == to { identical(self, old self) }
+
   if from == to { return }
   @names.swap(from, to)
 

@@ -24,13 +24,26 @@ pub fn Names.key_of(self, name: Str) -> Str { @key_by_name.get(name) else name }
 
 pub fn Names.name_of(self, key: Str) -> Str { @name_by_key.get(key) else key }
 
+// So no two people are shown under one name, and no two names lead to one person.
+pub proof fn names_are_unique(names: Names) {
+  claim every name: Text { names.name_of(names.key_of(name)) == name }
+  claim every key: Text { names.key_of(names.name_of(key)) == key }
+}
+
 // The names that these keys have now, in order.
 pub fn Names.sorted(self, keys: Set<Text>) -> List<Text> {
   claim every name: Text { result.has(name) == keys.has(@key_of(name)) }
   claim every i in 1..result.size { result[i - 1] < result[i] }
 
   var found = Set<Text>()
-  for key in keys { found.add(@name_of(key)) }
+  for key in keys {
+    invariant every name: Text {
+      found.has(name) == (keys.has(@key_of(name)) and not _rest.has(@key_of(name)))
+    }
+
+    found.add(@name_of(key))
+  }
+
   found.keys().sorted()
 }
 

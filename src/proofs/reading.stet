@@ -27,11 +27,11 @@ proof fn one_more_run(
   numbers: [Size],
 ) {
   require reader.follows(past) and index <= reader.state.seals.size and is_rising(numbers)
-  require reader.state.room.roster.has_stays(person, stays)
+  require reader.state.room.roster.has_stays(reader.key_of(person), stays)
   require every number: Size {
     numbers.has(number)
       == (number > max(after, run_start(index, reader.run_size))
-        and reader.run_at(past, index).offers(person, stays, number))
+        and reader.run_at(past, index).offers(reader.key_of(person), stays, number))
   }
 
   claim reader.read_so_far(past, person, after, index + 1)
@@ -39,8 +39,8 @@ proof fn one_more_run(
 
   // The stays are the person's whole past, so they pick out just what reaches that person.
   prove every number: Size {
-    reader.run_at(past, index).offers(person, stays, number)
-      == reader.run_at(past, index).reaches(reader.state.room.roster, person, number)
+    reader.run_at(past, index).offers(reader.key_of(person), stays, number)
+      == reader.run_at(past, index).reaches(reader.state.room.roster, reader.key_of(person), number)
   }
 
   from = reader.reached(after, index)
