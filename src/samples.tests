@@ -16,6 +16,7 @@ const format_2 = embed "samples/format-2/"  // It adds fingerprints, seals and p
 const format_3 = embed "samples/format-3/"  // It adds the journal's end mark.
 const format_4 = embed "samples/format-4/"  // It keeps every mark, and adds the blank slots.
 const format_5 = embed "samples/format-5/"  // It adds alerts.
+const format_6 = embed "samples/format-6/"  // It adds renames.
 
 fn put_sample(format: Int) {
   match format {
@@ -23,7 +24,8 @@ fn put_sample(format: Int) {
     2 => put_files(format_2)
     3 => put_files(format_3)
     4 => put_files(format_4)
-    else => put_files(format_5)
+    5 => put_files(format_5)
+    else => put_files(format_6)
   }
 }
 
@@ -64,7 +66,7 @@ fn send_next() {
 }
 
 test "a store that an earlier build wrote can be read, added to and rebuilt" {
-  put_sample(each(1, 2, 3, 4, 5))
+  put_sample(each(1, 2, 3, 4, 5, 6))
   expect_inboxes(latest: 130)
 
   send_next()
@@ -75,7 +77,7 @@ test "a store that an earlier build wrote can be read, added to and rebuilt" {
 }
 
 test "an earlier build's store takes alerts, and knows who signs off" {
-  put_sample(each(1, 2, 3, 4, 5))
+  put_sample(each(1, 2, 3, 4, 5, 6))
   var writer = Writer.open("ship")
   writer.apply(:alert(Message { groups: ["all"], text: "m131" }))
   writer.apply(:confirm("p2", 131))
@@ -85,8 +87,23 @@ test "an earlier build's store takes alerts, and knows who signs off" {
     == Tally { confirmed: 1, waiting: 37, excused: 1 }
 }
 
+test "an earlier build's store takes renames, and gives a newcomer nothing" {
+  put_sample(each(1, 2, 3, 4, 5, 6))
+  earlier = Store.open("ship").read_page("p2", 0, limit: 200)
+  var writer = Writer.open("ship")
+  writer.apply(:rename("p2", "ann"))
+  writer.apply(:join("deck", ["p2"]))
+  writer.commit()
+  if each(false, true) { _ = store.rebuild("ship") }
+
+  opened = Store.open("ship")
+  expect opened.read_page("ann", 0, limit: 200) == earlier
+  expect opened.read_page("p2", 0, limit: 200).messages.is_empty()
+  expect opened.room().position_of("p2") == 0 and opened.readers(1)[0].person == "ann"
+}
+
 test "the sample's alerts pin their layout, in the checkpoint and in the journal" {
-  put_sample(5)
+  put_sample(each(5, 6))
   if each(false, true) { _ = store.rebuild("ship") }
 
   opened = Store.open("ship")
@@ -99,13 +116,13 @@ test "the sample's alerts pin their layout, in the checkpoint and in the journal
 }
 
 test "the later samples are read from their indexes, so they pin the layout of a run" {
-  put_sample(each(2, 3, 4, 5))
+  put_sample(each(2, 3, 4, 5, 6))
   io.save("ship/run-000000", "")
   expect expect_inboxes(latest: 130) fails Damaged { path: "ship/run-000000" }
 }
 
 test "the latest samples' marks are read, so they pin the layout of those" {
-  put_sample(each(3, 4, 5))
+  put_sample(each(3, 4, 5, 6))
   journal.create("new", journal.Settings { threshold: 32, run_size: 120 })
   io.copy_file("new/head", "ship/head")
   expect expect_inboxes(latest: 130) fails journal.OldHead { .. }
@@ -139,7 +156,7 @@ test "an index with no fingerprint isn't read, and a change or a rebuild replace
 }
 
 test "an earlier build's backup mends its store, before or after the first change" {
-  put_sample(each(1, 2, 3, 4, 5))
+  put_sample(each(1, 2, 3, 4, 5, 6))
   io.make_folders("backup")
   for name in ["head", "journal"] { io.copy_file("ship/{name}", "backup/{name}") }
 

@@ -6,7 +6,8 @@
 set -eu
 program=$1 folder=$2
 
-people() { seq -f 'p%g' "$1" | tr '\n' ' '; }
+# p2 and p4 start with the wrong names.
+people() { seq -f 'p%g' "$1" | sed 's/^p\([24]\)$/q\1/' | tr '\n' ' '; }
 
 notices() {
   for number in $(seq "$1" "$2"); do
@@ -32,6 +33,7 @@ notices() {
   echo "leave all p1"
   echo "join deck p31"
   notices 61 123
+  echo "rename q2 p2"
   echo "mark p2 100"
   echo "threshold 5"
   notices 124 125
@@ -40,6 +42,7 @@ notices() {
 # These are only in the journal.
 {
   notices 126 130
+  echo "rename q4 p4"
   echo "confirm p4 40"
   echo "close 130"
 } | "$program" "$folder" batch > /dev/null
