@@ -346,7 +346,7 @@ fn Mailroom.leave(edit self, group: Str, people: [Text]) {
 
 fn Mailroom.rename(edit self, from: Str, to: Str) {
   proved require @knows(from) and (to == from or not @knows(to))
-  claim @is_renamed(old self, from, to)
+  claim @is_renamed(old self, from, to) and @roster.has_same_past(old @roster)
   claim if from == to { identical(self, old self) }
 
   if from == to { return }
