@@ -35,6 +35,7 @@ $ crew ship unread ann
 |-|-|
 | `init [--threshold N] [--run-size N]` | Makes a store. By default a group of up to 32 is small, and a run has 8,192 messages. |
 | `join GROUP PERSON...`, `leave GROUP PERSON...` | Changes a group. Joining creates it if it's new. |
+| `rename OLD NEW` | Gives a person another name, which nobody else may have. |
 | `send GROUP[,GROUP...] TEXT` | Sends a message, and prints its number. |
 | `alert GROUP[,GROUP...] TEXT` | Sends a message that each recipient has to confirm. Pages show `!` after its number. |
 | `confirm PERSON NUMBER` | Records that a recipient has seen an alert. It doesn't mark it as read. |
@@ -46,7 +47,7 @@ $ crew ship unread ann
 | `unread PERSON` | Counts their messages after that. |
 | `threshold N` | Sets the size of the largest small group. |
 | `groups [PERSON]` | Lists groups, with their sizes and methods. |
-| `batch` | Reads `join`, `leave`, `send`, `alert`, `confirm`, `close`, `mark` and `threshold` lines, and makes all of them or none. A message's text is the rest of its line. |
+| `batch` | Reads `join`, `leave`, `rename`, `send`, `alert`, `confirm`, `close`, `mark` and `threshold` lines, and makes all of them or none. A message's text is the rest of its line. |
 | `rebuild` | Checks the whole journal, and makes the index again from it. It also brings an older head up to date. It never skips a notice. |
 | `rebuild --from BACKUP` | Mends a damaged journal or head from a backup, keeps the later changes, and rebuilds. |
 
@@ -99,13 +100,27 @@ voyage that replaces 4,000 people (test/drills.py). The store takes 100 MB.
 Every command loads the checkpoint, where each alert takes up to two bits for everyone who has ever
 had one. That's 1.4 MB here. With 100,000 alerts to cabins of four, it's 19 MB, and `who` takes 60 ms.
 
+## Renaming
+```console
+$ crew ship rename bo Bo
+Bo: renamed from bo
+```
+
+They're still the same person, with their groups, inbox, saved position and alerts, and every list
+shows them by the new name. The old name is then unknown, so **a `join` that still uses it brings in
+a new person.** Someone who has signed off keeps their name until they're renamed.
+
+The index files each person under a key that never changes (src/names.stet), so a rename rewrites no
+run, and takes as long as a send. With all of the 6,000 people above renamed, each command takes 1 or
+2 ms longer. Renaming the same person again and again only adds to the journal.
+
 ## The files
 | File | What it holds |
 |-|-|
 | `journal` | Every change, with the only copy of each message, and after each commit a mark that says which head it went with. |
 | `head` | How much of the journal counts, with a fingerprint of that part. Saving it commits a change. |
 | `run-NNNNNN` | The inbox pointers and group logs for one stretch of messages. It never changes. |
-| `checkpoint` | Memberships past and present, saved positions, where everyone stands on each alert, and the run that's still filling. |
+| `checkpoint` | Changed names, memberships past and present, saved positions, where everyone stands on each alert, and the run that's still filling. |
 
 Everything has a checksum. `rebuild` replaces a damaged run or checkpoint, but a damaged journal or
 head needs `rebuild --from`. A switch of method moves nothing: it only decides where later pointers go.
@@ -118,7 +133,7 @@ the index has each message's checksum. These catch accidents, and not forgery.
 A store from before there were fingerprints still opens. Its index isn't trusted, so each command
 replays the whole journal (0.4 s for a million messages) until the first change or `rebuild`
 replaces the index. Don't go back to an earlier build once this one has written to a store: it would
-report the new checkpoint, and any alert in the journal, as damaged.
+report the new checkpoint, and any alert or rename in the journal, as damaged.
 
 With 2,000 crew and a million messages (test/voyage.py), the store takes 131 MB, and a send or a
 page takes under 10 ms. Counting unread messages visits their pointers, so a page takes 30 ms for
@@ -170,8 +185,10 @@ index, across any number of runs:
 - A recipient is confirmed only by their own confirmation of that alert. It waits on them until they
   confirm, they sign off or it's closed, and never again. A confirmation is never undone.
 - The alerts that `alerts` finds are just those that wait on anyone, or on that person, oldest first.
-- Finding a page or a count is refused only for someone who has never joined a group, or a position
-  that hasn't come yet.
+- All of that follows a person through their renames: under a new name they have the same groups,
+  inbox, unread count and standings. The old name is unknown, and whoever joins by it starts afresh.
+- Finding a page or a count is refused only for a name that nobody has, or a position that hasn't
+  come yet.
 
 **These proofs stop at the files.** They're about messages' numbers and not their text. They take on
 trust that a run's file gives back the run that was closed, that the journal gives `who` the groups
@@ -181,10 +198,13 @@ replays the changes that followed it.
 In memory, it's also proved that:
 - A message is put in the inboxes of its groups that are no larger than the threshold, in the logs
   of the others, and nowhere else. The threshold stays until it's set again.
-- A change is refused only for an unknown name, a position that hasn't come yet, a number that isn't
-  an alert's or a confirmation from someone who isn't a recipient, and then it changes nothing.
-- When a run is dealt into buckets, the one that a person's name leads to has just their pointers
-  under that name.
+- A change is refused only for an unknown name, a new name that someone else has, a position that
+  hasn't come yet, a number that isn't an alert's or a confirmation from someone who isn't a
+  recipient, and then it changes nothing.
+- No two people have the same name. A rename changes nothing but names, and so no group's size or
+  method.
+- When a run is dealt into buckets, the one that a person's key leads to has just their pointers
+  under that key.
 
 And of the order of writing:
 - A writer gives the journal and the index the same changes, and never a refused one.
@@ -213,6 +233,7 @@ mark is on the disk, and no later write removes it. There are two limits:
 - Saving and loading the files, replaying the journal and fetching the right text. These are
   compared with a plain model, on generated histories and on the million messages.
 - The counts in tallies and in `alerts`, and the `!` on a page, which are compared with the model too.
+- That `groups PERSON` picks out that person's groups.
 - That stores which earlier builds wrote still read the same. src/samples has one for each format.
 - That a change is all or nothing under kills, power cuts and failing disks, and that commands can
   run at once.
