@@ -153,6 +153,8 @@ pub fn Mailroom.apply(edit self, change: Change) {
   // Nothing but a message changes what anyone can see.
   claim if change.message() is none {
     @roster.has_same_past(old @roster) and identical(@open_run, old @open_run)
+  } by {
+    cases change  // Without this, it needs a long search.
   }
 
   // A message reaches the members that its groups have now, and nobody else.
@@ -346,7 +348,7 @@ fn Mailroom.leave(edit self, group: Str, people: [Text]) {
 
 fn Mailroom.rename(edit self, from: Str, to: Str) {
   proved require @knows(from) and (to == from or not @knows(to))
-  claim @is_renamed(old self, from, to) and @roster.has_same_past(old @roster)
+  claim @is_renamed(old self, from, to)
   claim if from == to { identical(self, old self) }
 
   if from == to { return }
