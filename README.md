@@ -171,49 +171,48 @@ To go back to a backup instead, and lose what came after it, restore its head an
 `rebuild`.
 
 ## What's proved
-src/history.stet says what each person should see, from nothing but the list of changes. An empty
-index agrees with it, and so does the index after each change, for any size of run. For such an
-index, across any number of runs:
+src/history.stet says what each person should see, from nothing but the list of changes. The index (the
+runs and the checkpoint) is proved to agree with it after any changes, for any size of run:
 - A page has the first messages after its starting position that went to the person's groups while
   they belonged: each once, in order, and no others. It says whether there are more.
-- The rest of the inbox is just what lies after the page's position, whatever changes are made
-  before that position is used.
+- Resuming from a page's position misses nothing and repeats nothing, whatever changes come between.
 - The unread count is the number of the person's messages after the furthest position they marked.
 - No join, leave or new threshold, and so no switch of method, changes an inbox or an unread count.
   Nor does a confirmation or a close.
-- The people that `who` finds are just those whose inboxes have the message, each once and by name.
+- `who` finds just the people whose inboxes have the message, each once, sorted by name.
 - A recipient is confirmed only by their own confirmation of that alert. It waits on them until they
   confirm, they sign off or it's closed, and never again. A confirmation is never undone.
-- The alerts that `alerts` finds are just those that wait on anyone, or on that person, oldest first.
+- `alerts` finds just the alerts that wait on anyone, or on that person, oldest first.
 - All of that follows a person through their renames: under a new name they have the same groups,
-  inbox, unread count and standings. The old name is unknown, and whoever joins by it starts afresh.
-- Finding a page or a count is refused only for a name that nobody has, or a position that hasn't
-  come yet.
+  inbox, unread count and standing on each alert. The old name is unknown, and whoever joins by it
+  starts afresh.
+- A page or a count is refused only for a name that nobody has, or a position that hasn't come yet.
 
-**These proofs stop at the files.** They're about messages' numbers and not their text. They take on
-trust that a run's file gives back the run that was closed, that the journal gives `who` the groups
-that an ordinary message went to, and that opening a store loads the checkpoint that was saved and
-replays the changes that followed it.
-
-In memory, it's also proved that:
-- A message is put in the inboxes of its groups that are no larger than the threshold, in the logs
-  of the others, and nowhere else. The threshold stays until it's set again.
-- A change is refused only for an unknown name, a new name that someone else has, a position that
-  hasn't come yet, a number that isn't an alert's or a confirmation from someone who isn't a
-  recipient, and then it changes nothing.
+These are proved of each change:
+- A message is put in the members' inboxes for a group that's no larger than the threshold, in the
+  group's log for a larger one, and nowhere else. The threshold stays until it's set again.
+- A change is refused only for an unknown person or group, a new name that someone else has, a
+  position that hasn't come yet, a number that isn't an alert's, or a confirmation from someone who
+  isn't a recipient. A refused change alters nothing.
 - No two people have the same name. A rename changes nothing but names, and so no group's size or
   method.
-- When a run is dealt into buckets, the one that a person's key leads to has just their pointers
-  under that key.
 
-And of the order of writing:
+**All of those proofs are about the index in memory,** and about messages' numbers and not their
+text. They don't cover reading a command, passing it to the index or printing the answer. They take
+on trust that the files give back what was saved, and that opening a store replays the right changes.
+Those jobs are only tested, and a damaged file or a failing disk can still stop any command.
+
+For the files, what's proved is what gets written, and in which order. That this is enough to survive
+a crash or a power cut is only tested.
 - A writer gives the journal and the index the same changes, and never a refused one.
-- A commit writes and syncs the journal before it saves the head, and only then adds its own mark.
-  Cutting off a torn write leaves the head's mark in place. A change or a batch only gets its
-  receipt after a commit has succeeded. No save skips its syncs.
-- Opening the journal syncs a folder after it has read the head. That this keeps what a reader has
-  seen through a power cut is only tested.
-- The index is saved with its checkpoint last, and with no checkpoint if saving a run failed.
+- A commit writes and syncs the journal, then saves the head, and only then adds its mark. Cutting off
+  an interrupted write leaves the head's mark in place. No save skips its syncs.
+- A change or a batch is only acknowledged after a commit has succeeded.
+- A reader syncs a folder after it has read the head. That's meant to stop a power cut from taking
+  back what it has seen.
+- A run's file is split into parts, and the one that a person's key leads to has all of their
+  pointers. Fetching that part is only tested.
+- The checkpoint is saved after the runs, and not at all if saving one of them failed.
 - `rebuild --from` saves nothing until its checks have passed, and nothing if they refuse. It
   replaces the journal last. That those are the right checks is only tested.
 
@@ -233,7 +232,7 @@ mark is on the disk, and no later write removes it. There are two limits:
 - Saving and loading the files, replaying the journal and fetching the right text. These are
   compared with a plain model, on generated histories and on the million messages.
 - The counts in tallies and in `alerts`, and the `!` on a page, which are compared with the model too.
-- That `groups PERSON` picks out that person's groups.
+- That `groups PERSON` picks out that person's groups, and that an emptied group still exists.
 - That stores which earlier builds wrote still read the same. src/samples has one for each format.
 - That a change is all or nothing under kills, power cuts and failing disks, and that commands can
   run at once.
