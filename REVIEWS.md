@@ -65,3 +65,108 @@ And these are about input:
   32 million pointers and 10,000 runs. Nothing took over 4 seconds.
 
 Power cuts weren't tried.
+
+## 2027-01-08, a second review, at 803ec90
+Four more bugs were found. The first three lose acknowledged notices in today's format, though each
+needs a lost or old head as well as a damaged journal. The fourth is a false alarm. The code hasn't
+changed since the first review, so its bug is still open too.
+
+Each example starts afresh from this store:
+
+```sh
+crew ship init; crew ship join deck ann; crew ship send deck one
+mkdir backup; cp ship/head ship/journal backup
+crew ship send deck two; crew ship send deck three
+```
+
+### Bug 1: with a lost head and one byte added, `rebuild --from` destroys the later notices
+```sh
+rm ship/head; sed -i s/one/once/ ship/journal
+crew ship rebuild --from backup
+```
+
+**The right answer** is to give back all three notices, or else to exit with 3 and change no file
+(rule 9 in NOTES.md). The edit is in the backup's part, which README.md says is replaced "whatever it
+now holds". No limit applies, since the journal isn't cut and the backup is the store's own.
+
+**What it did:** it printed `indexed 1 message` and exited with 0. `two` and `three` were gone from the
+journal, and the next send printed `sent 2`. A garbled head does the same, while with a sound head it
+refuses. A store with 2,000 crew, 20,000 backed-up notices and a checkpoint lost all 150 later ones.
+
+### Bug 2: with an old head and one byte dropped, notices are hidden and a send destroys them
+```sh
+cp backup/head ship; sed -i s/two/to/ ship/journal
+crew ship inbox ann; crew ship send deck new
+```
+
+**The right answer** is that both exit with 3 (rules 7 and 8), as they do if the byte is changed rather
+than dropped. README.md excuses a journal that has "lost its last marks to a cut or to heavy damage",
+but this one has lost one byte of a text, and still has `three` and every mark whole.
+
+**What it did:** the inbox showed only `one`, and exited with 0. The send printed `sent 2`, and erased
+the later notices. `rebuild --from backup` erases them too, and `rebuild` reports nothing wrong. An
+added byte does the same. The large store again lost all 150.
+
+### Bug 3: with a lost head and two bad bytes, `rebuild --from` destroys the last commit
+```sh
+rm ship/head
+for at in 154 200; do printf X | dd of=ship/journal bs=1 seek=$at conv=notrunc; done
+crew ship rebuild --from backup
+```
+
+One byte is in the size of `three`'s frame, and the other is in the last mark.
+
+**The right answer** is to exit with 3 and change no file, since the journal is damaged beyond the
+backup's part. It does so with byte 154 alone. The journal has its full length, and `three`'s text.
+
+**What it did:** it printed `indexed 2 messages`, exited with 0 and erased `three`. A garbled head does
+the same. In the large store, two flipped bits cost a whole batch of 1,000 notices.
+
+### Bug 4: a slow reader calls a sound journal damaged
+```sh
+# This holds the reader for two seconds, just after it has opened the journal.
+strace -o /dev/null -e inject=openat2:delay_exit=2s:when=4 crew ship inbox ann &
+sleep 1; crew ship send deck four; crew ship rebuild --from backup; crew ship send deck five
+```
+
+**The right answer** is a page, since no file was ever damaged and commands can run at the same time.
+
+**What it did:** the reader exited with 3, saying `ship/journal is damaged`. Nothing was lost, and a
+second try worked.
+
+### For the owner to decide
+These go on from the first review's list. Each was tried.
+
+7. **Damage can go unnoticed until it's in the backup too.** With a bad byte in a `join` from before
+   the checkpoint, `inbox`, `who` and `send` all succeed, and no page will ever show it. Once the next
+   backup had been copied over the last, both kinds of rebuild exited with 3. Should README.md say to
+   run `rebuild` before a backup, and to keep the earlier ones?
+8. **One bad byte after the backup can stop the store, though every notice is whole.** With byte 140
+   changed, which is in the mark after `two`, `inbox`, `send` and both rebuilds exit with 3. The only
+   way on that README.md gives is to go back to the backup. Should `rebuild` mend a mark?
+9. **Going back to a backup reuses numbers that people still hold.** Alert 4 was `Drill at ten`, and
+   ann's page gave position 4. After going back, a new alert 4 was `Gas leak`. `inbox ann --after 4`
+   skipped it, and her late `confirm ann 4` counted for it. Should README.md warn of that?
+10. **README.md's table promises a refusal that an old head doesn't get.** It says that `rebuild --from`
+    refuses if the head is "lost or old" and the journal ends in whole changes with no mark. With a
+    head one commit old and the last mark zeroed, it erased that notice and exited with 0. With no head
+    it refused. A limit further down allows the loss. Which is meant?
+11. **A head or checkpoint that can't be read, as with a bad sector, stops `rebuild --from`.** It exits
+    with 3 and says `ship/head: the system reported an error`. Removing the file recovers everything,
+    but nothing suggests that. Should such a file count as damaged?
+
+### What else was tried, with no fault found
+The first three covered batches and both rebuilds, on sound, torn and damaged stores. The second and
+third covered a reader too.
+- Power cuts, simulated from traces of the built program: 885 states of the disk, with unsynced writes
+  lost, torn, zeroed or garbled, and unsynced renames undone. No real power was cut.
+- 9,120 runs with a disk error, a full disk, an interrupted call or a kill at each system call on a
+  file, and 260 sends under a limit on file size. Each exit code told the truth, and no change was
+  half made.
+- 3,494 runs that paused a command at a system call while others ran. Only bug 4 came of them.
+- 3,750 stores with bytes of the journal changed, added or dropped, which led to bugs 1 to 3. Nothing
+  was lost while the head was sound, or when just one byte was changed in place.
+- Every Unicode character in a text, on the command line and in a CRLF batch; texts that look like
+  options; odd, long and non-UTF-8 paths; slow non-blocking pipes.
+- 300,000 stays over 3,000 runs, 100 MB of `0xff` after the journal, and 100,000 cabin alerts among
+  40,000 people, which made a 171 MB checkpoint. Nothing took over 5 seconds.
