@@ -824,3 +824,55 @@ test "other commands can run while a damaged notice is mended" with scenarios {
   (first, second) = each((mend, other), (other, mend))
   with_damaged_notice(() => check_concurrent(first, second, reads: ["ship inbox ann"]))
 }
+
+// The backup has the first of three notices, and there's no index yet.
+fn with_three_notices(scene: fn()) {
+  scenarios.run(main, autostart: false, () => {
+    for command in ["init", "join deck ann", "send deck one"] { _ = crew(command) }
+    copy_files("ship", "backup", ["head", "journal"])
+    for command in ["send deck two", "send deck three"] { _ = crew(command) }
+    scene()
+  })
+}
+
+fn journal_bytes() -> List<u8> {
+  scenarios.read_file_bytes("ship/journal") else panic("there's no journal")
+}
+
+fn replace_in_journal(text: Str, replacement: Str) {
+  scenarios.write_file("ship/journal", journal_bytes().replace(text, replacement))
+}
+
+// One byte is in the size of the last notice's frame, and the other is in its mark.
+fn spoil_last_commit() {
+  var contents = journal_bytes()
+  for at in [154, 200] { contents[at] = 'X' }
+  scenarios.write_file("ship/journal", contents)
+}
+
+fn expect_untouched(arguments: Str, message: Str) {
+  names = ["head", "journal", "checkpoint"]
+  earlier = names.map(name => scenarios.read_file_bytes("ship/{name}"))
+  expect_failure(arguments, 3, message)
+  expect names.map(name => scenarios.read_file_bytes("ship/{name}")) == earlier
+}
+
+test "with a lost head and an added byte, recovery keeps the later notices" with scenarios {
+  with_three_notices(() => {
+    scenarios.remove_file("ship/head")
+    replace_in_journal("one", "once")
+    expect_untouched("rebuild --from backup", report.not_recovered(:unclear_end(106)))
+  })
+}
+
+test "with a lost head and two bad bytes, the last commit stays until the user cuts it off"
+    with scenarios {
+  with_three_notices(() => {
+    scenarios.remove_file("ship/head")
+    spoil_last_commit()
+    expect_untouched("rebuild --from backup", report.not_recovered(:unclear_end(153)))
+
+    scenarios.write_file("ship/journal", journal_bytes()[..153])
+    expect crew("rebuild --from backup") == "indexed 2 messages\n"
+  })
+}

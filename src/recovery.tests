@@ -384,3 +384,28 @@ test "wherever it's interrupted, it shows nothing wrong, and a second run finish
     after += 1
   }
 }
+
+// Leaves just the head and the journal, as the first builds wrote them: with no slots or marks.
+fn make_early(folder: Path) {
+  log = Journal.open(folder)
+  var contents = List<u8>()
+  _ = log.replay(Prefix.empty(log.head.settings), (change, _) => frames.put(edit contents, change))
+  head = Head { ..log.head, journal_size: contents.size }
+  put_files(folder, Map.of_pairs([("journal", contents)]))
+  journal.save_head(folder, head)
+}
+
+test "with no head, a bad byte in an early store's short change doesn't cost the later notices" {
+  journal.create("ship", Settings { threshold: 32, run_size: 8192 })
+  act("ship", [:step(:join(:deck, :ann))])
+  send("ship", ["one"])
+  back_up()
+  act("ship", [:mark(:ann)])
+  send("ship", ["two", "three"])
+  make_early("ship")
+  make_early("backup")
+
+  io.remove("ship/head")
+  Fs.files["ship/journal"][70] = 'X'
+  expect recover() == :unclear_end(io.read("backup/journal").size)
+}
