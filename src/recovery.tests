@@ -409,3 +409,58 @@ test "with no head, a bad byte in an early store's short change doesn't cost the
   Fs.files["ship/journal"][70] = 'X'
   expect recover() == :unclear_end(io.read("backup/journal").size)
 }
+
+type Slip = changed(u8) | added(u8) | dropped
+
+fn Slip.make(self, edit contents: List<u8>, at: Int) {
+  match self {
+    :changed(byte) => contents[at] = byte
+    :added(byte) => contents.insert(at, byte)
+    :dropped => _ = contents.remove(at)
+  }
+}
+
+// Each has its distance from the journal's end, so that generated ones favor the last commits.
+type Slips = List<(Slip, u16)> where it.size <= 5
+
+fn make_slips(slips: [(Slip, u16)]) {
+  var contents = io.read("ship/journal")
+  for (slip, back) in slips {
+    slip.make(edit contents, at: contents.size - 1 - Int(back) % contents.size)
+  }
+
+  io.save("ship/journal", contents)
+}
+
+// The backup lacks at least the last notice, and there's no index to show that.
+fn sail_unindexed(earlier: Actions, later: Actions) {
+  journal.create("ship", Settings { threshold: 2, run_size: 8192 })
+  act("ship", model.first_steps().map(step => Action.step(step)) + earlier)
+  back_up()
+  act("ship", later + [:step(:send(:deck))])
+}
+
+test "with no head, a few bytes that are changed, added or dropped never cost a change" (
+  earlier: Actions,
+  later: Actions,
+  slips: Slips,
+  is_early: Bool,
+) {
+  sail_unindexed(earlier, later)
+  expected = view()
+  if is_early {
+    make_early("ship")
+    make_early("backup")
+  }
+
+  each(Fate.spoilt, Fate.missing).befall("ship/head")
+  make_slips(slips)
+  refusal = recover()
+  expect refusal is not none or view() == expected
+
+  // The way to accept the loss works.
+  if refusal is some(:unclear_end(size)) {
+    io.save("ship/journal", io.read("ship/journal")[..size])
+    expect recover() is none
+  }
+}
