@@ -155,7 +155,7 @@ It also refuses when the files leave it in doubt. Keep a copy of the store befor
 | When | To go on |
 |-|-|
 | The index shows changes that neither the journal nor the backup has. | To accept their loss, remove the checkpoint and the runs. |
-| The head is lost or old, and the journal ends in damage, or in whole changes that have no mark. | To accept their loss, cut the journal to the size that the report gives. |
+| The head is lost or garbled, and the journal has anything beyond the last commit that would be kept and its mark, even what looks like an interrupted write. | To accept its loss, cut the journal to the size that the report gives. |
 | The head is another copy's, or the journal is and goes further than the backup. | Remove that file. |
 
 **It can only go by the files that survive,** so there are limits:

@@ -755,7 +755,7 @@ test "a spoilt journal is mended by a store that had the same changes" with scen
     expect_failure(
       "rebuild --from backup",
       3,
-      "the journal is damaged beyond the backup's part, or the backup doesn't go with it: give rebuild --from a later backup of this store",
+      "the journal is damaged beyond the backup's part, or the backup doesn't go with it: give rebuild --from a later backup of this store, or to accept the loss of what came after a backup, restore its head and journal and run rebuild",
     )
     expect scenarios.read_file("ship/journal") == "spoilt\n"
 

@@ -25,6 +25,13 @@ pub fn of(end: Prefix) -> List<u8> {
 
 pub fn is_at(file: io.File, end: Prefix) -> Bool { file.read_exact(end.size, slot_size) == of(end) }
 
+// Whether enough of the mark is there to know it by.
+pub fn remains_at(file: io.File, end: Prefix) -> Bool {
+  var slot = blank
+  size = file.read_at(end.size, edit slot)
+  is_remnant(slot[..size], of(end))
+}
+
 // Whether the bytes that follow `done` begin with a sound slot.
 pub fn starts_with_slot(next: [u8], done: Prefix) -> Bool {
   next.starts_with(blank) or (next.le64(0) == done.fingerprint and next.starts_with(of(done)))

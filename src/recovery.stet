@@ -171,18 +171,18 @@ fn Splice.compare_tail(self, checkpoint: Head?) {
   }
 }
 
-// With no head for `end`, the journal itself has to show that nothing was committed after it.
+// With no head for `end`, anything after its mark may have been committed, however it looks.
 fn Splice.check_nothing_follows(self, end: Prefix) {
   // An empty backup stands in for nothing, not even the first slot.
   if end.size == 0 and @rest.file.size() > 0 and not marks.is_at(@rest.file, end) {
     fail Refusal.damaged_beyond
   }
 
-  has_slot = frames.sound_at(@rest.file, end.size) is none
-  if not has_slot
-      or marks.read_on(@rest.file, end) != (marks.Ending { marked: end, tail: :unfinished }) {
-    fail Refusal.unclear_end(end.size + if has_slot { marks.slot_size } else { 0 })
-  }
+  // An earlier build put the next change where the mark would be.
+  has_mark = frames.sound_at(@rest.file, end.size) is none
+    and (marks.remains_at(@rest.file, end) or marks.is_at(@backup.journal.file, end))
+  kept_size = end.size + if has_mark { marks.slot_size } else { 0 }
+  if @rest.file.size() > kept_size { fail Refusal.unclear_end(kept_size) }
 }
 
 // It checks the bytes again as it copies them, since nothing locks the backup.

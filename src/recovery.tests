@@ -335,15 +335,18 @@ test "with no head, a cut journal is mended by its own backup, and not by anothe
   }
 }
 
-test "with no head, a torn write is dropped, but a whole one with no mark is left to the user" {
+test "with no head, a write that has no mark is left to the user, even if it's torn" {
   sail(run_size: 4)
   (before, expected) = (io.read("ship/journal"), view())
   send("ship", ["four"])
   written = copy io.read("ship/journal")[..journal.read_head("ship").journal_size]
 
-  for size in before.size..written.size {
+  put_files("ship", Map.of_pairs([("journal", before)]))
+  expect recover() is none and view() == expected
+
+  for size in before.size + 1..written.size {
     put_files("ship", Map.of_pairs([("journal", copy written[..size])]))
-    expect recover() is none and view() == expected
+    expect recover() == :unclear_end(before.size)
   }
 
   for wiped_mark in 0..=marks.slot_size + 20 {
