@@ -876,3 +876,20 @@ test "with a lost head and two bad bytes, the last commit stays until the user c
     expect crew("rebuild --from backup") == "indexed 2 messages\n"
   })
 }
+
+fn expect_journal_reported(kept_size: Size) {
+  for command in ["inbox ann", "send deck new", "rebuild"] {
+    expect_untouched(command, damaged_journal)
+  }
+
+  expect_untouched("rebuild --from backup", report.not_recovered(:unclear_end(kept_size)))
+}
+
+test "with an older head and a dropped or added byte, no command hides or erases a notice"
+    with scenarios {
+  with_three_notices(() => {
+    copy_files("backup", "ship", ["head"])
+    replace_in_journal("two", each("to", "twoo"))
+    expect_journal_reported(kept_size: 106)
+  })
+}
