@@ -415,6 +415,8 @@ test "with no head, a bad byte in an early store's short change doesn't cost the
 
 type Slip = changed(u8) | added(u8) | dropped
 
+const slip_kinds: List<Slip> = [:changed('X'), :added('X'), :dropped]
+
 fn Slip.make(self, edit contents: List<u8>, at: Int) {
   match self {
     :changed(byte) => contents[at] = byte
@@ -426,10 +428,11 @@ fn Slip.make(self, edit contents: List<u8>, at: Int) {
 // Each has its distance from the journal's end, so that generated ones favor the last commits.
 type Slips = List<(Slip, u16)> where it.size <= 5
 
-fn make_slips(slips: [(Slip, u16)]) {
+// Leaves the journal's first `spared` bytes alone.
+fn make_slips(slips: [(Slip, u16)], spared: Size = 0) {
   var contents = io.read("ship/journal")
   for (slip, back) in slips {
-    slip.make(edit contents, at: contents.size - 1 - Int(back) % contents.size)
+    slip.make(edit contents, at: contents.size - 1 - Int(back) % (contents.size - spared))
   }
 
   io.save("ship/journal", contents)
@@ -466,4 +469,74 @@ test "with no head, a few bytes that are changed, added or dropped never cost a 
     io.save("ship/journal", io.read("ship/journal")[..size])
     expect recover() is none
   }
+}
+
+// Reading, writing and each kind of rebuild either refuse and change no file, or keep everything.
+fn expect_nothing_lost(expected: [Text]) {
+  damaged = files_in("ship")
+  expect view() fails
+  expect send("ship", ["new"]) fails
+  expect files_in("ship") == damaged
+  expect recover() is not none or view() == expected
+
+  put_files("ship", damaged)
+  _ = store.rebuild("ship") catch _ {
+    expect files_in("ship") == damaged
+    return
+  }
+
+  expect view() == expected
+}
+
+type TwoSlips = List<(Slip, u16)> where it.size <= 2
+
+test "with an older head, no two bytes that are changed, added or dropped cost a change" (
+  earlier: Actions,
+  later: Actions,
+  slips: TwoSlips,
+) {
+  sail_unindexed(earlier, later)
+  expected = view()
+  io.copy_file("backup/head", "ship/head")
+  make_slips(slips)
+  expect_nothing_lost(expected)
+}
+
+test "with an older head, a bad byte anywhere in the last mark doesn't hide a damaged commit" {
+  sail_unindexed([], [])
+  (expected, sound) = (view(), files_in("ship"))
+  (in_mark, in_commit) = (each(slip_kinds), each(slip_kinds))
+  for back in 0..marks.slot_size {
+    put_files("ship", sound)
+    io.copy_file("backup/head", "ship/head")
+    make_slips([(in_commit, 20), (in_mark, u16(back))])
+    expect_nothing_lost(expected)
+  }
+}
+
+test "with an older head, three bad bytes in the last mark don't hide a sound commit" {
+  sail_unindexed([], [])
+  (expected, sound) = (view(), files_in("ship"))
+  slip = each(slip_kinds)
+  for start in sound["journal"].size - marks.slot_size..sound["journal"].size - 2 {
+    put_files("ship", sound)
+    io.copy_file("backup/head", "ship/head")
+    var contents = copy sound["journal"]
+    for at in reverse start..start + 3 { slip.make(edit contents, at) }
+    io.save("ship/journal", contents)
+    expect_nothing_lost(expected)
+  }
+}
+
+test "once a mark shows that the head is older, no damage after that mark costs a change" (
+  later: Actions,
+  slips: Slips,
+) {
+  sail_unindexed([], [])
+  marked = io.read("ship/journal")
+  act("ship", later + [:step(:send(:deck))])
+  expected = view()
+  io.copy_file("backup/head", "ship/head")
+  make_slips(slips, spared: marked.size)
+  expect_nothing_lost(expected)
 }
