@@ -92,7 +92,7 @@ fn checked_head(folder: Path, file: io.File, first_read: Head) -> Head {
   var head = first_read
   loop {
     if file.size() < head.journal_size { fail Damaged { path: file.name } }
-    marked = marks.last(file) else return head
+    marked = marks.last_trace(file, head.journal_size) else return head
     latest = Head.at(marked, head.settings)
     if latest == head { return head }
 

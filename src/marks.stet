@@ -10,6 +10,7 @@ import io
 import xxh
 import ./frames
 import ./journal { Prefix }
+import ./unhash
 
 pub const slot_size = 17
 pub const blank = [u8(0); slot_size]
@@ -17,10 +18,22 @@ pub const blank = [u8(0); slot_size]
 const last_byte: u8 = 0xff  // No text has this byte.
 const search_bytes = 64 * 1024
 
+// Any 16 bytes name some place, but garbage names one this near only once in 2^43 times.
+const max_move = 1024 * 1024
+
 // The fingerprint, a hash that ties it to this place, and a byte to search for.
 pub fn of(end: Prefix) -> List<u8> {
   hash = xxh.xxh64(u64(end.size).le_bytes(), seed: end.fingerprint)
   concat([end.fingerprint.le_bytes(), hash.le_bytes(), [last_byte]])
+}
+
+// The commit that these bytes are the mark of, if any. They were found at `offset`, which isn't
+// that commit's end if bytes have been added or dropped before them.
+fn decode(slot: [u8], offset: Size) -> Prefix? {
+  if slot.last() != last_byte { return none }
+  fingerprint = try slot.le64(0)
+  size = try Size.of(unhash.word(try slot.le64(8), seed: fingerprint))
+  if (size - offset).abs() <= max_move { Prefix { size, fingerprint } } else { none }
 }
 
 pub fn is_at(file: io.File, end: Prefix) -> Bool { file.read_exact(end.size, slot_size) == of(end) }
@@ -39,14 +52,24 @@ pub fn starts_with_slot(next: [u8], done: Prefix) -> Bool {
 
 // The most that the journal itself shows to have been committed.
 pub fn last(file: io.File) -> Prefix? {
-  sound = try last_sound(file)
+  last_where(file, (marked, offset) => marked.size == offset)
+}
+
+// The same, but a commit that ends beyond `head_size` also shows by a mark that has moved. An
+// interrupted write never leaves one, since the head is saved first.
+pub fn last_trace(file: io.File, head_size: Size) -> Prefix? {
+  last_where(file, (marked, offset) => marked.size == offset or marked.size > head_size)
+}
+
+fn last_where(file: io.File, counts: fn(Prefix, Size) -> Bool) -> Prefix? {
+  sound = try last_sound(file, counts)
 
   // A reader has no lock, so a writer may cut off an interrupted write while it's being read.
   (read_on(file, sound).marked) catch io.Error { reason: :busy, .. } { sound }
 }
 
 // It searches backward, so that damage can't hide the marks that follow it.
-fn last_sound(file: io.File) -> Prefix? {
+fn last_sound(file: io.File, counts: fn(Prefix, Size) -> Bool) -> Prefix? {
   var end = file.size()
   while end >= slot_size {
     start = max(end - search_bytes, 0)
@@ -54,9 +77,8 @@ fn last_sound(file: io.File) -> Prefix? {
     var unsearched = file.read_at(start, edit chunk)
     while chunk[..unsearched].find_last(last_byte) is some(at) and at + 1 >= slot_size {
       slot = chunk[..at + 1].last_items(slot_size)
-      fingerprint = slot.le64(0) else panic("a slot has room for a fingerprint")
-      marked = Prefix { size: start + at + 1 - slot_size, fingerprint }
-      if slot == of(marked) { return marked }
+      offset = start + at + 1 - slot_size
+      if decode(slot, offset) is some(marked) and counts(marked, offset) { return marked }
       unsearched = at
     }
 

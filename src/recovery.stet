@@ -122,10 +122,15 @@ fn Splice.check(self, folder: Path, witnesses: Witnesses) -> Mended {
   var unmet = witnesses.all().filter_map(head => head.fingerprint)
   unmet.retain(shown => shown != start.fingerprint)
 
+  // A mark that has moved can't lead the splice to its commit, but that commit mustn't be lost.
+  traced = marks.last_trace(@rest.file, witnesses.head?.journal_size else 0) else start
+  var has_traced = traced == start
+
   var index = Index.new(folder, last.settings)
   end = @replay((change, entry) => {
     index.apply(change, entry) catch _ { fail @rest.damage() }
     unmet.retain(shown => shown != entry.fingerprint)
+    if entry.fingerprint == traced.fingerprint { has_traced = true }
   }) catch Damaged(_) {
     if last.journal_size == @backup.end.size { fail Refusal.foreign_backup }
     is_only_indexed = witnesses.head != last and witnesses.mark != last
@@ -135,8 +140,9 @@ fn Splice.check(self, folder: Path, witnesses: Witnesses) -> Mended {
   // A head that's up to date outweighs another copy's journal or checkpoint, but not both.
   outweighed = if witnesses.head == last and last.fingerprint is not none { 1 } else { 0 }
   if unmet.size > outweighed { fail Refusal.foreign_backup }
-  if witnesses.head != last {
+  if witnesses.head != last or traced.size > end.size {
     @check_nothing_follows(end)
+    if not has_traced { fail Refusal.damaged_beyond }
 
     // A run may be left over from a loss that a rebuild accepted, so the checkpoint overrules it.
     if witnesses.checkpoint is none and run_file.exists(folder, index.state.seals.size) {

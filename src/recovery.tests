@@ -540,3 +540,10 @@ test "once a mark shows that the head is older, no damage after that mark costs 
   make_slips(slips, spared: marked.size)
   expect_nothing_lost(expected)
 }
+
+test "a later commit isn't lost when so much is dropped that it fits in the backup's part" {
+  sail_unindexed([], [])
+  if each(false, true) { io.remove("ship/head") } else { io.copy_file("backup/head", "ship/head") }
+  io.save("ship/journal", io.read("ship/journal").last_items(io.read("backup/journal").size))
+  expect recover() == :damaged_beyond
+}
