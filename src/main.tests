@@ -889,7 +889,19 @@ test "with an older head and a dropped or added byte, no command hides or erases
     with scenarios {
   with_three_notices(() => {
     copy_files("backup", "ship", ["head"])
-    replace_in_journal("two", each("to", "twoo"))
-    expect_journal_reported(kept_size: 106)
+
+    // The added byte comes after the second notice's frame, which stays whole.
+    (replacement, kept_size): (Str, Size) = each(("to", 106), ("twoo", 153))
+    replace_in_journal("two", replacement)
+    expect_journal_reported(kept_size)
+  })
+}
+
+test "with an older head and two bad bytes, no command hides or erases the last commit"
+    with scenarios {
+  with_three_notices(() => {
+    copy_files("backup", "ship", ["head"])
+    spoil_last_commit()
+    expect_journal_reported(kept_size: 153)
   })
 }

@@ -55,10 +55,29 @@ pub fn last(file: io.File) -> Prefix? {
   last_where(file, (marked, offset) => marked.size == offset)
 }
 
-// The same, but a commit that ends beyond `head_size` also shows by a mark that has moved. An
-// interrupted write never leaves one, since the head is saved first.
+// The same, but a commit that ends beyond `head_size` also shows by a mark that has moved, or by a
+// final one with a bad byte. An interrupted write leaves neither, since the head is saved first.
 pub fn last_trace(file: io.File, head_size: Size) -> Prefix? {
+  if final_mark(file) is some(marked) and marked.size > head_size { return marked }
   last_where(file, (marked, offset) => marked.size == offset or marked.size > head_size)
+}
+
+// The mark that the journal ends in, even if one of its bytes was dropped, changed or added.
+fn final_mark(file: io.File) -> Prefix? {
+  file_size = file.size()
+  for size in slot_size - 1..=slot_size + 1 {
+    offset = try Size.of(file_size - size)
+    found = try file.read_exact(offset, size)
+    for bad in 0..slot_size {
+      var slot = concat([found[..bad], [0], found.last_items(slot_size - 1 - bad)])
+      for guess in 0..256 {
+        slot[bad] = u8(guess)
+        if decode(slot, offset) is some(marked) { return marked }
+      }
+    }
+  }
+
+  none
 }
 
 fn last_where(file: io.File, counts: fn(Prefix, Size) -> Bool) -> Prefix? {
@@ -131,11 +150,13 @@ pub fn read_on(file: io.File, from: Prefix) -> Ending {
   Ending { marked, tail: :unclear }
 }
 
-// Four bytes are enough to know a mark by. Garbage has as many right once in two million times.
+// Four bytes are enough to know a mark by, if they're in their places or in a row. Garbage has as
+// many right about once in two million times.
 fn is_remnant(slot: [u8], mark: [u8]) -> Bool {
   var right = 0
   for at, byte in slot {
     if byte == mark[at] { right += 1 }
+    if slot.slice(at, at + 4) is some(row) and mark.contains(row) { return true }
   }
 
   right >= 4
