@@ -55,6 +55,9 @@ pub data Unconfirmed { cause: io.Error }
 // The journal has the changes that the head committed, and later ones that `latest` did.
 pub data OldHead { path: Text, latest: Head }
 
+// No head says whether the journal was committed beyond this size.
+pub data UnclearEnd { sound_size: Size }
+
 pub fn create(folder: Path, settings: Settings) {
   io.make_folders(folder)
   if not is_unused(folder) { fail FolderProblem.not_empty }
@@ -125,6 +128,10 @@ pub fn mend_head(folder: Path) {
 
   var appender = lock(folder)
   _ = checked_head(folder, appender.file, read_head(folder)) catch OldHead(old_head) {
+    // The new head would pass off whatever follows its mark as an interrupted write.
+    sound_size = old_head.latest.journal_size + marks.slot_size
+    if appender.size > sound_size { fail UnclearEnd { sound_size } }
+
     appender.sync()  // The journal may only just have been copied here.
     save_head(folder, old_head.latest)
   }

@@ -168,6 +168,7 @@ fn main() -> u8 {
       journal.FolderProblem(:not_empty) => stop(:refused, "{options.folder.text()} isn't empty")
       frames.Damaged(damage) => stop(:store_failed, report.damage(damage))
       journal.OldHead(head) => stop(:store_failed, report.old_head(head))
+      journal.UnclearEnd(end) => stop(:store_failed, report.unclear_end(end.sound_size))
       store.IndexAhead(index) => stop(:store_failed, report.index_ahead(index))
       backup.Problem(:no_store(folder)) => stop(:refused, "there's no store in {folder}")
       backup.Problem(:damaged(path)) => stop(:store_failed, report.damaged_backup(path))

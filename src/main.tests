@@ -905,3 +905,20 @@ test "with an older head and two bad bytes, no command hides or erases the last 
     expect_journal_reported(kept_size: 153)
   })
 }
+
+test "an older head is only brought up to date once nothing follows the last mark" with scenarios {
+  with_three_notices(() => {
+    copy_files("backup", "ship", ["head"])
+    scenarios.write_file("ship/journal", journal_bytes()[..180])
+    expect_untouched("inbox ann", older_head)
+    for command in ["rebuild", "rebuild --from backup"] {
+      expect_untouched(
+        command,
+        "the head is lost or old, and the journal is damaged or unfinished after 153 bytes: to accept the loss of the rest, cut it there and run this command again",
+      )
+    }
+
+    scenarios.write_file("ship/journal", journal_bytes()[..153])
+    expect crew(each("rebuild", "rebuild --from backup")) == "indexed 2 messages\n"
+  })
+}

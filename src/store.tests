@@ -1,6 +1,7 @@
 import io
 import system { FakeDisk }
 import ./alerts { Recipient, Standing }
+import ./marks
 import ./model { Group, Model, Name, Person, Step }
 
 with Fs, Disk, FileInfo, FileControl = FakeDisk.new()
@@ -449,6 +450,14 @@ test "wherever writes are interrupted, every head but the journal's own is repor
       expect whole_inboxes() fails
       expect commit([notice("new")]) fails
       expect io.read("ship/journal") == interrupted and io.read("ship/head") == other["head"]
+    }
+
+    // The older head can't say that what follows the last mark was never acknowledged.
+    marked = marks.last(io.open("ship/journal")) else panic("a commit left a mark")
+    sound_size = marked.size + marks.slot_size
+    if interrupted.size > sound_size {
+      expect rebuild("ship") fails journal.UnclearEnd { .. }
+      io.save("ship/journal", interrupted[..sound_size])
     }
 
     _ = rebuild("ship")
