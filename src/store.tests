@@ -471,3 +471,20 @@ fn put_files(files: Map<Text, List<u8>>) {
   io.make_folders("ship")
   for name, contents in files { io.save("ship/{name}", contents) }
 }
+
+test "after power cuts alone, the store opens and takes changes, however the writes were torn" (
+  cuts: List<(u8, DiskChanges)>,
+  is_garbled: Bool,
+) {
+  _ = files_after([:send(:deck)], run_size: 4)
+  expected = whole_inboxes()
+  Fs.garbles_torn_writes = is_garbled
+  for (seed, after) in cuts {
+    _ = try_batch(:power_cut(seed), after)
+    expect whole_inboxes() == expected
+  }
+
+  commit([:set_threshold(1)])
+  _ = rebuild("ship")
+  expect whole_inboxes() == expected
+}
