@@ -416,6 +416,30 @@ test "a batch acknowledges each line, and one bad line undoes them all" with sce
   })
 }
 
+test "a batch refuses a CR that isn't directly before a newline" with scenarios {
+  with_ship(() => {
+    expect crew("batch", input: "join deck anne bo\r\n\r\nsend deck one\r\nrename anne ann")
+      == "deck: 2 members, by inboxes\nsent 1\nann: renamed from anne\n"
+    expect crew("send deck 'a\rb'") == "sent 2\n"
+
+    for (input, line) in [
+      ("send deck Fresh linen\ralert deck Muster now\r", 1),
+      ("send deck two\r\njoin deck cy\rsend deck Drill at ten\r\n", 2),
+      ("send deck two\r\r\n", 1),
+      ("send deck two\n\r", 2),
+    ] {
+      expect_failure(
+        "batch",
+        2,
+        "line {line}: a CR can only come directly before a newline",
+        input: input,
+      )
+    }
+
+    expect crew("inbox ann") == "1 deck one\n2 deck a\\u\{d}b\nposition 2, 2 unread, end\n"
+  })
+}
+
 test "a batch ignores one byte-order mark, and only at its very start" with scenarios {
   with_ship(() => {
     expect crew("batch", input: "\u{feff}") == ""
