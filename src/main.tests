@@ -440,6 +440,39 @@ test "a batch refuses a CR that isn't directly before a newline" with scenarios 
   })
 }
 
+table Line  | text: Str {
+  blank     | ""
+  join      | "join deck cy"
+  leave     | "leave deck ann"
+  send      | "send deck Fresh linen"
+  alert     | "alert deck Muster now"
+  threshold | "threshold 5"
+}
+
+table Ending | text: Str {
+  lf         | "\n"
+  crlf       | "\r\n"
+  cr         | "\r"
+}
+
+test "however its lines end, a batch acknowledges each of them or changes nothing" (
+  lines: List<(Line, Ending)>,
+  last: Line,
+) with scenarios {
+  with_ship(() => {
+    _ = crew("join deck ann")
+    earlier = journal_bytes()
+    input = lines.map(((line, ending)) => line.text + ending.text).join("") + last.text
+    outcome = run_command("ship batch", input: input)
+    if input.count("\r") == input.count("\r\n") {
+      changes = (lines.map(pair => pair.0) + [last]).count(line => line != :blank)
+      expect outcome.exit_code == 0 and outcome.stdout.count("\n") == changes
+    } else {
+      expect outcome.exit_code == 2 and journal_bytes() == earlier
+    }
+  })
+}
+
 test "a batch ignores one byte-order mark, and only at its very start" with scenarios {
   with_ship(() => {
     expect crew("batch", input: "\u{feff}") == ""
