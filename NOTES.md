@@ -24,6 +24,7 @@
 14. A rename changes no group's size or method, and one that's refused changes nothing.
 15. Under a new name I'm the same person, with the same groups, inbox, saved position and standing on
     each alert. Whoever takes my old name gets none of those.
+16. A batch never runs two of my lines together because they end in CR.
 
 ## Other rules
 - Each person has one saved position, and all of their messages up to it are read. Looking at a page

@@ -47,7 +47,7 @@ $ crew ship unread ann
 | `unread PERSON` | Counts their messages after that. |
 | `threshold N` | Sets the size of the largest small group. |
 | `groups [PERSON]` | Lists groups, with their sizes and methods. |
-| `batch` | Reads `join`, `leave`, `rename`, `send`, `alert`, `confirm`, `close`, `mark` and `threshold` lines, and makes all of them or none. A message's text is the rest of its line. |
+| `batch` | Reads `join`, `leave`, `rename`, `send`, `alert`, `confirm`, `close`, `mark` and `threshold` lines, and makes all of them or none. A message's text is the rest of its line. Lines end in LF or CRLF, and one with any other CR is refused. |
 | `rebuild` | Checks the whole journal, and makes the index again from it. It also brings an older head up to date. It never skips a notice. |
 | `rebuild --from BACKUP` | Mends a damaged journal or head from a backup, keeps the later changes, and rebuilds. |
 

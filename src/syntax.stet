@@ -14,6 +14,7 @@ pub table Mistake | message: Str {
   not_utf8        | "the text isn't UTF-8"
   no_text         | "a message can't be blank"
   bad_line        | "expected join GROUP PERSON..., leave GROUP PERSON..., rename OLD NEW, send GROUPS TEXT, alert GROUPS TEXT, confirm PERSON NUMBER, close NUMBER, mark PERSON POSITION or threshold MEMBERS"
+  stray_cr        | "a CR can only come directly before a newline"
   bad_number      | "expected a whole number that isn't negative"
   huge_number     | "no message has so large a number"
 }
@@ -38,6 +39,7 @@ pub fn without_byte_order_mark(input: [u8]) -> [u8] { input.strip_prefix("\u{fef
 // Reads a line of a batch, or returns none if it's blank. A message's text is the rest of its line,
 // after the blanks that follow its groups.
 pub fn change(line: [u8]) -> Change? {
+  if line.has('\r') { fail Mistake.stray_cr }  // It may have been meant to end a line.
   text = line.utf8() else fail Mistake.not_utf8
   (verb, rest) = first_word(text)
   if verb is "send" | "alert" {
