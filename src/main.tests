@@ -67,7 +67,7 @@ test "a change that's refused uses no number" with scenarios {
     expect_failure("send deck,dekc two", 1, "there's no group called dekc")
     expect_failure("send deck ''", 2, "a message can't be blank")
     expect_failure("join deck a,b", 2, syntax.name_rule)
-    expect_failure("groups zed", 1, "nobody called zed has ever joined a group")
+    expect_failure("groups zed", 1, "nobody is called zed")
     expect crew("send deck '-20 in the freezer'") == "sent 2\n"
   })
 }
@@ -120,8 +120,8 @@ test "a page resumes from a position, and only marking changes the unread count"
 
     expect_failure("mark ann 4", 1, "message 4 hasn't been sent yet")
     expect_failure("inbox ann --after 4", 1, "message 4 hasn't been sent yet")
-    expect_failure("inbox zed", 1, "nobody called zed has ever joined a group")
-    expect_failure("mark zed 1", 1, "nobody called zed has ever joined a group")
+    expect_failure("inbox zed", 1, "nobody is called zed")
+    expect_failure("mark zed 1", 1, "nobody is called zed")
     expect run_command("ship inbox ann --limit 0").exit_code == 2
   })
 }
@@ -184,7 +184,7 @@ test "only an alert can be confirmed or closed, and only a recipient confirms" w
   with_ship(() => {
     _ = crew("batch", input: "join deck ann\nalert deck a\njoin deck bo\nsend deck b\nalert deck c")
     for (command, exit_code, message) in [
-      ("confirm zed 1", 1, "nobody called zed has ever joined a group"),
+      ("confirm zed 1", 1, "nobody is called zed"),
       ("confirm bo 1", 1, "alert 1 didn't go to bo"),
       ("confirm ann 2", 1, "2 isn't an alert"),
       ("confirm ann 4", 1, "4 isn't an alert"),
@@ -232,7 +232,7 @@ test "alerts lists those that wait on anyone, or on one person" with scenarios {
     expect crew("alerts") == "1 (1 waiting) all a\\\\b\\tc\n3 (2 waiting) all e\n"
     expect crew("alerts ann") == "3 (2 waiting) all e\n"
     expect crew("alerts cy") == ""
-    expect_failure("alerts zed", 1, "nobody called zed has ever joined a group")
+    expect_failure("alerts zed", 1, "nobody is called zed")
 
     _ = crew("batch", input: "confirm ann 3\nleave all bo")
     expect crew("alerts") == ""
@@ -288,7 +288,7 @@ test "a renamed person goes by the new name, even in the rest of a batch" with s
   with_ship(() => {
     _ = crew("batch", input: "join deck anne bo\njoin all anne bo cy di\nleave all di\n")
     expect crew("rename anne ann") == "ann: renamed from anne\n"
-    expect_failure("groups anne", 1, "nobody called anne has ever joined a group")
+    expect_failure("groups anne", 1, "nobody is called anne")
     expect_failure(
       "batch",
       1,
@@ -363,7 +363,7 @@ test "no command knows a name that was given up" with scenarios {
       "inbox anne", "unread anne", "groups anne", "alerts anne", "mark anne 1", "confirm anne 2",
       "leave all anne", "rename anne zoe", "rename anne anne", "rename anne bo",
     ] {
-      expect_failure(command, 1, "nobody called anne has ever joined a group")
+      expect_failure(command, 1, "nobody is called anne")
     }
   })
 }
@@ -373,7 +373,7 @@ test "a rename that's refused writes nothing" with scenarios {
     earlier = scenarios.read_file_bytes("ship/journal")
     for (command, exit_code, message) in [
       ("rename anne bo", 1, "someone else is called bo"),
-      ("rename all crew", 1, "nobody called all has ever joined a group"),
+      ("rename all crew", 1, "nobody is called all"),
       ("rename a,b bo", 2, syntax.name_rule),
       ("rename zed a,b", 2, syntax.name_rule),
     ] {
