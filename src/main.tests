@@ -365,6 +365,13 @@ test "no command knows a name that was given up" with scenarios {
     ] {
       expect_failure(command, 1, "nobody is called anne")
     }
+
+    expect_failure(
+      "batch",
+      1,
+      "line 2: nobody is called anne",
+      input: "mark ann 1\nleave all anne\n",
+    )
   })
 }
 

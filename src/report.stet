@@ -151,7 +151,7 @@ pub fn not_recovered(reason: recovery.Refusal) -> Text {
 pub fn refusal(reason: Refusal) -> Text {
   match reason {
     :unknown_group(group) => "there's no group called {group}"
-    :unknown_person(person) => "nobody called {person} has ever joined a group"
+    :unknown_person(person) => "nobody is called {person}"
     :not_sent_yet(number) => "message {number} hasn't been sent yet"
     :unknown_message(number) => "there's no message {number}"
     :not_an_alert(number) => "{number} isn't an alert"
