@@ -25,6 +25,9 @@
 15. Under a new name I'm the same person, with the same groups, inbox, saved position and standing on
     each alert. Whoever takes my old name gets none of those.
 16. A batch never runs two of my lines together because they end in CR.
+17. A few bytes changed, added or dropped in the journal never silently cost me an acknowledged notice,
+    even with a lost or old head, unless README.md gives that limit because the files can't show it.
+18. After a crash or a power cut alone, the store still opens and takes changes with no help from me.
 
 ## Other rules
 - Each person has one saved position, and all of their messages up to it are read. Looking at a page
@@ -34,8 +37,8 @@
 - Only `join` brings in a new person or group. Any other command refuses a name that it doesn't know,
   apart from the NEW of a `rename`.
 - Every list shows and sorts people by their present names, even for a message from before a rename.
-- After a rename, the old name is refused in the same words as any unknown one, and is free for a
-  `join` or a `rename`.
+- Every command refuses an unknown person with "nobody is called NAME". That includes the old name
+  after a rename, which is free for a `join` or a `rename`.
 - `rename` exits with 2 if either word isn't a valid name, and otherwise with 1 if OLD is unknown or
   someone else is called NEW. Renaming someone to their own name succeeds and changes nothing.
 - A rename alters no message's text and no group's name.
@@ -45,6 +48,8 @@
 - A message's text has to be UTF-8, and not blank. A group that's named twice in a send counts once.
 - In a batch, blanks before a message's text are dropped. So is one byte-order mark at the very start
   of the input.
+- A stray CR in a batch exits with 2, even on a line that's otherwise blank or at the very end of the
+  input. The last line needs no newline. A text on the command line may have a CR.
 - A page shows all the groups that a message went to, including those that the reader wasn't in.
 - Marking an earlier position than the saved one changes nothing. A position beyond the latest
   message is refused, by `mark` and by `inbox --after`.
@@ -57,7 +62,8 @@
 - If a change is stored but the index can't be saved, the command warns and exits with 0.
 - A checkpoint that's ahead of a sound head and journal is reported, since changes have been lost.
   The report says that `rebuild` accepts the loss.
-- If the head's mark is missing, `rebuild` adds it, and cuts off whatever lay beyond the head.
+- If the head's mark is missing and there's no later one, `rebuild` adds it, and cuts off whatever lay
+  beyond the head.
 - The first change to a journal that has no mark checks all of it, so it fails if any is damaged.
 - `init` needs a folder that's new, or has nothing but hidden files.
 - A backup's committed changes include those that its journal has marked beyond its head. If those

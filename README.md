@@ -48,7 +48,7 @@ $ crew ship unread ann
 | `threshold N` | Sets the size of the largest small group. |
 | `groups [PERSON]` | Lists groups, with their sizes and methods. |
 | `batch` | Reads `join`, `leave`, `rename`, `send`, `alert`, `confirm`, `close`, `mark` and `threshold` lines, and makes all of them or none. A message's text is the rest of its line. Lines end in LF or CRLF, and one with any other CR is refused. |
-| `rebuild` | Checks the whole journal, and makes the index again from it. It also brings an older head up to date. It never skips a notice. |
+| `rebuild` | Checks the whole journal, and makes the index again from it. It also brings an older head up to date, if nothing follows the journal's last mark. It never skips a notice. |
 | `rebuild --from BACKUP` | Mends a damaged journal or head from a backup, keeps the later changes, and rebuilds. |
 
 A name has no spaces, commas or control characters. A page keeps each message on one line, with the
@@ -145,25 +145,30 @@ To back up a store, even one that's in use, copy its head and then its journal t
 
 `rebuild --from BACKUP` puts the backup's committed changes in place of that part of the journal,
 whatever it now holds. It gives back the store as it was before the damage, or else changes no file:
-it exits with 1 if BACKUP holds no store, and with 3 if the journal is damaged beyond the backup's
-part, or if the backup is damaged, is another store's or has changes that this one never committed.
-It only reads the backup, takes its turn like any writer, and needs room for a second copy of the
-journal. If it's interrupted, run it again.
+it exits with 1 if BACKUP holds no store, and with 3 if a commit beyond the backup's part is damaged,
+or if the backup is damaged, is another store's or has changes that this one never committed. A byte
+that's added or dropped moves every later commit, and those then count as damaged. It only reads the
+backup, takes its turn like any writer, and needs room for a second copy of the journal. If it's
+interrupted, run it again.
 
 It also refuses when the files leave it in doubt. Keep a copy of the store before you overrule it.
 
 | When | To go on |
 |-|-|
-| The index shows changes that neither the journal nor the backup has. | To accept their loss, remove the checkpoint and the runs. |
+| The checkpoint shows changes that neither the journal nor the backup has, or a run does when the head and the checkpoint are both lost. | To accept their loss, remove the checkpoint and the runs. |
 | The head is lost or garbled, and the journal has anything beyond the last commit that would be kept and its mark, even what looks like an interrupted write. | To accept its loss, cut the journal to the size that the report gives. |
+| A later mark shows that the head is old, and there's likewise anything to drop. A plain `rebuild` refuses this too. | The same. |
 | The head is another copy's, or the journal is and goes further than the backup. | Remove that file. |
 
-**It can only go by the files that survive,** so there are limits:
-- If the head is lost or old, and the journal's end is gone too, the last changes may leave no trace.
-  A journal that was cut looks like a write that was interrupted. Unless the index shows those
-  changes, the store comes back without them.
-- If the head is lost, and neither the journal nor the checkpoint has anything sound from where a
-  backup differs, a backup that has gone its own way or further is taken for the store's own.
+**It can only go by the files that survive,** so in these cases it doesn't refuse:
+- If the head is lost, and the journal was cut at a commit's mark or is now no longer than the
+  backup's, the last changes may leave no trace. Unless the index shows them, the store comes back
+  without them.
+- An old head is believed if no later mark can be recognized, and no checkpoint is newer. "What's
+  checked at run time" says when that is.
+- If the head is lost, and from where a backup differs there's no checkpoint, no mark and no change
+  that's sound and in its place, a backup that has gone its own way or further can be taken for the
+  store's own.
 - The head says which copy a store is. With another copy's head and that copy's backup, the store's
   own journal is replaced, unless it's longer or the checkpoint sides with it.
 
@@ -221,12 +226,21 @@ Checksums, seals and the fingerprint are checked on whatever a command reads. So
 message shows when a page has it, or at a `rebuild`.
 
 Every command compares the head with the journal's last mark. A change is only acknowledged once its
-mark is on the disk, and no later write removes it. There are two limits:
+mark is on the disk, and no later write removes it.
+
+**A sound head is believed unless the journal has the mark of a later commit.** An interrupted write
+never leaves one, so after a crash or a power cut alone, the store goes on with no help. A whole mark
+counts even if added or dropped bytes have moved it, by up to 1 MiB. A damaged one counts if it ends
+the journal and has just one bad byte, or if sound changes lead to it from a whole mark and four of
+its 17 bytes are left, in their places or in a row. There are two limits:
 - **An earlier build's store isn't protected until its first change or `rebuild`,** since it may have
   no mark. Until then, an older head or another copy's journal can go unnoticed and cost acknowledged
   changes. Run `rebuild` once on each such store.
-- If an older head is put back, and the journal has also lost its last marks to a cut or to heavy
-  damage, those commits look like an interrupted write. Only a newer checkpoint can show them.
+- If an older head is put back, and every later mark is cut off or too damaged to count, those commits
+  look like an interrupted write. Unless a newer checkpoint shows them, inboxes leave them out and the
+  next change erases them. Two bad bytes can't do that, but three can if the head is one commit old:
+  two in the last mark and one in its commit. If an interrupted write follows that mark, one in each
+  is enough.
 
 ## What's only tested
 - Saving and loading the files, replaying the journal and fetching the right text. These are
@@ -238,6 +252,8 @@ mark is on the disk, and no later write removes it. There are two limits:
   run at once.
 - That a changed byte, a cut, an older head or a mix of two copies' files is reported, or else does
   no harm, and that a wrong head is still reported wherever a write was interrupted.
+- That a few bytes changed, added or dropped in the journal cost no change, with a lost or older head,
+  within the limits above.
 - That `rebuild --from` gives back exactly the store or refuses, and that a second run finishes an
   interrupted one.
 - That reading stays quick for someone who's in many groups, or often comes and goes (test/stays.py).
