@@ -158,10 +158,11 @@ It also refuses when the files leave it in doubt. Keep a copy of the store befor
 | The checkpoint shows changes that neither the journal nor the backup has, or a run does when the head and the checkpoint are both lost. | To accept their loss, remove the checkpoint and the runs. |
 | The head is lost or garbled, and the journal has anything beyond the last commit that would be kept and its mark, even what looks like an interrupted write. | To accept its loss, cut the journal to the size that the report gives. |
 | A later mark shows that the head is old, and there's likewise anything to drop. A plain `rebuild` refuses this too. | The same. |
+| The head is old, and the backup goes further than the journal's last mark that's in its place. | Remove the head. |
 | The head is another copy's, or the journal is and goes further than the backup. | Remove that file. |
 
 **It can only go by the files that survive,** so in these cases it doesn't refuse:
-- If the head is lost, and the journal was cut at a commit's mark or is now no longer than the
+- If the head is lost, and the journal was cut at the end of a commit or is now no longer than the
   backup's, the last changes may leave no trace. Unless the index shows them, the store comes back
   without them.
 - An old head is believed if no later mark can be recognized, and no checkpoint is newer. "What's
@@ -239,7 +240,7 @@ its 17 bytes are left, in their places or in a row. There are two limits:
 - If an older head is put back, and every later mark is cut off or too damaged to count, those commits
   look like an interrupted write. Unless a newer checkpoint shows them, inboxes leave them out and the
   next change erases them. Two bad bytes can't do that, but three can if the head is one commit old:
-  two in the last mark and one in its commit. If an interrupted write follows that mark, one in each
+  two in the last mark and one before it. If an interrupted write follows that mark, one in each place
   is enough.
 
 ## What's only tested
