@@ -98,6 +98,27 @@ test "an older head is noticed even if a byte of the journal has changed too" {
   }
 }
 
+test "an older head is noticed by a mark that has moved by up to 1 MiB, either way" {
+  mebibyte = 1024 * 1024
+  create_ship()
+  older = read_head("ship")
+  inside = commit(["x".repeat(mebibyte + 100)])[0].offset + 50
+  save_head("ship", older)
+
+  sound = io.read("ship/journal")
+  distance = each(1, 2000, mebibyte)
+  rest = if each(true, false) {
+    concat(["y".repeat(distance), sound[inside..]])
+  } else {
+    copy sound[inside + distance..]
+  }
+
+  // A mark that ends the journal is found in another way than one that a torn write follows.
+  Fs.files["ship/journal"] = concat([sound[..inside], rest, each("", "torn")])
+  expect Journal.open("ship") fails Damaged { .. }
+  expect commit(["two"]) fails Damaged { .. }
+}
+
 test "an older head is noticed and mended by what's left of a damaged mark" {
   create_ship()
   older = read_head("ship")

@@ -986,3 +986,16 @@ test "an older head is only brought up to date once nothing follows the last mar
     expect crew(each("rebuild", "rebuild --from backup")) == "indexed 2 messages\n"
   })
 }
+
+test "with an older head, a plain rebuild refuses even one byte after the last mark"
+    with scenarios {
+  with_three_notices(() => {
+    sound = journal_bytes()
+    copy_files("backup", "ship", ["head"])
+    scenarios.write_file("ship/journal", concat([sound, each("X", "\u{0}")]))
+    expect_untouched("rebuild", report.unclear_end(sound.size))
+
+    scenarios.write_file("ship/journal", sound)
+    expect crew("rebuild") == "indexed 3 messages\n"
+  })
+}
