@@ -1,6 +1,6 @@
 // Mends a store from a backup. The new journal is a splice: the backup's changes, and then the
-// store's later ones. Nothing is written until all of it has been checked against the store's head,
-// its journal's last mark and its checkpoint, each of which shows something that was committed.
+// store's later ones. Nothing is written until all of it has been checked against what the store's
+// files still show (witnesses.stet).
 import io
 import ./backup { Backup }
 import ./frames { Damaged }
@@ -10,6 +10,7 @@ import ./mailroom { Change }
 import ./marks
 import ./run_file
 import ./store
+import ./witnesses { Witnesses }
 
 pub type Refusal =
   | foreign_backup  // It's another store's, or has changes that this one never committed.
@@ -34,7 +35,7 @@ pub fn rebuild_from(folder: Path, backup_folder: Path) -> Size {
 
   var turn = io.open_appender(path)
   (splice, mended) = {
-    witnesses = Witnesses.of(folder, turn.file, saved.journal.head.settings)
+    witnesses = Witnesses.of(folder, turn.file, saved.journal.head)
     proposed = Splice.of(folder, saved, witnesses)
     checked = proposed.check(folder, witnesses)
     (proposed, checked)
@@ -63,30 +64,11 @@ fn save(folder: Path, splice: Splice, mended: Mended) {
   }
 }
 
-// The heads that the store's files show it to have had. A damaged file shows none.
-data Witnesses { head: Head?, mark: Head?, checkpoint: Head? }
-
-fn Witnesses.of(folder: Path, file: io.File, settings: Settings) -> Witnesses {
-  Witnesses {
-    head: frames.load<Head>("{folder}/head") catch Damaged(_) { none },
-    mark: marks.last(file).map(marked => Head.at(marked, settings)),
-    checkpoint: store.checkpointed_head(folder, settings) catch Damaged(_) { none },
-  }
-}
-
-fn Witnesses.all(self) -> List<Head> { [@head, @mark, @checkpoint].filter_map(head => head) }
-
 // `rest` is the store's journal as far as its last commit, and `seam` is where it takes over.
 type Splice { backup: Backup, rest: Journal, seam: Prefix }
 
 fn Splice.of(folder: Path, take saved: Backup, witnesses: Witnesses) -> Splice {
-  // The last commit is the furthest that anything shows, and in a tie it's the head's. The backup
-  // only has a say if the head is lost.
-  var end = witnesses.head else saved.journal.head
-  for shown in witnesses.all() {
-    if shown.journal_size > end.journal_size { end = shown }
-  }
-
+  end = witnesses.furthest
   if end.settings != saved.journal.head.settings or end.journal_size < saved.end.size {
     fail Refusal.foreign_backup
   }
@@ -111,38 +93,18 @@ data Mended { head: Head, index: Index }
 
 // Fails unless the splice is the journal that the witnesses show.
 fn Splice.check(self, folder: Path, witnesses: Witnesses) -> Mended {
-  last = @rest.head
-  if last.fingerprint is none or not witnesses.all().has(last) {
+  if not witnesses.has_final_fingerprint() {
     @compare_changes()
     if witnesses.head is none { @compare_tail(witnesses.checkpoint) }
   }
 
-  // These are the witnesses' fingerprints that the splice hasn't passed through yet.
-  start = Prefix.empty(last.settings)
-  var unmet = witnesses.all().filter_map(head => head.fingerprint)
-  unmet.retain(shown => shown != start.fingerprint)
+  var unmet = witnesses.fingerprints()
+  (index, end) = @build_index(folder, edit unmet) catch Damaged(_) { fail @why_broken(witnesses) }
+  if not witnesses.approve(unmet) { fail Refusal.foreign_backup }
 
-  // A mark that has moved can't lead the splice to its commit, but that commit mustn't be lost.
-  traced = marks.last_trace(@rest.file, witnesses.head?.journal_size else 0) else start
-  var has_traced = traced == start
-
-  var index = Index.new(folder, last.settings)
-  end = @replay((change, entry) => {
-    index.apply(change, entry) catch _ { fail @rest.damage() }
-    unmet.retain(shown => shown != entry.fingerprint)
-    if entry.fingerprint == traced.fingerprint { has_traced = true }
-  }) catch Damaged(_) {
-    if last.journal_size == @backup.end.size { fail Refusal.foreign_backup }
-    is_only_indexed = witnesses.head != last and witnesses.mark != last
-    fail if is_only_indexed { Refusal.index_ahead } else { Refusal.damaged_beyond }
-  }
-
-  // A head that's up to date outweighs another copy's journal or checkpoint, but not both.
-  outweighed = if witnesses.head == last and last.fingerprint is not none { 1 } else { 0 }
-  if unmet.size > outweighed { fail Refusal.foreign_backup }
-  if witnesses.head != last or traced.size > end.size {
+  if witnesses.is_head_lost_or_old() {
     @check_nothing_follows(end)
-    if not has_traced { fail Refusal.damaged_beyond }
+    if witnesses.is_traced_commit_lost(unmet) { fail Refusal.damaged_beyond }
 
     // A run may be left over from a loss that a rebuild accepted, so the checkpoint overrules it.
     if witnesses.checkpoint is none and run_file.exists(folder, index.state.seals.size) {
@@ -150,7 +112,27 @@ fn Splice.check(self, folder: Path, witnesses: Witnesses) -> Mended {
     }
   }
 
-  Mended { head: Head.at(end, last.settings), index }
+  Mended { head: Head.at(end, @rest.head.settings), index }
+}
+
+// Also returns where the splice ends, and takes each fingerprint on the way out of `unmet`.
+fn Splice.build_index(self, folder: Path, edit unmet: List<u64>) -> (Index, Prefix) {
+  start = Prefix.empty(@rest.head.settings)
+  unmet.retain(shown => shown != start.fingerprint)
+
+  var index = Index.new(folder, @rest.head.settings)
+  end = @replay((change, entry) => {
+    index.apply(change, entry) catch _ { fail @rest.damage() }
+    unmet.retain(shown => shown != entry.fingerprint)
+  })
+
+  (index, end)
+}
+
+// What to blame when the splice's changes don't add up to the furthest commit.
+fn Splice.why_broken(self, witnesses: Witnesses) -> Refusal {
+  if @rest.head.journal_size == @backup.end.size { return :foreign_backup }
+  if witnesses.is_furthest_only_indexed() { :index_ahead } else { :damaged_beyond }
 }
 
 // With no fingerprint to vouch for the backup, it has to agree with each change that's still sound.
