@@ -45,6 +45,10 @@ pub fn remains_at(file: io.File, end: Prefix) -> Bool {
   is_remnant(slot[..size], of(end))
 }
 
+// Whether a slot was left after these changes, whatever is in it now. No file says which build
+// wrote a journal, so this guesses that one was, unless a sound change is there instead.
+pub fn has_slot_at(file: io.File, end: Prefix) -> Bool { frames.sound_at(file, end.size) is none }
+
 // Whether the bytes that follow `done` begin with a sound slot.
 pub fn starts_with_slot(next: [u8], done: Prefix) -> Bool {
   next.starts_with(blank) or (next.le64(0) == done.fingerprint and next.starts_with(of(done)))

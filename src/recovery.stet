@@ -73,11 +73,10 @@ fn Splice.of(folder: Path, take saved: Backup, witnesses: Witnesses) -> Splice {
     fail Refusal.foreign_backup
   }
 
-  // The slot after the backup's last change is in its part, unless an earlier build left none.
+  // The slot after the backup's last change is in its part, so it doesn't have to be sound.
   rest = Journal.at(folder, end)
   var seam = saved.end
-  if end.journal_size > seam.size + marks.slot_size
-      and frames.sound_at(rest.file, seam.size) is none {
+  if end.journal_size > seam.size + marks.slot_size and marks.has_slot_at(rest.file, seam) {
     seam.size += marks.slot_size
   }
 
@@ -166,8 +165,7 @@ fn Splice.check_nothing_follows(self, end: Prefix) {
     fail Refusal.damaged_beyond
   }
 
-  // An earlier build put the next change where the mark would be.
-  has_mark = frames.sound_at(@rest.file, end.size) is none
+  has_mark = marks.has_slot_at(@rest.file, end)
     and (marks.remains_at(@rest.file, end) or marks.is_at(@backup.journal.file, end))
   kept_size = end.size + if has_mark { marks.slot_size } else { 0 }
   if @rest.file.size() > kept_size { fail Refusal.unclear_end(kept_size) }
