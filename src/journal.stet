@@ -55,9 +55,6 @@ pub data Unconfirmed { cause: io.Error }
 // The journal has the changes that the head committed, and later ones that `latest` did.
 pub data OldHead { path: Text, latest: Head }
 
-// No head says whether the journal was committed beyond this size.
-pub data UnclearEnd { sound_size: Size }
-
 pub fn create(folder: Path, settings: Settings) {
   io.make_folders(folder)
   if not is_unused(folder) { fail FolderProblem.not_empty }
@@ -91,7 +88,7 @@ pub fn save_head(folder: Path, head: Head) {
 
 // Returns `first_read`, or a head that has replaced it. Fails if the way that the journal ends
 // shows that it doesn't go with that head.
-fn checked_head(folder: Path, file: io.File, first_read: Head) -> Head {
+pub fn checked_head(folder: Path, file: io.File, first_read: Head) -> Head {
   var head = first_read
   loop {
     if file.size() < head.journal_size { fail Damaged { path: file.name } }
@@ -120,21 +117,6 @@ fn checked_head(folder: Path, file: io.File, first_read: Head) -> Head {
 fn verify_both(folder: Path, earlier: Head, later: Head) {
   start = Journal.at(folder, earlier).verify()
   _ = Journal.at(folder, later).replay(start, (_, _) => {})
-}
-
-// Replaces a head that's older than the journal with the one that the journal was marked for.
-pub fn mend_head(folder: Path) {
-  claim before io.save(_, _, _) { io.Appender.sync returned _ }
-
-  var appender = lock(folder)
-  _ = checked_head(folder, appender.file, read_head(folder)) catch OldHead(old_head) {
-    // The new head would pass off whatever follows its mark as an interrupted write.
-    sound_size = old_head.latest.journal_size + marks.slot_size
-    if appender.size > sound_size { fail UnclearEnd { sound_size } }
-
-    appender.sync()  // The journal may only just have been copied here.
-    save_head(folder, old_head.latest)
-  }
 }
 
 // Waits for other writers, and keeps them out until the result is dropped.

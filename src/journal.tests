@@ -1,4 +1,5 @@
 import system { FakeDisk }
+import ./recovery { mend_head }
 
 with Fs, Disk, FileInfo, FileControl = FakeDisk.new()
 

@@ -91,7 +91,7 @@ fn run(folder: Path, command: Command) -> Text {
     :who(number) => list_recipients(folder, syntax.message_number(number))
     :alerts(person) => report.open_alerts(Store.open(folder).open_alerts(person))
     :batch => write_batch(folder, io.read_stdin())
-    :rebuild(Rebuild { from: none }) => report.indexed(store.rebuild(folder))
+    :rebuild(Rebuild { from: none }) => report.indexed(recovery.rebuild(folder))
     :rebuild(Rebuild { from: some(from) }) =>
       report.indexed(recovery.rebuild_from(folder, from.path()))
   }
@@ -168,7 +168,6 @@ fn main() -> u8 {
       journal.FolderProblem(:not_empty) => stop(:refused, "{options.folder.text()} isn't empty")
       frames.Damaged(damage) => stop(:store_failed, report.damage(damage))
       journal.OldHead(head) => stop(:store_failed, report.old_head(head))
-      journal.UnclearEnd(end) => stop(:store_failed, report.unclear_end(end.sound_size))
       store.IndexAhead(index) => stop(:store_failed, report.index_ahead(index))
       backup.Problem(:no_store(folder)) => stop(:refused, "there's no store in {folder}")
       backup.Problem(:damaged(path)) => stop(:store_failed, report.damaged_backup(path))

@@ -993,7 +993,7 @@ test "with an older head, a plain rebuild refuses even one byte after the last m
     sound = journal_bytes()
     copy_files("backup", "ship", ["head"])
     scenarios.write_file("ship/journal", concat([sound, each("X", "\u{0}")]))
-    expect_untouched("rebuild", report.unclear_end(sound.size))
+    expect_untouched("rebuild", report.not_recovered(:unclear_end(sound.size)))
 
     scenarios.write_file("ship/journal", sound)
     expect crew("rebuild") == "indexed 3 messages\n"

@@ -1,6 +1,8 @@
-// Mends a store from a backup. The new journal is a splice: the backup's changes, and then the
-// store's later ones. Nothing is written until all of it has been checked against what the store's
-// files still show (witnesses.stet).
+// The two kinds of rebuild. A plain one trusts the journal, and mends the head and the index by it.
+//
+// One from a backup mends the journal too. The new journal is a splice: the backup's changes, and
+// then the store's later ones. Nothing is written until all of it has been checked against what the
+// store's files still show (witnesses.stet).
 import io
 import ./backup { Backup }
 import ./frames { Damaged }
@@ -17,6 +19,28 @@ pub type Refusal =
   | damaged_beyond  // The journal doesn't lead on from the backup to the last commit.
   | index_ahead  // The index shows changes that neither of them has.
   | unclear_end(sound_size: Size)  // No head says whether the rest of the journal was committed.
+
+// Returns the number of messages.
+pub fn rebuild(folder: Path) -> Size {
+  mend_head(folder)
+  store.rebuild_index(folder)
+}
+
+// Replaces a head that's older than the journal with the one that the journal was marked for.
+pub fn mend_head(folder: Path) {
+  claim before io.save(_, _, _) { io.Appender.sync returned _ }
+
+  var appender = journal.lock(folder)
+  head = journal.read_head(folder)
+  _ = journal.checked_head(folder, appender.file, head) catch journal.OldHead(old_head) {
+    // The new head would pass off whatever follows its mark as an interrupted write.
+    sound_size = old_head.latest.journal_size + marks.slot_size
+    if appender.size > sound_size { fail Refusal.unclear_end(sound_size) }
+
+    appender.sync()  // The journal may only just have been copied here.
+    journal.save_head(folder, old_head.latest)
+  }
+}
 
 // Returns the number of messages.
 pub fn rebuild_from(folder: Path, backup_folder: Path) -> Size {

@@ -480,7 +480,7 @@ fn expect_nothing_lost(expected: [Text]) {
   expect recover() is not none or view() == expected
 
   put_files("ship", damaged)
-  _ = store.rebuild("ship") catch _ {
+  _ = rebuild("ship") catch _ {
     expect files_in("ship") == damaged
     return
   }

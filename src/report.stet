@@ -129,10 +129,6 @@ pub fn old_head(head: OldHead) -> Text {
   "{head.path} is older than the journal: the rebuild command brings it up to date"
 }
 
-pub fn unclear_end(size: Size) -> Text {
-  "the head is lost or old, and the journal is damaged or unfinished after {size} bytes: to accept the loss of the rest, cut it there and run this command again"
-}
-
 pub fn index_ahead(index: IndexAhead) -> Text {
   "{index.path} is ahead of the head and the journal: the rebuild command accepts the loss of later changes"
 }
@@ -143,7 +139,7 @@ pub fn not_recovered(reason: recovery.Refusal) -> Text {
   match reason {
     :foreign_backup => "the backup doesn't go with this store, or has changes that it never committed: give rebuild --from a backup of the damaged store"
     :damaged_beyond => "the journal is damaged beyond the backup's part, or the backup doesn't go with it: give rebuild --from a later backup of this store, or to accept the loss of what came after a backup, restore its head and journal and run rebuild"
-    :unclear_end(size) => unclear_end(size)
+    :unclear_end(size) => "the head is lost or old, and the journal is damaged or unfinished after {size} bytes: to accept the loss of the rest, cut it there and run this command again"
     :index_ahead => "the index is ahead of the journal and the backup: a plain rebuild accepts the loss of later changes, and for a damaged store so does removing the checkpoint and the runs"
   }
 }

@@ -72,7 +72,7 @@ test "a store that an earlier build wrote can be read, added to and rebuilt" {
   send_next()
   expect_inboxes(latest: 131)
 
-  expect store.rebuild("ship") == 131
+  expect recovery.rebuild("ship") == 131
   expect_inboxes(latest: 131)
 }
 
@@ -94,7 +94,7 @@ test "an earlier build's store takes renames, and gives a newcomer nothing" {
   writer.apply(:rename("p2", "ann"))
   writer.apply(:join("deck", ["p2"]))
   writer.commit()
-  if each(false, true) { _ = store.rebuild("ship") }
+  if each(false, true) { _ = recovery.rebuild("ship") }
 
   opened = Store.open("ship")
   expect opened.read_page("ann", 0, limit: 200) == earlier
@@ -104,7 +104,7 @@ test "an earlier build's store takes renames, and gives a newcomer nothing" {
 
 test "the sample's alerts pin their layout, in the checkpoint and in the journal" {
   put_sample(each(5, 6))
-  if each(false, true) { _ = store.rebuild("ship") }
+  if each(false, true) { _ = recovery.rebuild("ship") }
 
   opened = Store.open("ship")
   saved = opened.room().alerts
@@ -127,7 +127,7 @@ test "the latest samples' marks are read, so they pin the layout of those" {
   io.copy_file("new/head", "ship/head")
   expect expect_inboxes(latest: 130) fails journal.OldHead { .. }
 
-  expect store.rebuild("ship") == 130
+  expect recovery.rebuild("ship") == 130
   expect_inboxes(latest: 130)
 }
 
@@ -135,7 +135,7 @@ test "an earlier build's store notices an older head after its first change or r
   put_sample(each(1, 2, 3))
   torn = "torn".repeat(each(0, 9))
   Fs.files["ship/journal"].extend(torn)
-  if each(true, false) { Writer.open("ship").commit() } else { _ = store.rebuild("ship") }
+  if each(true, false) { Writer.open("ship").commit() } else { _ = recovery.rebuild("ship") }
 
   journal.create("new", journal.Settings { threshold: 32, run_size: 120 })
   io.copy_file("new/head", "ship/head")
@@ -147,7 +147,7 @@ test "an index with no fingerprint isn't read, and a change or a rebuild replace
   io.save("ship/run-000000", "")
   expect_inboxes(latest: 130)
 
-  if each(true, false) { Writer.open("ship").commit() } else { _ = store.rebuild("ship") }
+  if each(true, false) { Writer.open("ship").commit() } else { _ = recovery.rebuild("ship") }
   expect_inboxes(latest: 130)
 
   // Readers now use the index, and no longer replay the whole journal.

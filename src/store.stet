@@ -162,9 +162,7 @@ pub fn Writer.open(folder: Path) -> Writer {
 
 // Makes the whole index again from the journal, which checks every change in it. Returns the number
 // of messages.
-pub fn rebuild(folder: Path) -> Size {
-  journal.mend_head(folder)
-
+pub fn rebuild_index(folder: Path) -> Size {
   var turn = Turn.wait_for(folder)
   store = Store.from_start(folder, Journal.open(folder))
 

@@ -3,6 +3,7 @@ import system { FakeDisk }
 import ./alerts { Recipient, Standing }
 import ./marks
 import ./model { Group, Model, Name, Person, Step }
+import ./recovery { rebuild }
 
 with Fs, Disk, FileInfo, FileControl = FakeDisk.new()
 
@@ -456,7 +457,7 @@ test "wherever writes are interrupted, every head but the journal's own is repor
     marked = marks.last(io.open("ship/journal")) else panic("a commit left a mark")
     sound_size = marked.size + marks.slot_size
     if interrupted.size > sound_size {
-      expect rebuild("ship") fails journal.UnclearEnd { .. }
+      expect rebuild("ship") fails recovery.Refusal.unclear_end(_)
       io.save("ship/journal", interrupted[..sound_size])
     }
 
