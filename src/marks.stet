@@ -88,7 +88,7 @@ fn last_where(file: io.File, counts: fn(Prefix, Size) -> Bool) -> Prefix? {
   sound = try last_sound(file, counts)
 
   // A reader has no lock, so a writer may cut off an interrupted write while it's being read.
-  (read_on(file, sound).marked) catch io.Error { reason: :busy, .. } { sound }
+  follow_damaged_marks(file, sound) catch io.Error { reason: :busy, .. } { sound }
 }
 
 // It searches backward, so that damage can't hide the marks that follow it.
@@ -111,47 +111,64 @@ fn last_sound(file: io.File, counts: fn(Prefix, Size) -> Bool) -> Prefix? {
   none
 }
 
-// What follows a journal's last mark.
-pub type Tail =
-  | unfinished  // Nothing, or a write that stops partway through a change.
-  | unclear     // Whole changes, or damage. Only the head can say whether that was committed.
-
-pub data Ending { marked: Prefix, tail: Tail }
-
-// Follows the changes after a commit, in case they end in a mark that's damaged.
-pub fn read_on(file: io.File, from: Prefix) -> Ending {
-  file_size = file.size()
-  var reader = file.reader(at: from.size + slot_size), marked = from, done = from
+// Follows the sound changes after a commit, since what they add up to shows a mark that's too
+// damaged to decode. Returns the last commit that it finds so, or else `from`.
+fn follow_damaged_marks(file: io.File, from: Prefix) -> Prefix {
+  var walk = Walk.after(file, from), marked = from
   loop {
-    done.size += slot_size
-    _ = reader.fill(frames.header_size)
-    size = frames.size_of(reader.buffered(), room: file_size - done.size) else {
-      // A blank slot that no change follows may be a mark that was wiped.
-      may_be_wiped =
-        done.size > marked.size + slot_size and reader.buffered().all(byte => byte == 0)
-      if frames.may_start(reader.buffered()) and not may_be_wiped {
-        return Ending { marked, tail: :unfinished }
-      }
-
-      break
+    match walk.step() {
+      :marked_change => marked = walk.done
+      :unmarked_change => {}
+      :no_whole_frame | :damage => return marked
     }
+  }
+}
 
-    if reader.fill(size + slot_size) < size or not frames.is_sound(reader.buffered()[..size]) {
-      break
+// Whether the journal just stops after this commit: at a mark, or partway through a change. It
+// doesn't if there's damage on the way, or if it ends in whole changes that have no mark.
+pub fn stops_cleanly_after(file: io.File, marked: Prefix) -> Bool {
+  var walk = Walk.after(file, marked), is_after_blank = false
+  loop {
+    match walk.step() {
+      :marked_change => is_after_blank = false
+      :unmarked_change => is_after_blank = true
+      :no_whole_frame => break
+      :damage => return false
     }
-
-    _ = done.add(reader.buffered()[..size])
-
-    slot = reader.buffered()[size..].first_items(slot_size)
-    if slot != blank {
-      if not is_remnant(slot, of(done)) { break }
-      marked = done
-    }
-
-    reader.skip(size + slot.size)
   }
 
-  Ending { marked, tail: :unclear }
+  // A blank slot that no change follows may be a mark that was wiped.
+  rest = walk.reader.buffered()
+  frames.may_start(rest) and not (is_after_blank and rest.all(byte => byte == 0))
+}
+
+// Goes through the changes after a commit, with no head to say where they end. The reader is just
+// past the slot that follows `done`.
+type Walk { reader: io.Reader, file_size: Size, done: Prefix }
+
+type Step = marked_change | unmarked_change | no_whole_frame | damage
+
+fn Walk.after(file: io.File, commit: Prefix) -> Walk {
+  Walk { file_size: file.size(), reader: file.reader(at: commit.size + slot_size), done: commit }
+}
+
+// Moves past one change and the slot after it, if it can, and says what it found.
+fn Walk.step(edit self) -> Step {
+  start = @done.size + slot_size
+  _ = @reader.fill(frames.header_size)
+  size = frames.size_of(@reader.buffered(), room: @file_size - start) else return :no_whole_frame
+  if @reader.fill(size + slot_size) < size or not frames.is_sound(@reader.buffered()[..size]) {
+    return :damage
+  }
+
+  @done.size = start
+  _ = @done.add(@reader.buffered()[..size])
+
+  slot = @reader.buffered()[size..].first_items(slot_size)
+  is_blank = slot == blank
+  if not is_blank and not is_remnant(slot, of(@done)) { return :damage }
+  @reader.skip(size + slot.size)
+  if is_blank { :unmarked_change } else { :marked_change }
 }
 
 // Four bytes are enough to know a mark by, if they're in their places or in a row. Garbage has as

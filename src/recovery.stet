@@ -172,7 +172,7 @@ fn Splice.compare_tail(self, checkpoint: Head?) {
   if @rest.file.size() == @backup.end.size + marks.slot_size { return }
   marked = marks.last(@rest.file) else return
   if (checkpoint?.journal_size else 0) > marked.size { return }
-  if marks.read_on(@rest.file, marked).tail == :unclear { return }
+  if not marks.stops_cleanly_after(@rest.file, marked) { return }
 
   start = marked.size + marks.slot_size
   size = Size.of(@rest.file.size() - start) else return
