@@ -31,7 +31,7 @@ fn Backup.verified(folder: Path) -> Backup {
 
   // The journal may have later commits than the head. But that part was still being written as it
   // was copied, so it isn't damage if they don't add up.
-  if marks.last(copied.file) is some(marked) and marked.size > end.size {
+  if marks.last_commit(copied.file, :in_place) is some(marked) and marked.size > end.size {
     later = Journal.at(folder, Head.at(marked, settings))
     end = later.replay(end, (_, _) => {}) catch Damaged(_) { end }
   }

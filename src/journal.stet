@@ -92,7 +92,7 @@ pub fn checked_head(folder: Path, file: io.File, first_read: Head) -> Head {
   var head = first_read
   loop {
     if file.size() < head.journal_size { fail Damaged { path: file.name } }
-    marked = marks.last_trace(file, head.journal_size) else return head
+    marked = marks.last_commit(file, :even_if_moved(beyond: head.journal_size)) else return head
     latest = Head.at(marked, head.settings)
     if latest == head { return head }
 
@@ -218,7 +218,8 @@ pub fn Turn.wait_for(folder: Path) -> Turn {
 
   // With no mark, as in an earlier build's journal, only its changes can show that it's this
   // head's.
-  end = if head.fingerprint is some(fingerprint) and marks.last(appender.file) is not none {
+  end = if head.fingerprint is some(fingerprint)
+      and marks.last_commit(appender.file, :in_place) is not none {
     Prefix { size: head.journal_size, fingerprint }
   } else {
     Journal.at(folder, head).verify()

@@ -1,7 +1,7 @@
 // A journal has a slot before each change, and one after the last. Once a commit has saved the
 // head, it puts a mark in the slot where it ended, which says that everything before that counts.
 // Marks are never removed, so whatever happens to a later write, an older head can't be taken for a
-// crash before a commit.
+// crash before a commit. They have nothing to do with the `mark` command, which saves a position.
 //
 // The slots inside a batch stay blank. They're there so that a change's place depends only on the
 // changes before it, and not on how those were batched. Earlier builds wrote no slots, apart from a
@@ -54,20 +54,35 @@ pub fn starts_with_slot(next: [u8], done: Prefix) -> Bool {
   next.starts_with(blank) or (next.le64(0) == done.fingerprint and next.starts_with(of(done)))
 }
 
+// Which marks a search goes by.
+pub type Search =
+  // Those that are where they were written. Use this to find how far the journal can be replayed.
+  | in_place
+  // Also a later commit's mark that has moved, or that ends the journal and has one bad byte. Use
+  // this to tell whether a head is old. An interrupted write leaves neither, since the head is
+  // saved before its mark.
+  | even_if_moved(beyond: Size)
+
 // The most that the journal itself shows to have been committed.
-pub fn last(file: io.File) -> Prefix? {
-  last_where(file, (marked, offset) => marked.size == offset)
+pub fn last_commit(file: io.File, search: Search) -> Prefix? {
+  if search is :even_if_moved(beyond)
+      and decode_file_end(file) is some(marked)
+      and marked.size > beyond {
+    return marked
+  }
+
+  whole = try find_whole_mark(file, search)
+
+  // A reader has no lock, so a writer may cut off an interrupted write while it's being read.
+  follow_damaged_marks(file, whole) catch io.Error { reason: :busy, .. } { whole }
 }
 
-// The same, but a commit that ends beyond `head_size` also shows by a mark that has moved, or by a
-// final one with a bad byte. An interrupted write leaves neither, since the head is saved first.
-pub fn last_trace(file: io.File, head_size: Size) -> Prefix? {
-  if final_mark(file) is some(marked) and marked.size > head_size { return marked }
-  last_where(file, (marked, offset) => marked.size == offset or marked.size > head_size)
+fn Search.accepts(self, marked: Prefix, offset: Size) -> Bool {
+  marked.size == offset or (self is :even_if_moved(beyond) and marked.size > beyond)
 }
 
 // The mark that the journal ends in, even if one of its bytes was dropped, changed or added.
-fn final_mark(file: io.File) -> Prefix? {
+fn decode_file_end(file: io.File) -> Prefix? {
   file_size = file.size()
   for size in slot_size - 1..=slot_size + 1 {
     offset = try Size.of(file_size - size)
@@ -84,15 +99,8 @@ fn final_mark(file: io.File) -> Prefix? {
   none
 }
 
-fn last_where(file: io.File, counts: fn(Prefix, Size) -> Bool) -> Prefix? {
-  sound = try last_sound(file, counts)
-
-  // A reader has no lock, so a writer may cut off an interrupted write while it's being read.
-  follow_damaged_marks(file, sound) catch io.Error { reason: :busy, .. } { sound }
-}
-
 // It searches backward, so that damage can't hide the marks that follow it.
-fn last_sound(file: io.File, counts: fn(Prefix, Size) -> Bool) -> Prefix? {
+fn find_whole_mark(file: io.File, search: Search) -> Prefix? {
   var end = file.size()
   while end >= slot_size {
     start = max(end - search_bytes, 0)
@@ -101,7 +109,7 @@ fn last_sound(file: io.File, counts: fn(Prefix, Size) -> Bool) -> Prefix? {
     while chunk[..unsearched].find_last(last_byte) is some(at) and at + 1 >= slot_size {
       slot = chunk[..at + 1].last_items(slot_size)
       offset = start + at + 1 - slot_size
-      if decode(slot, offset) is some(marked) and counts(marked, offset) { return marked }
+      if decode(slot, offset) is some(marked) and search.accepts(marked, offset) { return marked }
       unsearched = at
     }
 

@@ -170,7 +170,7 @@ fn Splice.compare_changes(self) {
 // going the same way. Otherwise the store just never got so far.
 fn Splice.compare_tail(self, checkpoint: Head?) {
   if @rest.file.size() == @backup.end.size + marks.slot_size { return }
-  marked = marks.last(@rest.file) else return
+  marked = marks.last_commit(@rest.file, :in_place) else return
   if (checkpoint?.journal_size else 0) > marked.size { return }
   if not marks.stops_cleanly_after(@rest.file, marked) { return }
 

@@ -10,7 +10,7 @@ type Few = Int where 1 <= it <= 4
 
 type Action =
   | step(Step)
-  | mark(Person)
+  | mark_read(Person)
   | confirm(Person)
   | close
   | trade_names(Person, Person)
@@ -30,7 +30,7 @@ fn act(folder: Path, actions: [Action]) {
     for action in batch {
       latest = writer.room().roster.latest
       if action is :step(step) { writer.apply(step.as_change(latest + 1)) }
-      if action is :mark(person) { writer.apply(:mark_read(person.name, latest)) }
+      if action is :mark_read(person) { writer.apply(:mark_read(person.name, latest)) }
       if action is :confirm(person)
           and writer.room().waiting_on(person.name).last() is some(number) {
         writer.apply(:confirm(person.name, number))
@@ -309,7 +309,7 @@ test "with no head or an older one, an overwritten journal loses no change that 
   io.save("ship/journal", contents)
 
   // An older head with no trace of a later mark is just what a crash before a commit leaves.
-  marked_size = marks.last(io.open("ship/journal"))?.size else 0
+  marked_size = marks.last_commit(io.open("ship/journal"), :in_place)?.size else 0
   looks_current = not is_head_missing and marked_size <= journal.read_head("ship").journal_size
   expect recover() is not none or view() == expected or (looks_current and view() == backed_up)
 }
@@ -327,7 +327,7 @@ test "with no head, a cut journal is mended by its own backup, and not by anothe
 
     // A cut just after a mark leaves what looks like a store that got no further.
     put_files("backup", own)
-    if marks.last(io.open("ship/journal"))?.size == size - marks.slot_size {
+    if marks.last_commit(io.open("ship/journal"), :in_place)?.size == size - marks.slot_size {
       expect recover() == :foreign_backup
     } else {
       expect recover() is none and view() == expected
@@ -403,7 +403,7 @@ test "with no head, a bad byte in an early store's short change doesn't cost the
   act("ship", [:step(:join(:deck, :ann))])
   send("ship", ["one"])
   back_up()
-  act("ship", [:mark(:ann)])
+  act("ship", [:mark_read(:ann)])
   send("ship", ["two", "three"])
   make_early("ship")
   make_early("backup")

@@ -11,7 +11,7 @@ type Few = Int where 1 <= it <= 4
 
 type Action =
   | step(Step)
-  | mark(Person, back: Few)
+  | mark_read(Person, back: Few)
   | confirm(Person, pick: u8)
   | close(pick: u8)
   | rename(Person, Name)
@@ -42,11 +42,11 @@ fn read_to_end(opened: Store, person: Str, from: Size?, limit: Limit) -> List<(I
   }
 }
 
-fn expect_like(expected: Model, marks: Map<Person, Int>, limit: Limit) {
+fn expect_like(expected: Model, positions: Map<Person, Int>, limit: Limit) {
   opened = Store.open("ship")
   for person in Person.all {
     all = expected.inbox(person, after: 0)
-    unread = expected.inbox(person, after: marks.get(person) else 0)
+    unread = expected.inbox(person, after: positions.get(person) else 0)
     expect read_to_end(opened, expected.name_of(person), 0, limit)
       == all.map(number => (number, "{number}"))
     expect read_to_end(opened, expected.name_of(person), none, limit)
@@ -57,7 +57,7 @@ fn expect_like(expected: Model, marks: Map<Person, Int>, limit: Limit) {
   for number in 1..=expected.sent {
     expect opened.readers(number) == expected.recipients(number).map(person => Reader {
       person: expected.name_of(person),
-      has_read: (marks.get(person) else 0) >= number,
+      has_read: (positions.get(person) else 0) >= number,
     })
   }
 
@@ -108,20 +108,20 @@ fn open_alerts(opened: Store, person: Str?) -> List<(Int, Int)> {
 // Everyone has to have joined by the end. Until they do, they're left out of the actions.
 fn compare_with_model(actions: [Action], run_size: Few, limit: Few) {
   create_ship(run_size)
-  var expected = Model {}, marks = Map<Person, Int>(), pending = List<Change>()
+  var expected = Model {}, positions = Map<Person, Int>(), pending = List<Change>()
   for action in actions + [:commit] {
     match action {
-      :step(:leave(_, person)) | :mark(person, _) | :rename(person, _)
+      :step(:leave(_, person)) | :mark_read(person, _) | :rename(person, _)
         if not expected.names.has(person) => {}
       :step(step) => {
         next_number = expected.sent + 1
         expected.apply(step)
         pending.push(step.as_change(next_number, expected.names))
       }
-      :mark(person, back) => {
+      :mark_read(person, back) => {
         position = max(expected.sent + 1 - back, 0)
         pending.push(:mark_read(expected.name_of(person), position))
-        marks[person] = max(marks.get(person) else 0, position)
+        positions[person] = max(positions.get(person) else 0, position)
       }
       :confirm(person, pick) => {
         own = expected.alerts.filter(number => expected.recipients(number).has(person))
@@ -147,7 +147,7 @@ fn compare_with_model(actions: [Action], run_size: Few, limit: Few) {
     }
   }
 
-  expect_like(expected, marks, limit)
+  expect_like(expected, positions, limit)
   expect_alerts_like(expected)
 }
 
@@ -454,7 +454,8 @@ test "wherever writes are interrupted, every head but the journal's own is repor
     }
 
     // The older head can't say that what follows the last mark was never acknowledged.
-    marked = marks.last(io.open("ship/journal")) else panic("a commit left a mark")
+    marked =
+      marks.last_commit(io.open("ship/journal"), :in_place) else panic("a commit left a mark")
     sound_size = marked.size + marks.slot_size
     if interrupted.size > sound_size {
       expect rebuild("ship") fails recovery.Refusal.unclear_end(_)

@@ -21,9 +21,9 @@ pub type Witnesses {
 pub fn Witnesses.of(folder: Path, journal_file: io.File, backup_head: Head) -> Witnesses {
   settings = backup_head.settings
   head = frames.load<Head>("{folder}/head") catch Damaged(_) { none }
-  mark = marks.last(journal_file).map(marked => Head.at(marked, settings))
+  mark = marks.last_commit(journal_file, :in_place).map(marked => Head.at(marked, settings))
   checkpoint = store.checkpointed_head(folder, settings) catch Damaged(_) { none }
-  trace = marks.last_trace(journal_file, head?.journal_size else 0)
+  trace = marks.last_commit(journal_file, :even_if_moved(beyond: head?.journal_size else 0))
 
   // The head wins a tie. The backup only has a say if the head is lost.
   var furthest = head else backup_head
