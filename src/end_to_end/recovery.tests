@@ -4,6 +4,7 @@ import /src/main {
   copy_files, crew, damaged_journal, expect_failure, journal_bytes, older_head, spoil, with_machine,
   with_ship,
 }
+import /src/marks
 import /src/report
 
 const first_day = "join deck ann bo\njoin all ann bo cy\nsend deck,all Drill at ten\nleave all ann\nsend all Welcome to Lisbon\nsend deck Fresh linen\nmark ann 1\n"
@@ -91,12 +92,21 @@ test "other commands can run while a damaged notice is mended" with scenarios {
   with_damaged_notice(() => check_concurrent(first, second, reads: ["ship inbox ann"]))
 }
 
+// The journal's size after each notice that `with_three_notices` sends, including its mark.
+const size_after_one = 106
+const size_after_two = 153
+const size_after_three = 202
+
 // The backup has the first of three notices, and there's no index yet.
 fn with_three_notices(scene: fn()) {
   with_machine(() => {
     for command in ["init", "join deck ann", "send deck one"] { _ = crew(command) }
     copy_files("ship", "backup", ["head", "journal"])
-    for command in ["send deck two", "send deck three"] { _ = crew(command) }
+    expect journal_bytes().size == size_after_one
+    _ = crew("send deck two")
+    expect journal_bytes().size == size_after_two
+    _ = crew("send deck three")
+    expect journal_bytes().size == size_after_three
     scene()
   })
 }
@@ -108,7 +118,7 @@ fn replace_in_journal(text: Str, replacement: Str) {
 // One byte is in the size of the last notice's frame, and the other is in its mark.
 fn spoil_last_commit() {
   var contents = journal_bytes()
-  for at in [154, 200] { contents[at] = 'X' }
+  for at in [size_after_two + 1, size_after_three - 2] { contents[at] = 'X' }
   scenarios.write_file("ship/journal", contents)
 }
 
@@ -123,7 +133,7 @@ test "with a lost head and an added byte, recovery keeps the later notices" with
   with_three_notices(() => {
     scenarios.remove_file("ship/head")
     replace_in_journal("one", "once")
-    expect_untouched("rebuild --from backup", report.not_recovered(:unclear_end(106)))
+    expect_untouched("rebuild --from backup", report.not_recovered(:unclear_end(size_after_one)))
   })
 }
 
@@ -132,9 +142,9 @@ test "with a lost head and two bad bytes, the last commit stays until the user c
   with_three_notices(() => {
     scenarios.remove_file("ship/head")
     spoil_last_commit()
-    expect_untouched("rebuild --from backup", report.not_recovered(:unclear_end(153)))
+    expect_untouched("rebuild --from backup", report.not_recovered(:unclear_end(size_after_two)))
 
-    scenarios.write_file("ship/journal", journal_bytes()[..153])
+    scenarios.write_file("ship/journal", journal_bytes()[..size_after_two])
     expect crew("rebuild --from backup") == "indexed 2 messages\n"
   })
 }
@@ -153,7 +163,7 @@ test "with an older head and a dropped or added byte, no command hides or erases
     copy_files("backup", "ship", ["head"])
 
     // The added byte comes after the second notice's frame, which stays whole.
-    (replacement, kept_size): (Str, Size) = each(("to", 106), ("twoo", 153))
+    (replacement, kept_size): (Str, Size) = each(("to", size_after_one), ("twoo", size_after_two))
     replace_in_journal("two", replacement)
     expect_journal_reported(kept_size)
   })
@@ -164,23 +174,24 @@ test "with an older head and two bad bytes, no command hides or erases the last 
   with_three_notices(() => {
     copy_files("backup", "ship", ["head"])
     spoil_last_commit()
-    expect_journal_reported(kept_size: 153)
+    expect_journal_reported(kept_size: size_after_two)
   })
 }
 
 test "an older head is only brought up to date once nothing follows the last mark" with scenarios {
   with_three_notices(() => {
     copy_files("backup", "ship", ["head"])
-    scenarios.write_file("ship/journal", journal_bytes()[..180])
+    inside_last_notice = size_after_three - marks.slot_size - 5
+    scenarios.write_file("ship/journal", journal_bytes()[..inside_last_notice])
     expect_untouched("inbox ann", older_head)
     for command in ["rebuild", "rebuild --from backup"] {
       expect_untouched(
         command,
-        "the head is lost or old, and the journal is damaged or unfinished after 153 bytes: to accept the loss of the rest, cut it there and run this command again",
+        "the head is lost or old, and the journal is damaged or unfinished after {size_after_two} bytes: to accept the loss of the rest, cut it there and run this command again",
       )
     }
 
-    scenarios.write_file("ship/journal", journal_bytes()[..153])
+    scenarios.write_file("ship/journal", journal_bytes()[..size_after_two])
     expect crew(each("rebuild", "rebuild --from backup")) == "indexed 2 messages\n"
   })
 }
