@@ -1,9 +1,8 @@
 import system { FakeDisk }
+import ./fixtures { create_ship, notice }
 import ./recovery { mend_head }
 
 with Fs, Disk, FileInfo, FileControl = FakeDisk.new()
-
-fn notice(text: Str) -> Change { :send(Message { groups: ["deck"], text }) }
 
 fn commit(texts: [Str]) -> List<Place> {
   var turn = Turn.wait_for("ship")
@@ -19,10 +18,8 @@ fn replayed() -> List<Change> {
   changes
 }
 
-fn create_ship() { create("ship", Settings { threshold: 2, run_size: 3 }) }
-
 test "changes read back in order, and a message by its place" {
-  create_ship()
+  create_ship(run_size: 3)
   _ = commit(["one"])
   places = commit(["two", "three"])
   expect replayed() == [notice("one"), notice("two"), notice("three")]
@@ -30,7 +27,7 @@ test "changes read back in order, and a message by its place" {
 }
 
 test "what lies beyond the head is ignored, and then written over" {
-  create_ship()
+  create_ship(run_size: 3)
   _ = commit(["one"])
   var contents = io.read("ship/journal")
   frames.put(edit contents, notice("never acknowledged"))
@@ -42,7 +39,7 @@ test "what lies beyond the head is ignored, and then written over" {
 }
 
 test "a journal that's a change behind its head is reported, though a torn write makes it long enough" {
-  create_ship()
+  create_ship(run_size: 3)
   _ = commit(["one"])
   older = concat([io.read("ship/journal"), "torn".repeat(9)])
   var turn = Turn.wait_for("ship")
@@ -56,7 +53,7 @@ test "a journal that's a change behind its head is reported, though a torn write
 }
 
 test "a reader whose head has just been replaced, by a commit or by mending, goes on with the new one" {
-  create_ship()
+  create_ship(run_size: 3)
   _ = commit(["one"])
   head = read_head("ship")
   _ = commit(["two"])
@@ -70,7 +67,7 @@ test "a reader whose head has just been replaced, by a commit or by mending, goe
 }
 
 test "an older head is noticed however long a torn write is" {
-  create_ship()
+  create_ship(run_size: 3)
   older = read_head("ship")
   _ = commit(["one"])
   sound = io.read("ship/journal")
@@ -84,7 +81,7 @@ test "an older head is noticed however long a torn write is" {
 }
 
 test "an older head is noticed even if a byte of the journal has changed too" {
-  create_ship()
+  create_ship(run_size: 3)
   _ = commit(["one"])
   older = read_head("ship")
   _ = commit(["two", "three"])
@@ -101,7 +98,7 @@ test "an older head is noticed even if a byte of the journal has changed too" {
 
 test "an older head is noticed by a mark that has moved by up to 1 MiB, either way" {
   mebibyte = 1024 * 1024
-  create_ship()
+  create_ship(run_size: 3)
   older = read_head("ship")
   inside = commit(["x".repeat(mebibyte + 100)])[0].offset + 50
   save_head("ship", older)
@@ -121,7 +118,7 @@ test "an older head is noticed by a mark that has moved by up to 1 MiB, either w
 }
 
 test "an older head is noticed and mended by what's left of a damaged mark" {
-  create_ship()
+  create_ship(run_size: 3)
   older = read_head("ship")
   _ = commit(["one"])
   sound = io.read("ship/journal")
@@ -135,7 +132,7 @@ test "an older head is noticed and mended by what's left of a damaged mark" {
 }
 
 test "a committed change that's damaged or cut off isn't taken for a torn write" {
-  create_ship()
+  create_ship(run_size: 3)
   inside = commit(["one"])[0].offset + 20
   Fs.files["ship/journal"][inside] ^= 1
   expect replayed() fails Damaged { .. }
@@ -146,7 +143,7 @@ test "a committed change that's damaged or cut off isn't taken for a torn write"
 }
 
 test "sound changes in another order aren't the journal that the head committed" {
-  create_ship()
+  create_ship(run_size: 3)
   second = commit(["one", "two"])[1].offset
   contents = io.read("ship/journal")
   (one, two) = (
@@ -164,7 +161,7 @@ test "sound changes in another order aren't the journal that the head committed"
 }
 
 test "what a reader has seen survives a power cut, even if its writer couldn't sync the head" {
-  create_ship()
+  create_ship(run_size: 3)
   _ = commit(["one"])
 
   // Only the last sync fails, which is the one for the new head's name.
@@ -181,11 +178,11 @@ test "what a reader has seen survives a power cut, even if its writer couldn't s
 test "a store is only made in an empty folder, and only on request" {
   expect commit(["one"]) fails FolderProblem.no_store
 
-  create_ship()
-  expect create_ship() fails FolderProblem.not_empty
+  create_ship(run_size: 3)
+  expect create_ship(run_size: 3) fails FolderProblem.not_empty
 
   _ = commit(["one"])
   io.remove("ship/head")
   expect replayed() fails Damaged { path: "ship/head" }
-  expect create_ship() fails FolderProblem.not_empty
+  expect create_ship(run_size: 3) fails FolderProblem.not_empty
 }

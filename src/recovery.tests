@@ -1,12 +1,10 @@
 import system { FakeDisk }
-import ./mailroom { Message }
+import ./fixtures { Few, create_ship, files_in, notice, put_files }
 import ./model { Person, Step }
 import ./report
 import ./store { Store, Writer }
 
 with Fs, Disk, FileInfo, FileControl = FakeDisk.new()
-
-type Few = Int where 1 <= it <= 4
 
 type Action =
   | step(Step)
@@ -17,7 +15,6 @@ type Action =
   | commit
 
 type Actions = List<Action> where it.size <= 8
-type Files = Map<Text, List<u8>>
 
 fn create(folder: Path, run_size: Few) {
   journal.create(folder, Settings { threshold: 2, run_size })
@@ -53,18 +50,8 @@ fn act(folder: Path, actions: [Action]) {
 
 fn send(folder: Path, texts: [Str]) {
   var writer = Writer.open(folder)
-  for text in texts { writer.apply(:send(Message { groups: ["deck"], text })) }
+  for text in texts { writer.apply(notice(text)) }
   writer.commit()
-}
-
-fn files_in(folder: Path) -> Files {
-  Map.of(io.list_names(folder), name => (name, io.read("{folder}/{name}")))
-}
-
-fn put_files(folder: Path, files: Files) {
-  io.remove_tree(folder)
-  io.make_folders(folder)
-  for name, contents in files { io.save("{folder}/{name}", contents) }
 }
 
 fn back_up() { put_files("backup", files_in("ship")) }
@@ -409,7 +396,7 @@ test "with no head, a bad byte in an early store's short change doesn't cost the
   make_early("backup")
 
   io.remove("ship/head")
-  Fs.files["ship/journal"][70] = 'X'
+  Fs.files["ship/journal"][70] = 'X'  // This is in the change that saves ann's position.
   expect recover() == :unclear_end(io.read("backup/journal").size)
 }
 
@@ -440,7 +427,7 @@ fn make_slips(slips: [(Slip, u16)], spared: Size = 0) {
 
 // The backup lacks at least the last notice, and there's no index to show that.
 fn sail_unindexed(earlier: Actions, later: Actions) {
-  journal.create("ship", Settings { threshold: 2, run_size: 8192 })
+  create_ship(run_size: 8192)
   act("ship", model.first_steps().map(step => Action.step(step)) + earlier)
   back_up()
   act("ship", later + [:step(:send(:deck))])

@@ -20,16 +20,16 @@ const format_6 = embed "samples/format-6/"  // It adds renames.
 
 fn put_sample(format: Int) {
   match format {
-    1 => put_files(format_1)
-    2 => put_files(format_2)
-    3 => put_files(format_3)
-    4 => put_files(format_4)
-    5 => put_files(format_5)
-    else => put_files(format_6)
+    1 => unpack(format_1)
+    2 => unpack(format_2)
+    3 => unpack(format_3)
+    4 => unpack(format_4)
+    5 => unpack(format_5)
+    else => unpack(format_6)
   }
 }
 
-fn put_files(files: [(Str, [u8])]) {
+fn unpack(files: [(Str, [u8])]) {
   io.make_folders("ship")
   for (name, contents) in files { io.save("ship/{name}", contents) }
 }

@@ -1,13 +1,12 @@
 import io
 import system { FakeDisk }
 import ./alerts { Recipient, Standing }
+import ./fixtures { Few, Files, create_ship, files_in, notice, put_files }
 import ./marks
 import ./model { Group, Model, Name, Person, Step }
 import ./recovery { rebuild }
 
 with Fs, Disk, FileInfo, FileControl = FakeDisk.new()
-
-type Few = Int where 1 <= it <= 4
 
 type Action =
   | step(Step)
@@ -18,10 +17,6 @@ type Action =
   | commit
   | lose_checkpoint
   | rebuild
-
-fn create_ship(run_size: journal.RunSize) {
-  journal.create("ship", journal.Settings { threshold: 2, run_size })
-}
 
 fn commit(changes: [Change]) {
   var writer = Writer.open("ship")
@@ -172,8 +167,6 @@ test "they still match when people join under names that others have given up" (
   compare_with_model(alone + arrivals + later, run_size, limit)
 }
 
-fn notice(text: Str) -> Change { :send(Message { groups: ["deck"], text }) }
-
 test "a checkpoint is saved when a run fills, or when there's much to replay" {
   create_ship(run_size: 3)
   commit([:join("deck", ["ann"]), notice("a"), notice("b")])
@@ -307,7 +300,7 @@ type Steps = List<Step> where it.size <= 6
 type StepPairs = List<(Step, Step)> where it.size <= 4
 
 // Commits each step by itself, to a new store, and returns the store's files.
-fn files_after(steps: [Step], run_size: Few) -> Map<Text, List<u8>> {
+fn files_after(steps: [Step], run_size: Few) -> Files {
   io.remove_tree("ship")
   create_ship(run_size)
   var sent = 0
@@ -317,11 +310,7 @@ fn files_after(steps: [Step], run_size: Few) -> Map<Text, List<u8>> {
     commit([change])
   }
 
-  ship_files()
-}
-
-fn ship_files() -> Map<Text, List<u8>> {
-  Map.of(io.list_names("ship"), name => (name, io.read("ship/{name}")))
+  files_in("ship")
 }
 
 fn whole_inboxes() -> List<Reading> {
@@ -439,14 +428,14 @@ test "wherever writes are interrupted, every head but the journal's own is repor
 
   var after = 0, is_past_the_end = false
   while not is_past_the_end {
-    put_files(own)
+    put_files("ship", own)
     for (earlier, at) in earlier_faults { _ = try_batch(earlier, at) }
     is_past_the_end = try_batch(fault, after)
     expect whole_inboxes() == expected
     interrupted = io.read("ship/journal")
 
     for other in [parted, older] {
-      put_files(other)
+      put_files("ship", other)
       io.save("ship/journal", interrupted)
       expect whole_inboxes() fails
       expect commit([notice("new")]) fails
@@ -466,12 +455,6 @@ test "wherever writes are interrupted, every head but the journal's own is repor
     expect whole_inboxes() == expected
     after += 1
   }
-}
-
-fn put_files(files: Map<Text, List<u8>>) {
-  io.remove_tree("ship")
-  io.make_folders("ship")
-  for name, contents in files { io.save("ship/{name}", contents) }
 }
 
 test "after power cuts alone, the store opens and takes changes, however the writes were torn" (
