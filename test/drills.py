@@ -7,27 +7,16 @@ takes, so that the limit suits any machine.
 """
 import os
 import random
-import resource
 import statistics
-import subprocess
 import time
+
+from program import crew, processor_time
 
 CREW, PORTS, REPLACED_PER_PORT, ALERTS_PER_LEG, MESSAGES_PER_ALERT = 2000, 50, 80, 20, 200
 
 rng = random.Random(1)
 cabins = {f"p{number}": f"cabin{number // 4}" for number in range(CREW)}  # For those who are aboard.
 standings = {}
-
-
-def crew(*arguments, lines=()):
-    command = [os.environ["PROGRAM"], "ship", *map(str, arguments)]
-    done = subprocess.run(command, input="\n".join(lines), stdout=subprocess.PIPE, text=True, check=True)
-    return done.stdout.splitlines()
-
-
-def processor_time():
-    usage = resource.getrusage(resource.RUSAGE_CHILDREN)
-    return usage.ru_utime + usage.ru_stime
 
 
 def timed(*arguments, runs=5):

@@ -4,31 +4,27 @@
 Reading is compared with the processor time that it took to write the same history, so that the
 limit suits any machine.
 """
-import os
 import random
-import resource
-import subprocess
+
+from program import crew, processor_time
 
 MESSAGES = 100_000
 
 slow = []
 
 
-def crew(*arguments, lines=()):
-    """Returns the last line that it printed, and the processor time that it took."""
-    command = [os.environ["PROGRAM"], *map(str, arguments)]
-    before = resource.getrusage(resource.RUSAGE_CHILDREN)
-    done = subprocess.run(command, input="\n".join(lines), stdout=subprocess.PIPE, text=True, check=True)
-    after = resource.getrusage(resource.RUSAGE_CHILDREN)
-    seconds = after.ru_utime + after.ru_stime - before.ru_utime - before.ru_stime
-    return done.stdout.rstrip().rpartition("\n")[2], seconds
+def timed(store, *arguments, lines=()):
+    """Returns the last line that a command printed, and the processor time that it took."""
+    before = processor_time()
+    printed = crew(*arguments, store=store, lines=lines)
+    return printed[-1], processor_time() - before
 
 
 def check(store, run_size, lines):
     """Every message in `lines` has to reach ann, by a log."""
-    crew(store, "init", "--threshold", 0, "--run-size", run_size)
-    _, writing = crew(store, "batch", lines=lines)
-    reads = [crew(store, "inbox", "ann") for _ in range(3)]
+    crew("init", "--threshold", 0, "--run-size", run_size, store=store)
+    _, writing = timed(store, "batch", lines=lines)
+    reads = [timed(store, "inbox", "ann") for _ in range(3)]
     reading = min(seconds for _, seconds in reads)
     print(f"{store}: written in {writing:.2f} s, and read in {reading:.2f} s")
     assert all(footer == f"position 20, {MESSAGES} unread, more" for footer, _ in reads), reads

@@ -7,9 +7,10 @@ groups range from four people to everyone, and some keep crossing the threshold.
 import os
 import random
 import shutil
-import subprocess
 import time
 from concurrent.futures import ThreadPoolExecutor
+
+from program import crew
 
 CREW, PORTS, NOTICES_PER_LEG, REPLACED_PER_PORT = 2000, 50, 20_000, 80
 GROUP_SIZES = [4] * 200 + [12] * 60 + [32, 33] * 10 + [150] * 12 + [600] * 3
@@ -19,12 +20,6 @@ members = {}
 texts = []
 # The people whose inboxes the model keeps. They're never replaced, but they do change groups.
 inboxes = {f"p{number}": [] for number in range(6)}
-
-
-def crew(*arguments, lines=()):
-    command = [os.environ["PROGRAM"], "ship", *map(str, arguments)]
-    done = subprocess.run(command, input="\n".join(lines), stdout=subprocess.PIPE, text=True, check=True)
-    return done.stdout.splitlines()
 
 
 def timed(label, work):
