@@ -39,9 +39,9 @@ pub fn Alerts.count(self) -> Size { @by_number.size }
 pub fn Alerts.has(self, number: Size) -> Bool { @by_number.has(number) }
 
 // Returns none unless this is an alert, and the person is one of its recipients.
-pub fn Alerts.standing(self, person: Str, number: Size) -> Standing? {
+pub fn Alerts.standing(self, key: Str, number: Size) -> Standing? {
   alert = try @by_number.get(number)
-  bit = try @signed_off.position(person)
+  bit = try @signed_off.position(key)
   if alert.confirmed.has(bit) { return :confirmed }
   if not alert.unconfirmed.has(bit) { return none }
   if alert.is_closed or @signed_off.value_at(bit) >= number { :excused } else { :waiting }
@@ -77,27 +77,27 @@ pub fn Alerts.tally(self, number: Size) -> Tally {
 
 fn Alerts.waiting_count(self, number: Size) -> Size {
   require @has(number)
-  claim (result > 0) == any person: Text { @standing(person, number) == :waiting }
+  claim (result > 0) == any key: Text { @standing(key, number) == :waiting }
 
   alert = @by_number[number]
   if alert.is_closed { return 0 }
   alert.unconfirmed.list().count(bit => @signed_off.value_at(bit) < number)
 }
 
-pub spec fn Alerts.waits_on(self, person: Str?, number: Size) -> Bool {
-  name = person else return any anyone: Text { @standing(anyone, number) == :waiting }
-  @standing(name, number) == :waiting
+pub spec fn Alerts.waits_on(self, only_key: Str?, number: Size) -> Bool {
+  key = only_key else return any k: Text { @standing(k, number) == :waiting }
+  @standing(key, number) == :waiting
 }
 
 // The alerts that wait on this person, or else on anyone, oldest first.
-pub fn Alerts.waiting_on(self, person: Str?) -> List<Size> {
+pub fn Alerts.waiting_on(self, only_key: Str?) -> List<Size> {
   claim result.is_sorted()
-  claim every n: Size { result.has(n) == @waits_on(person, n) }
+  claim every n: Size { result.has(n) == @waits_on(only_key, n) }
 
   var found = List<Size>()
   for number, _ in @by_number {
-    is_waiting = if person is some(name) {
-      @standing(name, number) == :waiting
+    is_waiting = if only_key is some(key) {
+      @standing(key, number) == :waiting
     } else {
       @waiting_count(number) > 0
     }
@@ -108,55 +108,54 @@ pub fn Alerts.waiting_on(self, person: Str?) -> List<Size> {
   found.sorted()
 }
 
-pub fn Alerts.add(edit self, number: Size, recipients: Set<Text>) {
+pub fn Alerts.add(edit self, number: Size, keys: Set<Text>) {
   proved require number >= 1 and @ends_by(number - 1)
   claim @ends_by(number)
   claim every n: Size { @has(n) == ((old self).has(n) or n == number) }
-  claim every p: Text, n: Size {
-    @standing(p, n)
-      == if n == number and recipients.has(p) { :waiting } else { (old self).standing(p, n) }
+  claim every k: Text, n: Size {
+    @standing(k, n)
+      == if n == number and keys.has(k) { :waiting } else { (old self).standing(k, n) }
   }
 
   var unconfirmed = BitSet.new()
-  for person in recipients {
+  for key in keys {
     invariant @signed_off.size >= old @signed_off.size
     invariant every _, signed in @signed_off { signed < number }
     invariant every bit: Int {
       if unconfirmed.has(bit) { bit < @signed_off.size }
     }
 
-    invariant every p: Text {
-      if (old @signed_off).has(p) {
-        @signed_off.position(p) == (old @signed_off).position(p)
-          and @signed_off.get(p) == (old @signed_off).get(p)
-      } else if @signed_off.position(p) is some(bit) {
+    invariant every k: Text {
+      if (old @signed_off).has(k) {
+        @signed_off.position(k) == (old @signed_off).position(k)
+          and @signed_off.get(k) == (old @signed_off).get(k)
+      } else if @signed_off.position(k) is some(bit) {
         bit >= old @signed_off.size
       }
     }
 
-    invariant every p: Text {
-      (@signed_off.position(p) is some(bit) and unconfirmed.has(bit))
-        == (recipients.has(p) and not _rest.has(p))
+    invariant every k: Text {
+      (@signed_off.position(k) is some(bit) and unconfirmed.has(bit))
+        == (keys.has(k) and not _rest.has(k))
     }
 
-    unconfirmed.add(@signed_off.position_or_insert(person, 0))
+    unconfirmed.add(@signed_off.position_or_insert(key, 0))
   }
 
   @by_number[number] = Alert { unconfirmed }
 }
 
-pub fn Alerts.confirm(edit self, person: Str, number: Size) {
-  require @standing(person, number) is not none
+pub fn Alerts.confirm(edit self, key: Str, number: Size) {
+  require @standing(key, number) is not none
   claim every n: Size {
     @has(n) == (old self).has(n) and @ends_by(n) == (old self).ends_by(n)
   }
 
-  claim every p: Text, n: Size {
-    @standing(p, n)
-      == if p == person and n == number { :confirmed } else { (old self).standing(p, n) }
+  claim every k: Text, n: Size {
+    @standing(k, n) == if k == key and n == number { :confirmed } else { (old self).standing(k, n) }
   }
 
-  bit = @signed_off.position(person) else panic("a recipient has a bit")
+  bit = @signed_off.position(key) else panic("a recipient has a bit")
   edit alert = @by_number[number]
   alert.unconfirmed.remove(bit)
   alert.confirmed.add(bit)
@@ -168,22 +167,22 @@ pub fn Alerts.close(edit self, number: Size) {
     @has(n) == (old self).has(n) and @ends_by(n) == (old self).ends_by(n)
   }
 
-  claim every p: Text, n: Size {
-    earlier = (old self).standing(p, n)
-    @standing(p, n) == if n == number and earlier == :waiting { :excused } else { earlier }
+  claim every k: Text, n: Size {
+    earlier = (old self).standing(k, n)
+    @standing(k, n) == if n == number and earlier == :waiting { :excused } else { earlier }
   }
 
   @by_number[number].is_closed = true
 }
 
 // Excuses the person from every alert so far that they haven't confirmed.
-pub fn Alerts.sign_off(edit self, person: Str, latest: Size) {
+pub fn Alerts.sign_off(edit self, key: Str, latest: Size) {
   proved require @ends_by(latest)
   claim @ends_by(latest)
-  claim every p: Text, n: Size {
-    earlier = (old self).standing(p, n)
-    @standing(p, n) == if p == person and earlier == :waiting { :excused } else { earlier }
+  claim every k: Text, n: Size {
+    earlier = (old self).standing(k, n)
+    @standing(k, n) == if k == key and earlier == :waiting { :excused } else { earlier }
   }
 
-  if @signed_off.has(person) { @signed_off[person] = latest }
+  if @signed_off.has(key) { @signed_off[key] = latest }
 }

@@ -159,22 +159,22 @@ pub fn Mailroom.apply(edit self, change: Change) {
 
   // A message reaches the members that its groups have now, and nobody else.
   claim if succeeds and change.message() is some(message) {
-    @roster.latest == old @roster.latest + 1 and every person: Text {
-      @open_run.reaches(@roster, person, @roster.latest)
-        == any group in message.groups { (old @roster).is_member(group, person) }
+    @roster.latest == old @roster.latest + 1 and every key: Text {
+      @open_run.reaches(@roster, key, @roster.latest)
+        == any group in message.groups { (old @roster).is_member(group, key) }
     }
   }
 
   // Who can see an earlier message is settled, in the open run and in any other.
-  claim every person: Text, number: Size {
+  claim every key: Text, number: Size {
     number > old @roster.latest
-      or @open_run.reaches(@roster, person, number)
-        == (old @open_run).reaches(old @roster, person, number)
+      or @open_run.reaches(@roster, key, number)
+        == (old @open_run).reaches(old @roster, key, number)
   }
 
-  claim every run: Run, person: Text, number: Size {
+  claim every run: Run, key: Text, number: Size {
     number > old @roster.latest
-      or run.reaches(@roster, person, number) == run.reaches(old @roster, person, number)
+      or run.reaches(@roster, key, number) == run.reaches(old @roster, key, number)
   }
 
   claim @roster.carries_on(old @roster)
@@ -290,15 +290,15 @@ pub spec fn standing_after(change: Change, room: Mailroom, person: Str, number: 
   }
 }
 
-spec fn is_in_another(roster: Roster, group: Str, person: Str) -> Bool {
-  any other: Text { other != group and roster.is_member(other, person) }
+spec fn is_in_another(roster: Roster, group: Str, key: Str) -> Bool {
+  any other: Text { other != group and roster.is_member(other, key) }
 }
 
 // Hands over the open run, and starts an empty one, so that no message is in two runs.
 pub fn Mailroom.close_run(edit self) -> Run {
   claim identical(result, old @open_run)
   claim identical(self, Mailroom { ..old self, open_run: @open_run })
-  claim every person: Text, number: Size { not @open_run.reaches(@roster, person, number) }
+  claim every key: Text, number: Size { not @open_run.reaches(@roster, key, number) }
 
   replace(edit @open_run, Run.new())
 }
@@ -306,15 +306,15 @@ pub fn Mailroom.close_run(edit self) -> Run {
 fn Mailroom.join(edit self, group: Str, people: [Text]) {
   for at, person in people {
     invariant @roster.has_same_past(old @roster)
-    invariant every p, position in old @positions { @positions.get(p) == position }
-    invariant every p: Text {
-      @positions.has(p) == ((old @positions).has(p) or people[..at].has(@names.name_of(p)))
+    invariant every k, position in old @positions { @positions.get(k) == position }
+    invariant every k: Text {
+      @positions.has(k) == ((old @positions).has(k) or people[..at].has(@names.name_of(k)))
     }
 
-    invariant every p, position in @positions { position == ((old @positions).get(p) else 0) }
-    invariant every g: Text, p: Text {
-      @roster.is_member(g, p)
-        == ((old @roster).is_member(g, p) or (g == group and people[..at].has(@names.name_of(p))))
+    invariant every k, position in @positions { position == ((old @positions).get(k) else 0) }
+    invariant every g: Text, k: Text {
+      @roster.is_member(g, k)
+        == ((old @roster).is_member(g, k) or (g == group and people[..at].has(@names.name_of(k))))
     }
 
     key = @names.key_of(person)
@@ -326,17 +326,17 @@ fn Mailroom.join(edit self, group: Str, people: [Text]) {
 fn Mailroom.leave(edit self, group: Str, people: [Text]) {
   for at, person in people {
     invariant @roster.has_same_past(old @roster)
-    invariant every g: Text, p: Text {
-      @roster.is_member(g, p)
-        == ((old @roster).is_member(g, p)
-          and not (g == group and people[..at].has(@names.name_of(p))))
+    invariant every g: Text, k: Text {
+      @roster.is_member(g, k)
+        == ((old @roster).is_member(g, k)
+          and not (g == group and people[..at].has(@names.name_of(k))))
     }
 
-    invariant every p: Text, n: Size {
-      earlier = (old @alerts).standing(p, n)
+    invariant every k: Text, n: Size {
+      earlier = (old @alerts).standing(k, n)
       has_signed_off =
-        people[..at].has(@names.name_of(p)) and not is_in_another(old @roster, group, p)
-      @alerts.standing(p, n)
+        people[..at].has(@names.name_of(k)) and not is_in_another(old @roster, group, k)
+      @alerts.standing(k, n)
         == if has_signed_off and earlier == :waiting { :excused } else { earlier }
     }
 
@@ -361,9 +361,9 @@ fn Mailroom.rename(edit self, from: Str, to: Str) {
 
 fn Mailroom.send(edit self, groups: [Text]) {
   // Only small groups cost a pointer for each member, and only large ones a log entry.
-  claim every person: Text {
-    @open_run.inboxes.holds(person, @roster.latest) == any group in groups {
-      @roster.method(group) == :inboxes and @roster.is_member(group, person)
+  claim every key: Text {
+    @open_run.inboxes.holds(key, @roster.latest) == any group in groups {
+      @roster.method(group) == :inboxes and @roster.is_member(group, key)
     }
   }
 

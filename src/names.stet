@@ -5,6 +5,9 @@
 // itself, which is how stores from before there were renames have it. A rename swaps two names'
 // keys: the new name gets the person's, and the old one gets a key with nothing filed under it, for
 // whoever joins by that name next. So a key may spell someone else's name, and is never shown.
+//
+// Both are text, so the code tells them apart by what it calls them: `key` or `k` is a key, and
+// `person` or `name` is a name.
 import bytes { Bytes }
 
 // It only lists the names that aren't their own keys.

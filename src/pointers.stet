@@ -48,75 +48,79 @@ pub fn between(numbers: [Size], after: Size, through: Size) -> [Size] {
   numbers[start..end]
 }
 
-// A list of pointers for each group's name or person's key. None is above `newest`.
-pub type Lists { by_name: Map<Text, List<Size>> = Map(), pub readonly newest: Size = 0 }
-  claim every _, numbers in @by_name { is_rising(numbers) }
-  claim every _, numbers in @by_name {
+// A list of pointers for each owner, which is a group's name or a person's key. None is above
+// `newest`.
+pub type Lists { by_owner: Map<Text, List<Size>> = Map(), pub readonly newest: Size = 0 }
+  claim every _, numbers in @by_owner { is_rising(numbers) }
+  claim every _, numbers in @by_owner {
     every number in numbers { number <= @newest }
   }
 
-pub Lists is Bytes { is_saved = true }
+pub Lists is Bytes {
+  is_saved = true
+  by_owner as "by_name"
+}
 
 pub fn Lists.new() -> Lists {
   claim result.newest == 0
-  claim every name: Text, number: Size { not result.holds(name, number) }
+  claim every owner: Text, number: Size { not result.holds(owner, number) }
 
   Lists {}
 }
 
-pub spec fn Lists.holds(self, name: Str, number: Size) -> Bool {
-  @by_name.get(name) is some(numbers) and numbers.has(number)
+pub spec fn Lists.holds(self, owner: Str, number: Size) -> Bool {
+  @by_owner.get(owner) is some(numbers) and numbers.has(number)
 }
 
-pub fn Lists.get(self, name: Str) -> [Size] {
+pub fn Lists.get(self, owner: Str) -> [Size] {
   claim is_rising(result)
-  claim every number: Size { result.has(number) == @holds(name, number) }
+  claim every number: Size { result.has(number) == @holds(owner, number) }
 
-  if @by_name.get(name) is some(numbers) { numbers } else { [] }
+  if @by_owner.get(owner) is some(numbers) { numbers } else { [] }
 }
 
 // Adds a pointer to the newest message, unless the list already has it.
-pub fn Lists.add(edit self, name: Str, number: Size) {
+pub fn Lists.add(edit self, owner: Str, number: Size) {
   proved require number >= @newest
   claim @newest == number
   claim every other: Text, held: Size {
-    @holds(other, held) == ((old self).holds(other, held) or (other == name and held == number))
+    @holds(other, held) == ((old self).holds(other, held) or (other == owner and held == number))
   }
 
   @newest = number
-  edit numbers = @by_name.get_or_insert(name, [])
+  edit numbers = @by_owner.get_or_insert(owner, [])
   if numbers.last() != number { numbers.push(number) }
 }
 
 pub fn Lists.pointer_count(self) -> Int {
   var count = 0
-  for _, numbers in @by_name { count += numbers.size }
+  for _, numbers in @by_owner { count += numbers.size }
   count
 }
 
-// Deals the lists out to `count` parts. `choose` gives the index of the part for a name.
+// Deals the lists out to `count` parts. `choose` gives the index of the part for an owner.
 pub fn Lists.split(self, count: Size, choose: fn(Str) -> Size) -> List<Lists> {
   claim result.size == count
   claim every at, part in result {
-    every name: Text, number: Size {
-      part.holds(name, number) == (@holds(name, number) and choose(name) == at)
+    every owner: Text, number: Size {
+      part.holds(owner, number) == (@holds(owner, number) and choose(owner) == at)
     }
   }
 
   var parts = List.filled(count, Lists { newest: @newest })
-  for name, numbers in @by_name {
+  for owner, numbers in @by_owner {
     invariant every at, part in parts {
       every other: Text {
-        part.by_name.get(other)
-          == if not _rest.has(other) and @by_name.has(other) and choose(other) == at {
-            @by_name.get(other)
+        part.by_owner.get(other)
+          == if not _rest.has(other) and @by_owner.has(other) and choose(other) == at {
+            @by_owner.get(other)
           } else {
             none
           }
       }
     }
 
-    parts[choose(name)].by_name[name] = numbers
+    parts[choose(owner)].by_owner[owner] = numbers
   }
 
   parts
@@ -129,8 +133,8 @@ expect between([2, 4], after: 4, through: 2).is_empty()
 
 test "a message is added to a list once" {
   var lists = Lists.new()
-  for (name, number) in [("ann", 1), ("ann", 1), ("bo", 1), ("ann", 3)] {
-    lists.add(name, Size(number))
+  for (owner, number) in [("ann", 1), ("ann", 1), ("bo", 1), ("ann", 3)] {
+    lists.add(owner, Size(number))
   }
 
   expect lists.get("ann") == [1, 3] and lists.get("bo") == [1] and lists.get("cy").is_empty()

@@ -3,7 +3,8 @@
 import bytes { Bytes }
 
 // A person was in a group for the messages above `after`, up to and including `through`.
-pub data Stay { person: Text, group: Text, after: Size, through: Size }
+pub data Stay { key: Text, group: Text, after: Size, through: Size }
+pub Stay is Bytes { key as "person" }
 
 pub spec fn Stay.covers(self, number: Size) -> Bool { @after < number <= @through }
 
@@ -29,42 +30,40 @@ pub type Roster {
 pub Roster is Bytes { skip group_counts }
 
 spec fn counts_agree(counts: Map<Text, Int>, groups: Map<Text, Map<Text, Size>>) -> Bool {
-  (every person, count in counts {
-    count == groups.values().count(members => members.has(person))
-  })
+  (every key, count in counts { count == groups.values().count(members => members.has(key)) })
     and every _, members in groups {
-      every person, _ in members { counts.has(person) }
+      every key, _ in members { counts.has(key) }
     }
 }
 
-pub spec fn Roster.is_member(self, group: Str, person: Str) -> Bool {
-  @groups.get(group) is some(members) and members.has(person)
+pub spec fn Roster.is_member(self, group: Str, key: Str) -> Bool {
+  @groups.get(group) is some(members) and members.has(key)
 }
 
 // Whether the person was in the group when this message was sent.
-pub spec fn Roster.belonged(self, group: Str, person: Str, number: Size) -> Bool {
+pub spec fn Roster.belonged(self, group: Str, key: Str, number: Size) -> Bool {
   (@groups.get(group) is some(members)
-      and members.get(person) is some(joined)
+      and members.get(key) is some(joined)
       and joined < number <= @latest)
     or any stay in @ended {
-      stay.group == group and stay.person == person and stay.covers(number)
+      stay.group == group and stay.key == key and stay.covers(number)
     }
 }
 
 pub spec fn Roster.has_same_past(self, other: Roster) -> Bool {
-  @latest == other.latest and every group: Text, person: Text, number: Size {
-    @belonged(group, person, number) == other.belonged(group, person, number)
+  @latest == other.latest and every group: Text, key: Text, number: Size {
+    @belonged(group, key, number) == other.belonged(group, key, number)
   }
 }
 
 // Who belonged for an earlier message is as it was, and for a new one it's the earlier members.
 pub spec fn Roster.carries_on(self, earlier: Roster) -> Bool {
-  every group: Text, person: Text, number: Size {
-    @belonged(group, person, number)
+  every group: Text, key: Text, number: Size {
+    @belonged(group, key, number)
       == if number <= earlier.latest {
-        earlier.belonged(group, person, number)
+        earlier.belonged(group, key, number)
       } else {
-        number <= @latest and earlier.is_member(group, person)
+        number <= @latest and earlier.is_member(group, key)
       }
   }
 }
@@ -78,12 +77,12 @@ pub fn Roster.new(threshold: Size) -> Roster {
 pub fn Roster.size_of(self, group: Str) -> Size { @groups.get(group)?.size else 0 }
 
 // Whether the person is in any group. Only the first call has to go through them all.
-pub fn Roster.is_aboard(edit self, person: Str) -> Bool {
-  claim result == any group: Text { @is_member(group, person) }
+pub fn Roster.is_aboard(edit self, key: Str) -> Bool {
+  claim result == any group: Text { @is_member(group, key) }
   claim identical(self, Roster { ..old self, group_counts: @group_counts })
 
   if @group_counts is none { @group_counts = count_groups(@groups) }
-  @group_counts?.get(person) is some(count) and count > 0
+  @group_counts?.get(key) is some(count) and count > 0
 }
 
 fn count_groups(groups: Map<Text, Map<Text, Size>>) -> Map<Text, Int> {
@@ -91,8 +90,8 @@ fn count_groups(groups: Map<Text, Map<Text, Size>>) -> Map<Text, Int> {
 
   var counts = Map<Text, Int>()
   for at in 0..groups.size {
-    invariant every p: Text {
-      (counts.get(p) else 0) == groups.values()[..at].count(members => members.has(p))
+    invariant every k: Text {
+      (counts.get(k) else 0) == groups.values()[..at].count(members => members.has(k))
     }
 
     count_members(edit counts, groups.value_at(at))
@@ -102,17 +101,17 @@ fn count_groups(groups: Map<Text, Map<Text, Size>>) -> Map<Text, Int> {
 }
 
 fn count_members(edit counts: Map<Text, Int>, members: Map<Text, Size>) {
-  claim every p: Text {
-    (counts.get(p) else 0) == ((old counts).get(p) else 0) + Int(members.has(p))
+  claim every k: Text {
+    (counts.get(k) else 0) == ((old counts).get(k) else 0) + Int(members.has(k))
   }
 
-  for person, _ in members {
-    invariant every p: Text {
-      (counts.get(p) else 0)
-        == ((old counts).get(p) else 0) + Int(members.has(p) and not _rest.has(p))
+  for key, _ in members {
+    invariant every k: Text {
+      (counts.get(k) else 0)
+        == ((old counts).get(k) else 0) + Int(members.has(k) and not _rest.has(k))
     }
 
-    counts.get_or_insert(person, 0) += 1
+    counts.get_or_insert(key, 0) += 1
   }
 }
 
@@ -130,62 +129,62 @@ pub fn Roster.set_threshold(edit self, threshold: Size) {
 }
 
 // Creates the group if it's new. It does nothing if the person is already a member.
-pub fn Roster.join(edit self, group: Str, person: Str) {
+pub fn Roster.join(edit self, group: Str, key: Str) {
   claim @has_same_past(old self) and @threshold == old @threshold
-  claim every g: Text, p: Text {
-    @is_member(g, p) == ((old self).is_member(g, p) or (g == group and p == person))
+  claim every g: Text, k: Text {
+    @is_member(g, k) == ((old self).is_member(g, k) or (g == group and k == key))
   }
 
   edit members = @groups.get_or_insert(group, Map())
-  if members.has(person) { return }
-  members[person] = @latest
-  if edit @group_counts is some(counts) { counts.get_or_insert(person, 0) += 1 }
+  if members.has(key) { return }
+  members[key] = @latest
+  if edit @group_counts is some(counts) { counts.get_or_insert(key, 0) += 1 }
 }
 
 // It does nothing if the person isn't a member.
-pub fn Roster.leave(edit self, group: Str, person: Str) {
+pub fn Roster.leave(edit self, group: Str, key: Str) {
   claim @has_same_past(old self) and @threshold == old @threshold
-  claim every g: Text, p: Text {
-    @is_member(g, p) == ((old self).is_member(g, p) and not (g == group and p == person))
+  claim every g: Text, k: Text {
+    @is_member(g, k) == ((old self).is_member(g, k) and not (g == group and k == key))
   }
 
   edit members = @groups.get(group) else return
-  joined = members.swap_remove(person) else return
-  @ended.push(Stay { person, group, after: joined, through: @latest })
-  if edit @group_counts is some(counts) { counts[person] -= 1 }
+  joined = members.swap_remove(key) else return
+  @ended.push(Stay { key, group, after: joined, through: @latest })
+  if edit @group_counts is some(counts) { counts[key] -= 1 }
 }
 
 // Moves on by one message, whose number is then `latest`.
 pub fn Roster.count_message(edit self) {
   claim identical(self, Roster { ..old self, latest: @latest }) and @latest == old @latest + 1
-  claim every group: Text, person: Text, number: Size {
-    @belonged(group, person, number)
+  claim every group: Text, key: Text, number: Size {
+    @belonged(group, key, number)
       == if number == @latest {
-        @is_member(group, person)
+        @is_member(group, key)
       } else {
-        (old self).belonged(group, person, number)
+        (old self).belonged(group, key, number)
       }
   }
 
   @latest += 1
 }
 
-pub spec fn Roster.has_stays(self, person: Str, stays: [Stay]) -> Bool {
+pub spec fn Roster.has_stays(self, key: Str, stays: [Stay]) -> Bool {
   every group: Text, number: Size {
-    @belonged(group, person, number)
+    @belonged(group, key, number)
       == any stay in stays { stay.group == group and stay.covers(number) }
   }
 }
 
 // All of a person's stays. One that's still going on is given as far as the latest message.
-pub fn Roster.stays_of(self, person: Str) -> List<Stay> {
-  claim @has_stays(person, result)
+pub fn Roster.stays_of(self, key: Str) -> List<Stay> {
+  claim @has_stays(key, result)
 
-  var stays = @ended.filter(stay => stay.person == person)
+  var stays = @ended.filter(stay => stay.key == key)
   for group, members in @groups {
-    invariant every stay in @ended { stay.person != person or stays.has(stay) }
+    invariant every stay in @ended { stay.key != key or stays.has(stay) }
     invariant every name, listed in @groups {
-      if not _rest.has(name) and listed.get(person) is some(after) {
+      if not _rest.has(name) and listed.get(key) is some(after) {
         any stay in stays {
           stay.group == name and stay.after == after and stay.through == @latest
         }
@@ -194,68 +193,67 @@ pub fn Roster.stays_of(self, person: Str) -> List<Stay> {
 
     invariant every stay in stays {
       every number: Size {
-        not stay.covers(number) or @belonged(stay.group, person, number)
+        not stay.covers(number) or @belonged(stay.group, key, number)
       }
     }
 
-    joined = members.get(person) else continue
-    stays.push(Stay { person, group, after: joined, through: @latest })
+    joined = members.get(key) else continue
+    stays.push(Stay { key, group, after: joined, through: @latest })
   }
 
   stays
 }
 
-pub spec fn Roster.is_member_since(self, group: Str, person: Str, number: Size) -> Bool {
-  @groups.get(group) is some(members) and members.get(person) is some(joined) and joined < number
+pub spec fn Roster.is_member_since(self, group: Str, key: Str, number: Size) -> Bool {
+  @groups.get(group) is some(members) and members.get(key) is some(joined) and joined < number
 }
 
 // Everyone who's in one of these groups, and has been since before this message.
 pub fn Roster.members_since(self, groups: [Text], number: Size) -> Set<Text> {
-  claim every p: Text {
-    result.has(p) == any group in groups { @is_member_since(group, p, number) }
+  claim every k: Text {
+    result.has(k) == any group in groups { @is_member_since(group, k, number) }
   }
 
-  var people = Set<Text>()
+  var keys = Set<Text>()
   for at, group in groups {
-    invariant every p: Text {
-      people.has(p) == any g in groups[..at] { @is_member_since(g, p, number) }
+    invariant every k: Text {
+      keys.has(k) == any g in groups[..at] { @is_member_since(g, k, number) }
     }
 
     members = @groups.get(group) else continue
-    spec earlier = people
-    for person, joined in members {
-      invariant every p: Text {
-        people.has(p)
-          == (earlier.has(p) or (@is_member_since(group, p, number) and not _rest.has(p)))
+    spec earlier = keys
+    for key, joined in members {
+      invariant every k: Text {
+        keys.has(k) == (earlier.has(k) or (@is_member_since(group, k, number) and not _rest.has(k)))
       }
 
-      if joined < number { people.add(person) }
+      if joined < number { keys.add(key) }
     }
   }
 
-  people
+  keys
 }
 
 // Everyone who was in one of these groups when this message was sent.
 pub fn Roster.members_at(self, groups: [Text], number: Size) -> Set<Text> {
   require number <= @latest
-  claim every p: Text {
-    result.has(p) == any group in groups { @belonged(group, p, number) }
+  claim every k: Text {
+    result.has(k) == any group in groups { @belonged(group, k, number) }
   }
 
   named = Set.of(groups)
-  var people = @members_since(groups, number)
-  spec staying = people
+  var keys = @members_since(groups, number)
+  spec staying = keys
   for at, stay in @ended {
-    invariant every p: Text {
-      people.has(p)
-        == (staying.has(p) or any done in @ended[..at] {
-          done.person == p and done.covers(number) and groups.has(done.group)
+    invariant every k: Text {
+      keys.has(k)
+        == (staying.has(k) or any done in @ended[..at] {
+          done.key == k and done.covers(number) and groups.has(done.group)
         })
     }
 
-    if stay.after < number <= stay.through and named.has(stay.group) { people.add(stay.person) }
+    if stay.after < number <= stay.through and named.has(stay.group) { keys.add(stay.key) }
   }
 
-  people
+  keys
 }

@@ -1,7 +1,7 @@
 import bytes
 
-fn spans(roster: Roster, person: Str) -> List<Text> {
-  roster.stays_of(person).map(stay => "{stay.group} {stay.after}..{stay.through}")
+fn spans(roster: Roster, key: Str) -> List<Text> {
+  roster.stays_of(key).map(stay => "{stay.group} {stay.after}..{stay.through}")
 }
 
 test "someone who leaves and comes back has two stays, with a gap between them" {
@@ -29,7 +29,7 @@ test "joining or leaving twice does nothing more" {
 
 test "a group switches method as it crosses the threshold" {
   var roster = Roster.new(threshold: 2)
-  for person in ["ann", "bo"] { roster.join("deck", person) }
+  for key in ["ann", "bo"] { roster.join("deck", key) }
   expect roster.method("deck") == :inboxes
 
   roster.join("deck", "cy")

@@ -10,16 +10,16 @@ pub data Run { inboxes: Lists, logs: Lists }
 pub fn Run.new() -> Run { Run { inboxes: Lists.new(), logs: Lists.new() } }
 
 // Whether this run puts a message in front of a person.
-pub spec fn Run.reaches(self, roster: Roster, person: Str, number: Size) -> Bool {
-  @inboxes.holds(person, number) or any group: Text {
-    @logs.holds(group, number) and roster.belonged(group, person, number)
+pub spec fn Run.reaches(self, roster: Roster, key: Str, number: Size) -> Bool {
+  @inboxes.holds(key, number) or any group: Text {
+    @logs.holds(group, number) and roster.belonged(group, key, number)
   }
 }
 
 // Whether this run has all that one person needs of another: their inbox, and the logs.
-pub spec fn Run.has_part_of(self, whole: Run, person: Str) -> Bool {
+pub spec fn Run.has_part_of(self, whole: Run, key: Str) -> Bool {
   (every number: Size {
-    @inboxes.holds(person, number) == whole.inboxes.holds(person, number)
+    @inboxes.holds(key, number) == whole.inboxes.holds(key, number)
   })
     and every group: Text, number: Size {
       @logs.holds(group, number) == whole.logs.holds(group, number)
@@ -30,28 +30,28 @@ pub spec fn Run.has_part_of(self, whole: Run, person: Str) -> Bool {
 pub fn Run.deliver(edit self, roster: Roster, group: Str) {
   proved require @inboxes.newest <= roster.latest and @logs.newest <= roster.latest
   claim @inboxes.newest <= roster.latest and @logs.newest <= roster.latest
-  claim every person: Text, number: Size {
-    @inboxes.holds(person, number)
-      == ((old @inboxes).holds(person, number)
+  claim every key: Text, number: Size {
+    @inboxes.holds(key, number)
+      == ((old @inboxes).holds(key, number)
         or (number == roster.latest
           and roster.method(group) == :inboxes
-          and roster.is_member(group, person)))
+          and roster.is_member(group, key)))
   }
 
-  claim every name: Text, number: Size {
-    @logs.holds(name, number)
-      == ((old @logs).holds(name, number)
-        or (number == roster.latest and roster.method(group) == :log and name == group))
+  claim every other: Text, number: Size {
+    @logs.holds(other, number)
+      == ((old @logs).holds(other, number)
+        or (number == roster.latest and roster.method(group) == :log and other == group))
   }
 
   members = roster.groups.get(group) else return
   match roster.method(group) {
     :log => @logs.add(group, roster.latest)
     :inboxes => for member, _ in members {
-      invariant every person: Text, number: Size {
-        @inboxes.holds(person, number)
-          == ((old @inboxes).holds(person, number)
-            or (number == roster.latest and members.has(person) and not _rest.has(person)))
+      invariant every key: Text, number: Size {
+        @inboxes.holds(key, number)
+          == ((old @inboxes).holds(key, number)
+            or (number == roster.latest and members.has(key) and not _rest.has(key)))
       }
 
       @inboxes.add(member, roster.latest)
@@ -61,13 +61,13 @@ pub fn Run.deliver(edit self, roster: Roster, group: Str) {
 
 // A person's messages above `after`: their own pointers, merged with the part of each log that was
 // written during one of their stays.
-pub fn Run.inbox(self, person: Str, stays: [Stay], after: Size) -> List<Size> {
+pub fn Run.inbox(self, key: Str, stays: [Stay], after: Size) -> List<Size> {
   claim is_rising(result)
   claim every number: Size {
-    result.has(number) == (number > after and @offers(person, stays, number))
+    result.has(number) == (number > after and @offers(key, stays, number))
   }
 
-  own = pointers.between(@inboxes.get(person), after, @inboxes.newest)
+  own = pointers.between(@inboxes.get(key), after, @inboxes.newest)
   overlapping = stays.filter(stay => stay.through > after and stay.after < @logs.newest)
   pointers.merge(own, @logged_during(overlapping, after))
 }
@@ -93,15 +93,15 @@ fn Run.logged_during(self, stays: [Stay], after: Size) -> List<Size> {
   }
 }
 
-pub spec fn Run.offers(self, person: Str, stays: [Stay], number: Size) -> Bool {
-  @inboxes.holds(person, number)
+pub spec fn Run.offers(self, key: Str, stays: [Stay], number: Size) -> Bool {
+  @inboxes.holds(key, number)
     or any stay in stays { @logs.holds(stay.group, number) and stay.covers(number) }
 }
 
 // What `inbox` lists is just what reaches the person.
-pub proof fn inbox_is_exact(run: Run, roster: Roster, person: Str, after: Size, number: Size) {
-  claim run.inbox(person, roster.stays_of(person), after).has(number)
-    == (number > after and run.reaches(roster, person, number))
+pub proof fn inbox_is_exact(run: Run, roster: Roster, key: Str, after: Size, number: Size) {
+  claim run.inbox(key, roster.stays_of(key), after).has(number)
+    == (number > after and run.reaches(roster, key, number))
 }
 
 // Joining, leaving and setting the threshold keep the roster's past. So whichever groups they
@@ -110,16 +110,15 @@ pub proof fn switching_changes_no_inbox(
   run: Run,
   earlier: Roster,
   later: Roster,
-  person: Str,
+  key: Str,
   after: Size,
 ) {
   require later.has_same_past(earlier)
-  claim run.inbox(person, later.stays_of(person), after)
-    == run.inbox(person, earlier.stays_of(person), after)
+  claim run.inbox(key, later.stays_of(key), after) == run.inbox(key, earlier.stays_of(key), after)
 
   same_members_sorted(
-    run.inbox(person, later.stays_of(person), after),
-    run.inbox(person, earlier.stays_of(person), after),
+    run.inbox(key, later.stays_of(key), after),
+    run.inbox(key, earlier.stays_of(key), after),
     (a, b) => a < b,
   )
 }
@@ -129,8 +128,8 @@ test "an inbox merges its own pointers with the logs, within the stays" {
   for number in [2, 6] { run.inboxes.add("ann", Size(number)) }
   for number in [1, 2, 3, 4, 5] { run.logs.add("all", Size(number)) }
   stays = [
-    Stay { person: "ann", group: "all", after: 1, through: 3 },
-    Stay { person: "ann", group: "all", after: 4, through: 6 },
+    Stay { key: "ann", group: "all", after: 1, through: 3 },
+    Stay { key: "ann", group: "all", after: 4, through: 6 },
   ]
 
   expect run.inbox("ann", stays, after: 0) == [2, 3, 5, 6]
@@ -140,8 +139,8 @@ test "an inbox merges its own pointers with the logs, within the stays" {
 
 test "a small group gets pointers, and a large one a log entry" {
   var run = Run.new(), roster = Roster.new(threshold: 1)
-  for person in ["ann", "bo"] {
-    roster.join("deck", person)
+  for key in ["ann", "bo"] {
+    roster.join("deck", key)
     roster.count_message()
     run.deliver(roster, "deck")
   }

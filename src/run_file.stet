@@ -33,18 +33,16 @@ fn path_of(folder: Path, index: Size) -> Path { "{folder}/run-{index.zero_pad(6)
 pub fn exists(folder: Path, index: Size) -> Bool { io.exists(path_of(folder, index)) }
 
 // Saved runs depend on this, so changing it changes the format.
-fn bucket_of(person: Str, bucket_count: Size) -> Size {
-  Size(Int(crc.crc32c(0, person)) % bucket_count)
-}
+fn bucket_of(key: Str, bucket_count: Size) -> Size { Size(Int(crc.crc32c(0, key)) % bucket_count) }
 
 fn buckets_of(inboxes: Lists) -> List<Lists> {
   // The bucket that a reader looks in has just the pointers that were written for them.
-  claim result.size > 0 and every person: Text, number: Size {
-    result[bucket_of(person, result.size)].holds(person, number) == inboxes.holds(person, number)
+  claim result.size > 0 and every key: Text, number: Size {
+    result[bucket_of(key, result.size)].holds(key, number) == inboxes.holds(key, number)
   }
 
   count = Size(inboxes.pointer_count() / pointers_per_bucket + 1)
-  inboxes.split(count, person => bucket_of(person, count))
+  inboxes.split(count, key => bucket_of(key, count))
 }
 
 fn append<T: Bytes<bytes.Anywhere>>(edit body: List<u8>, value: T, seal: Seal) -> Size {
@@ -75,8 +73,8 @@ pub fn RunFile.open(folder: Path, index: Size, seal: Seal) -> RunFile {
 }
 
 // The part of the run that one person needs. Most other people's inboxes are left out.
-pub fn RunFile.run_for(self, person: Str) -> Run {
-  bucket_at = @contents.buckets_at[bucket_of(person, @contents.buckets_at.size)]
+pub fn RunFile.run_for(self, key: Str) -> Run {
+  bucket_at = @contents.buckets_at[bucket_of(key, @contents.buckets_at.size)]
   Run { inboxes: @part<Lists>(bucket_at), logs: @part<Lists>(@contents.logs_at) }
 }
 

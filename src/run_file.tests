@@ -23,9 +23,9 @@ test "each person's part of a run reads back, from a file with many buckets" {
   expect opened.contents.buckets_at.size > 5 and opened.places() == full.places
 
   for number in 0..=100 {
-    person = "p{number}"
-    loaded = opened.run_for(person)
-    expect loaded.inboxes.get(person) == full.run.inboxes.get(person)
+    key = "p{number}"
+    loaded = opened.run_for(key)
+    expect loaded.inboxes.get(key) == full.run.inboxes.get(key)
     expect loaded.logs.get("all") == full.run.logs.get("all")
   }
 }
