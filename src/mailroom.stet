@@ -1,7 +1,7 @@
 // The rules of the store, with no files: the changes that can be made, and what each one does.
 // Its callers give people's names, and its parts file them under their keys (names.stet).
 import bytes { Bytes }
-import ./alerts { Alerts, Standing }
+import ./alerts { Alerts, Recipient, Standing }
 import ./names { Names }
 import ./roster { Roster }
 import ./run { Run }
@@ -63,12 +63,19 @@ pub fn Mailroom.new(threshold: Size) -> Mailroom { Mailroom { roster: Roster.new
 // Whether anyone has this name, even if they've signed off.
 pub fn Mailroom.knows(self, person: Str) -> Bool { @positions.has(@names.key_of(person)) }
 
-pub fn Mailroom.known_key(self, person: Str) -> Str {
+fn Mailroom.known_key(self, person: Str) -> Str {
   if not @knows(person) { fail Refusal.unknown_person(person) }
   @names.key_of(person)
 }
 
 pub fn Mailroom.position_of(self, person: Str) -> Size { @positions[@known_key(person)] }
+
+// The groups that this person is in, or else all of them, sorted by name.
+pub fn Mailroom.groups_of(self, person: Str?) -> List<Text> {
+  name = person else return @roster.groups.keys().sorted()
+  key = @known_key(name)
+  @roster.groups.keys().filter(group => @roster.groups[group].has(key)).sorted()
+}
 
 pub data Reader { person: Text, has_read: Bool }
 
@@ -86,6 +93,11 @@ pub fn Mailroom.readers(self, groups: [Text], number: Size) -> List<Reader> {
 
   people = @names.sorted(@roster.members_at(groups, number))
   people.map(person => Reader { person, has_read: @positions[@names.key_of(person)] >= number })
+}
+
+// Where each of an alert's recipients stands, sorted by name.
+pub fn Mailroom.standings(self, number: Size) -> List<Recipient> {
+  @alerts.recipients(number, @names)
 }
 
 // The alerts that wait on this person, or else on anyone, oldest first.

@@ -13,7 +13,7 @@ pub fn receipt(room: Mailroom, change: Change) -> Text {
     :join(group, _) | :leave(group, _) => group_line(room.roster, group)
     :send(_) => "sent {room.roster.latest}\n"
     :set_threshold(threshold) => "threshold {threshold}\n"
-    :mark_read(person, _) => "{person}: read through {room.positions[room.names.key_of(person)]}\n"
+    :mark_read(person, _) => "{person}: read through {room.position_of(person)}\n"
     :alert(_) =>
       "sent {room.roster.latest}, {room.alerts.tally(room.roster.latest).waiting} waiting\n"
     :confirm(person, number) => "{person}: confirmed {number}\n"
@@ -33,16 +33,10 @@ fn counted(count: Size, noun: Str) -> Text {
   if count == 1 { "1 {noun}" } else { "{count} {noun}s" }
 }
 
-// Every group, or just those that one person is in, sorted by name.
+// A line for every group, or for each of one person's.
 pub fn groups(room: Mailroom, person: Str?) -> Text {
-  key: Str? = if person is some(name) { room.known_key(name) } else { none }
-  roster = room.roster
   var text = ""
-  for group in roster.groups.keys().sorted() {
-    if key is some(member) and not roster.groups[group].has(member) { continue }
-    text.add(group_line(roster, group))
-  }
-
+  for group in room.groups_of(person) { text.add(group_line(room.roster, group)) }
   text
 }
 
@@ -73,7 +67,7 @@ pub fn readers(number: Size, recipients: [Reader]) -> Text {
 // The same for an alert.
 pub fn standings(room: Mailroom, number: Size) -> Text {
   var text = ""
-  for recipient in room.alerts.recipients(number, room.names) {
+  for recipient in room.standings(number) {
     text.add("{recipient.person} {recipient.standing.name}\n")
   }
 

@@ -128,7 +128,7 @@ pub fn Store.readers(self, number: Size) -> List<Reader> {
 // `who` lists an alert's recipients from the index alone.
 pub proof fn who_is_exact(index: Index, past: Past, number: Size, listed: Recipient) {
   require index.follows(past) and index.state.room.alerts.has(number)
-  claim index.state.room.alerts.recipients(number, index.state.room.names).has(listed)
+  claim index.state.room.standings(number).has(listed)
     == (history.standing(past.changes, listed.person, number) == listed.standing)
   claim (history.standing(past.changes, listed.person, number) is not none)
     == history.inbox(past.changes, listed.person, after: 0).has(number)

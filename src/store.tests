@@ -74,7 +74,7 @@ fn expect_alerts_like(expected: Model) {
     })
 
     tally = opened.room().alerts.tally(number)
-    expect opened.room().alerts.recipients(number, opened.room().names) == recipients
+    expect opened.room().standings(number) == recipients
     expect [tally.confirmed, tally.waiting, tally.excused]
       == Standing.all.map(standing => recipients.count(one => one.standing == standing))
   }
