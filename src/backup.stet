@@ -12,7 +12,7 @@ pub type Problem = no_store(folder: Text) | damaged(path: Text)
 pub fn Backup.open(folder: Path) -> Backup {
   claim never uses files except [files.read]
 
-  no_store = Problem.no_store(Damaged.at(folder).path)
+  no_store = Problem.no_store(folder.display())
   if io.stat(folder)?.kind != :folder { fail no_store }
 
   Backup.verified(folder) catch e {

@@ -11,10 +11,10 @@ pub const header_size = 12
 
 pub type Seal = u32
 
-// A file doesn't hold what the store wrote there.
-pub data Damaged { path: Text }
+pub type FileKind = journal | head | checkpoint | run
 
-pub fn Damaged.at(path: Path) -> Damaged { Damaged { path: io.error(path, :invalid).path } }
+// A file doesn't hold what the store wrote there.
+pub data Damaged { kind: FileKind, path: Text }
 
 pub fn put<T: Bytes<Anywhere>>(edit out: List<u8>, value: T, seal: Seal = 0) {
   start = out.size
@@ -57,31 +57,32 @@ pub fn decode<T: Bytes<Anywhere> + Owned>(frame: [u8], seal: Seal = 0) -> T? {
   bytes.try_decode<T>(frame[header_size..])
 }
 
-// The size of the frame at `at`, which has to be over by `end`.
-pub fn size_at(file: io.File, at: Size, end: Size) -> Size {
-  header = file.read_exact(at, header_size) else fail Damaged { path: file.name }
-  size_of(header, room: end - at) else fail Damaged { path: file.name }
+// The size of the frame at `at`, or none unless it's over by `end`.
+pub fn size_at(file: io.File, at: Size, end: Size) -> Size? {
+  size_of(try file.read_exact(at, header_size), room: end - at)
 }
 
-// The bytes of the frame at `at`, which has to be over by `end`.
-pub fn bytes_at(file: io.File, at: Size, end: Size) -> List<u8> {
-  file.read_exact(at, size_at(file, at, end)) else fail Damaged { path: file.name }
+// The bytes of that frame.
+pub fn bytes_at(file: io.File, at: Size, end: Size) -> List<u8>? {
+  file.read_exact(at, try size_at(file, at, end))
 }
 
-// Reads the value in that frame.
-pub fn read_at<T: Bytes<Anywhere> + Owned>(file: io.File, at: Size, end: Size, seal: Seal) -> T {
-  decode<T>(bytes_at(file, at, end), seal) else fail Damaged { path: file.name }
+// The value in that frame, if it's sound.
+pub fn read_at<T: Bytes<Anywhere> + Owned>(file: io.File, at: Size, end: Size, seal: Seal) -> T? {
+  decode<T>(try bytes_at(file, at, end), seal)
 }
 
 // The frame at `at`, or none if there's no sound one there.
 pub fn sound_at(file: io.File, at: Size) -> List<u8>? {
-  frame = bytes_at(file, at, file.size()) catch Damaged(_) { return none }
+  frame = try bytes_at(file, at, file.size())
   if is_sound(frame) { frame } else { none }
 }
 
 // Opens a file that the store has to have.
-pub fn open(path: Path) -> io.File {
-  io.open(path) catch io.Error { reason: :missing, .. } { fail Damaged.at(path) }
+pub fn open(path: Path, kind: FileKind) -> io.File {
+  io.open(path) catch io.Error { reason: :missing, .. } {
+    fail Damaged { kind, path: path.display() }
+  }
 }
 
 // Replaces a file, atomically and durably, with one frame.
@@ -92,9 +93,9 @@ pub fn save<T: Bytes<Anywhere>>(path: Path, value: T) {
 }
 
 // Reads what `save` wrote, or returns none if there's no such file.
-pub fn load<T: Bytes<Anywhere> + Owned>(path: Path) -> T? {
+pub fn load<T: Bytes<Anywhere> + Owned>(path: Path, kind: FileKind) -> T? {
   file = io.open(path) catch io.Error { reason: :missing, .. } { return none }
-  value = decode<T>(file.read_all()) else fail Damaged { path: file.name }
+  value = decode<T>(file.read_all()) else fail Damaged { kind, path: file.name }
   value
 }
 

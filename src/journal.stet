@@ -73,17 +73,25 @@ fn is_unused(folder: Path) -> Bool {
   })
 }
 
+fn head_path(folder: Path) -> Path { "{folder}/head" }
+
+// Returns none if there's no such file.
+pub fn load_head(folder: Path) -> Head? { frames.load<Head>(head_path(folder), :head) }
+
 pub fn read_head(folder: Path) -> Head {
   // The head is made before any change, so if there were changes and now there's no head, it's
   // lost.
   has_changes = io.stat("{folder}/journal") is some(stat) and stat.size > 0
-  if frames.load<Head>("{folder}/head") is some(head) { return head }
-  if has_changes { fail Damaged.at("{folder}/head") }
+  if load_head(folder) is some(head) { return head }
+  if has_changes {
+    fail Damaged { kind: :head, path: head_path(folder).display() }
+  }
+
   fail FolderProblem.no_store
 }
 
 pub fn save_head(folder: Path, head: Head) {
-  frames.save("{folder}/head", head) catch cause { fail Unconfirmed { cause } }
+  frames.save(head_path(folder), head) catch cause { fail Unconfirmed { cause } }
 }
 
 // Returns `first_read`, or a head that has replaced it. Fails if the way that the journal ends
@@ -91,7 +99,7 @@ pub fn save_head(folder: Path, head: Head) {
 pub fn checked_head(folder: Path, file: io.File, first_read: Head) -> Head {
   var head = first_read
   loop {
-    if file.size() < head.journal_size { fail Damaged { path: file.name } }
+    if file.size() < head.journal_size { fail Damaged { kind: :journal, path: file.name } }
     marked = marks.last_commit(file, :even_if_moved(beyond: head.journal_size)) else return head
     latest = Head.at(marked, head.settings)
     if latest == head { return head }
@@ -106,7 +114,7 @@ pub fn checked_head(folder: Path, file: io.File, first_read: Head) -> Head {
     current = read_head(folder)
     if current == head {
       verify_both(folder, head, latest)
-      fail OldHead { path: Damaged.at("{folder}/head").path, latest }
+      fail OldHead { path: head_path(folder).display(), latest }
     }
 
     head = current
@@ -136,18 +144,18 @@ pub fn Journal.open(folder: Path) -> Journal {
   claim before read_head(_) { io.sync_parent never called }
 
   first_read = read_head(folder)
-  file = frames.open("{folder}/journal")
+  file = frames.open("{folder}/journal", :journal)
   head = checked_head(folder, file, first_read)
-  io.sync_parent("{folder}/head")
+  io.sync_parent(head_path(folder))
   Journal { file, head }
 }
 
 // The journal as far as this head, which it may not go with.
 pub fn Journal.at(folder: Path, head: Head) -> Journal {
-  Journal { file: frames.open("{folder}/journal"), head }
+  Journal { file: frames.open("{folder}/journal", :journal), head }
 }
 
-pub fn Journal.damage(self) -> Damaged { Damaged { path: @file.name } }
+pub fn Journal.damage(self) -> Damaged { Damaged { kind: :journal, path: @file.name } }
 
 // Passes on each change after `from`, with its entry, and returns the whole journal's prefix. It's
 // only at the end that it can tell whether `from` and those changes are the ones that the head
@@ -193,7 +201,7 @@ pub fn Journal.verify(self) -> Prefix {
 }
 
 pub fn Journal.message_at(self, place: Place) -> Message {
-  frame = frames.bytes_at(@file, place.offset, @head.journal_size)
+  frame = frames.bytes_at(@file, place.offset, @head.journal_size) else fail @damage()
   if frames.stored_checksum(frame) != place.checksum { fail @damage() }
   change = frames.decode<Change>(frame) else fail @damage()
   change.message() else fail @damage()

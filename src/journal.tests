@@ -49,7 +49,7 @@ test "a journal that's a change behind its head is reported, though a torn write
 
   io.save("ship/journal", older)
   expect older.size >= read_head("ship").journal_size
-  expect commit(["two"]) fails Damaged { path: "ship/journal" }
+  expect commit(["two"]) fails Damaged { kind: :journal, path: "ship/journal" }
 }
 
 test "a reader whose head has just been replaced, by a commit or by mending, goes on with the new one" {
@@ -157,7 +157,7 @@ test "sound changes in another order aren't the journal that the head committed"
     one,
     contents.last_items(marks.slot_size),
   ]))
-  expect replayed() fails Damaged { path: "ship/journal" }
+  expect replayed() fails Damaged { kind: :journal, path: "ship/journal" }
 }
 
 test "what a reader has seen survives a power cut, even if its writer couldn't sync the head" {
@@ -183,6 +183,6 @@ test "a store is only made in an empty folder, and only on request" {
 
   _ = commit(["one"])
   io.remove("ship/head")
-  expect replayed() fails Damaged { path: "ship/head" }
+  expect replayed() fails Damaged { kind: :head, path: "ship/head" }
   expect create_ship(run_size: 3) fails FolderProblem.not_empty
 }

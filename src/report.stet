@@ -109,11 +109,9 @@ fn escape(text: Str) -> Text {
 expect escape("é\\n\n\t\u{1b}[2J") == `é\\n\n\t\u{1b}[2J`
 
 pub fn damage(damaged: Damaged) -> Text {
-  is_index = not (damaged.path.ends_with("journal") or damaged.path.ends_with("head"))
-  remedy = if is_index {
-    "the rebuild command makes it again"
-  } else {
-    "rebuild --from BACKUP mends it from a backup"
+  remedy = match damaged.kind {
+    :checkpoint | :run => "the rebuild command makes it again"
+    :journal | :head => "rebuild --from BACKUP mends it from a backup"
   }
 
   "{damaged.path} is damaged: {remedy}"

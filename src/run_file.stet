@@ -65,12 +65,15 @@ pub fn save(folder: Path, full: FullRun) {
 pub type RunFile { file: io.File, seal: Seal, size: Size, body_start: Size, contents: Contents }
 
 pub fn RunFile.open(folder: Path, index: Size, seal: Seal) -> RunFile {
-  file = frames.open(path_of(folder, index))
+  file = frames.open(path_of(folder, index), :run)
   size = file.size()
-  contents = frames.read_at<Contents>(file, 0, size, seal)
-  if contents.index != index { fail Damaged { path: file.name } }
-  RunFile { body_start: frames.size_at(file, 0, size), file, seal, size, contents }
+  body_start = frames.size_at(file, 0, size) else fail damage_to(file)
+  contents = frames.read_at<Contents>(file, 0, size, seal) else fail damage_to(file)
+  if contents.index != index { fail damage_to(file) }
+  RunFile { file, seal, size, body_start, contents }
 }
+
+fn damage_to(file: io.File) -> Damaged { Damaged { kind: :run, path: file.name } }
 
 // The part of the run that one person needs. Most other people's inboxes are left out.
 pub fn RunFile.run_for(self, key: Str) -> Run {
@@ -81,5 +84,5 @@ pub fn RunFile.run_for(self, key: Str) -> Run {
 pub fn RunFile.places(self) -> List<Place> { @part<Offsets>(@contents.offsets_at).places }
 
 fn RunFile.part<T: Bytes<bytes.Anywhere> + Owned>(self, at: Size) -> T {
-  frames.read_at<T>(@file, @body_start + at, @size, @seal)
+  frames.read_at<T>(@file, @body_start + at, @size, @seal) else fail damage_to(@file)
 }

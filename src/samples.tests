@@ -118,7 +118,7 @@ test "the sample's alerts pin their layout, in the checkpoint and in the journal
 test "the later samples are read from their indexes, so they pin the layout of a run" {
   put_sample(each(2, 3, 4, 5, 6))
   io.save("ship/run-000000", "")
-  expect expect_inboxes(latest: 130) fails Damaged { path: "ship/run-000000" }
+  expect expect_inboxes(latest: 130) fails Damaged { kind: :run, path: "ship/run-000000" }
 }
 
 test "the latest samples' marks are read, so they pin the layout of those" {
@@ -152,7 +152,7 @@ test "an index with no fingerprint isn't read, and a change or a rebuild replace
 
   // Readers now use the index, and no longer replay the whole journal.
   io.save("ship/run-000000", "")
-  expect expect_inboxes(latest: 130) fails Damaged { path: "ship/run-000000" }
+  expect expect_inboxes(latest: 130) fails Damaged { kind: :run, path: "ship/run-000000" }
 }
 
 test "an earlier build's backup mends its store, before or after the first change" {

@@ -21,6 +21,8 @@ const checkpoint_interval_alerts = 32
 data Checkpoint { state: State, journal_size: Size, fingerprint: u64? }
 Checkpoint is Bytes { is_saved = true }
 
+fn checkpoint_path(folder: Path) -> Path { "{folder}/checkpoint" }
+
 // The head and the journal are sound, but the checkpoint shows changes that they've lost.
 pub data IndexAhead { path: Text }
 
@@ -36,13 +38,13 @@ pub type Store {
 pub fn Store.open(folder: Path) -> Store {
   // Writers save the head and then the checkpoint, so reading them the other way round needs no
   // lock.
-  saved = frames.load<Checkpoint>("{folder}/checkpoint")
+  saved = frames.load<Checkpoint>(checkpoint_path(folder), :checkpoint)
   log = Journal.open(folder)
   checkpoint = take saved else return Store.from_start(folder, log)
 
   if checkpoint.journal_size > log.head.journal_size {
     _ = log.verify()
-    fail IndexAhead { path: Damaged.at("{folder}/checkpoint").path }
+    fail IndexAhead { path: checkpoint_path(folder).display() }
   }
 
   // Without both fingerprints, nothing shows that the index was made from this journal.
@@ -54,7 +56,7 @@ pub fn Store.open(folder: Path) -> Store {
   Store.catch_up(folder, log, start, prefix) catch Damaged(_) {
     // The two don't go together. If the journal is sound, the checkpoint is another journal's.
     _ = Journal.open(folder).verify()
-    fail Damaged.at("{folder}/checkpoint")
+    fail Damaged { kind: :checkpoint, path: checkpoint_path(folder).display() }
   }
 }
 
@@ -212,7 +214,7 @@ pub fn save_index(folder: Path, index: Index, head: Head) {
   claim before run_file.save(_, _) { frames.save never called }
 
   for _, full in index.unsaved { run_file.save(folder, full) }
-  frames.save("{folder}/checkpoint", Checkpoint {
+  frames.save(checkpoint_path(folder), Checkpoint {
     state: index.state,
     journal_size: head.journal_size,
     fingerprint: head.fingerprint,
@@ -221,6 +223,6 @@ pub fn save_index(folder: Path, index: Index, head: Head) {
 
 // The head that the store had when its checkpoint was saved.
 pub fn checkpointed_head(folder: Path, settings: Settings) -> Head? {
-  checkpoint = try frames.load<Checkpoint>("{folder}/checkpoint")
+  checkpoint = try frames.load<Checkpoint>(checkpoint_path(folder), :checkpoint)
   Head { settings, journal_size: checkpoint.journal_size, fingerprint: checkpoint.fingerprint }
 }

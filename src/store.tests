@@ -245,7 +245,7 @@ test "a checkpoint that was made from the same changes with other settings is re
   journal.create("ship", journal.Settings { threshold, run_size })
   commit([:join("deck", ["ann"]), notice("a"), notice("b")])
   io.save("ship/checkpoint", checkpoint)
-  expect Store.open("ship") fails frames.Damaged { path: "ship/checkpoint" }
+  expect Store.open("ship") fails frames.Damaged { kind: :checkpoint, path: "ship/checkpoint" }
 }
 
 fn read_everyone() -> List<List<(Int, Text)>> {
@@ -275,7 +275,7 @@ test "a changed byte or a cut in any file is reported or harmless, and rebuildin
     for damaged in [flipped, copy sound[..at]] {
       Fs.files["ship/{name}"] = damaged
       seen = read_everyone() catch frames.Damaged(damage) {
-        expect damage.path.ends_with(name)
+        expect damage.path.ends_with(name) and name.starts_with(damage.kind.name)
         continue
       }
 

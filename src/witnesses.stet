@@ -20,7 +20,7 @@ pub type Witnesses {
 
 pub fn Witnesses.of(folder: Path, journal_file: io.File, backup_head: Head) -> Witnesses {
   settings = backup_head.settings
-  head = frames.load<Head>("{folder}/head") catch Damaged(_) { none }
+  head = journal.load_head(folder) catch Damaged(_) { none }
   mark = marks.last_commit(journal_file, :in_place).map(marked => Head.at(marked, settings))
   checkpoint = store.checkpointed_head(folder, settings) catch Damaged(_) { none }
   trace = marks.last_commit(journal_file, :even_if_moved(beyond: head?.journal_size else 0))
