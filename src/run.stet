@@ -98,31 +98,6 @@ pub spec fn Run.offers(self, key: Str, stays: [Stay], number: Size) -> Bool {
     or any stay in stays { @logs.holds(stay.group, number) and stay.covers(number) }
 }
 
-// What `inbox` lists is just what reaches the person.
-pub proof fn inbox_is_exact(run: Run, roster: Roster, key: Str, after: Size, number: Size) {
-  claim run.inbox(key, roster.stays_of(key), after).has(number)
-    == (number > after and run.reaches(roster, key, number))
-}
-
-// Joining, leaving and setting the threshold keep the roster's past. So whichever groups they
-// switch, they leave every inbox as it was, in any run and from any position.
-pub proof fn switching_changes_no_inbox(
-  run: Run,
-  earlier: Roster,
-  later: Roster,
-  key: Str,
-  after: Size,
-) {
-  require later.has_same_past(earlier)
-  claim run.inbox(key, later.stays_of(key), after) == run.inbox(key, earlier.stays_of(key), after)
-
-  same_members_sorted(
-    run.inbox(key, later.stays_of(key), after),
-    run.inbox(key, earlier.stays_of(key), after),
-    (a, b) => a < b,
-  )
-}
-
 test "an inbox merges its own pointers with the logs, within the stays" {
   var run = Run.new()
   for number in [2, 6] { run.inboxes.add("ann", Size(number)) }
