@@ -101,17 +101,17 @@ pub fn load<T: Bytes<Anywhere> + Owned>(path: Path, kind: FileKind) -> T? {
 
 test "a frame reads back, but not if it's cut short or a byte has changed" (
   text: Text,
-  at: u16,
+  pick: u16,
   flip: u8,
 ) {
   var frame = List<u8>()
   put(edit frame, text)
   expect decode<Text>(frame) == text
 
-  index = Int(at) % frame.size
-  expect decode<Text>(frame[..index]) is none
+  at = Int(pick) % frame.size
+  expect decode<Text>(frame[..at]) is none
 
-  frame[index] ^= flip
+  frame[at] ^= flip
   expect flip == 0 or decode<Text>(frame) is none
 }
 

@@ -69,7 +69,7 @@ spec fn knows_recipients(room: Mailroom, changes: [Change]) -> Bool {
 }
 
 // The number of messages that come before a run.
-spec fn run_start(index: Int, run_size: Int) -> Int { index * run_size }
+spec fn run_start(run_number: Int, run_size: Int) -> Int { run_number * run_size }
 
 // Whether this is the right index for that past.
 pub spec fn Index.follows(self, past: Past) -> Bool {
@@ -86,14 +86,14 @@ spec fn Index.has_runs_of(self, past: Past) -> Bool {
     and roster.latest == open_start + @state.places.size
     and covers(@state.room.open_run, @state.room, past.changes, open_start, roster.latest)
     and all_cover(past.full_runs, @state.room, past.changes, @run_size)
-    and every index, full in @unsaved {
-      index < past.full_runs.size and identical(full.run, past.full_runs[index])
+    and every run_number, full in @unsaved {
+      run_number < past.full_runs.size and identical(full.run, past.full_runs[run_number])
     }
 }
 
 spec fn all_cover(runs: [Run], room: Mailroom, changes: [Change], run_size: Int) -> Bool {
-  every index, run in runs {
-    covers(run, room, changes, run_start(index, run_size), run_start(index + 1, run_size))
+  every run_number, run in runs {
+    covers(run, room, changes, run_start(run_number, run_size), run_start(run_number + 1, run_size))
   }
 }
 
@@ -241,10 +241,10 @@ fn Index.close_run(edit self, seal: Seal) {
     if (old self).has_runs_of(past) { @follows(past.with_run(old @state.room.open_run)) }
   }
 
-  index = @state.seals.size
+  run_number = @state.seals.size
   @state.seals.push(seal)
-  @unsaved[index] = FullRun {
-    index,
+  @unsaved[run_number] = FullRun {
+    run_number,
     seal,
     run: @state.room.close_run(),
     places: replace(edit @state.places, []),
@@ -254,8 +254,8 @@ fn Index.close_run(edit self, seal: Seal) {
 // What the claims about reading take on trust: each file that was read gave back that person's part
 // of the run that was closed.
 pub spec fn files_hold(past: Past) -> Bool {
-  every Index.load_run(_, index, key) returned loaded {
-    past.full_runs.get(index) is some(closed) and loaded.has_part_of(closed, key)
+  every Index.load_run(_, run_number, key) returned loaded {
+    past.full_runs.get(run_number) is some(closed) and loaded.has_part_of(closed, key)
   }
 }
 
@@ -297,14 +297,16 @@ pub fn Index.page(self, person: Str, position: Size?, limit: Limit) -> Page {
   if after > @state.room.roster.latest { fail Refusal.not_sent_yet(after) }
 
   stays = @state.room.roster.stays_of(@key_of(person))
-  var waiting = List<Size>(), index = after / @run_size
-  while index <= @state.seals.size and waiting.size <= limit {
+  var waiting = List<Size>(), run_number = after / @run_size
+  while run_number <= @state.seals.size and waiting.size <= limit {
     invariant every past: Past {
-      if @follows(past) and files_hold(past) { waiting == @read_so_far(past, person, after, index) }
+      if @follows(past) and files_hold(past) {
+        waiting == @read_so_far(past, person, after, run_number)
+      }
     }
 
-    waiting.extend(@inbox_in(index, person, stays, after))
-    index += 1
+    waiting.extend(@inbox_in(run_number, person, stays, after))
+    run_number += 1
   }
 
   shown = Page.of(waiting, after, limit)
@@ -313,7 +315,7 @@ pub fn Index.page(self, person: Str, position: Size?, limit: Limit) -> Page {
       is_page_after(shown, past.changes, person, after, limit)
     }
   } by {
-    reading_ends(self, past, person, after, index)
+    reading_ends(self, past, person, after, run_number)
     history.resuming_is_exact(past.changes, person, after, shown.numbers.size)
   }
 
@@ -330,22 +332,22 @@ pub fn Index.count_unread(self, person: Str) -> Size {
 
   after = @state.room.position_of(person)
   stays = @state.room.roster.stays_of(@key_of(person))
-  var count: Size = 0, index = after / @run_size
+  var count: Size = 0, run_number = after / @run_size
   prove every past: Past {
-    if @follows(past) { @read_so_far(past, person, after, index).is_empty() }
+    if @follows(past) { @read_so_far(past, person, after, run_number).is_empty() }
   } by {
     reading_starts(self, past, person, after)
   }
 
-  while index <= @state.seals.size {
+  while run_number <= @state.seals.size {
     invariant every past: Past {
       if @follows(past) and files_hold(past) {
-        count == @read_so_far(past, person, after, index).size
+        count == @read_so_far(past, person, after, run_number).size
       }
     }
 
-    count += @inbox_in(index, person, stays, after).size
-    index += 1
+    count += @inbox_in(run_number, person, stays, after).size
+    run_number += 1
   }
 
   prove every past: Past {
@@ -353,48 +355,48 @@ pub fn Index.count_unread(self, person: Str) -> Size {
       count == history.inbox(past.changes, person, after).size
     }
   } by {
-    reading_ends(self, past, person, after, index)
+    reading_ends(self, past, person, after, run_number)
   }
 
   count
 }
 
 // A person's messages above `after`, in one run.
-fn Index.inbox_in(self, index: Size, person: Str, stays: [Stay], after: Size) -> List<Size> {
-  proved require index <= @state.seals.size
+fn Index.inbox_in(self, run_number: Size, person: Str, stays: [Stay], after: Size) -> List<Size> {
+  proved require run_number <= @state.seals.size
   proved require @state.room.roster.has_stays(@key_of(person), stays)
   claim every past: Past {
     if succeeds and @follows(past) and files_hold(past) {
-      @read_so_far(past, person, after, index + 1)
-        == @read_so_far(past, person, after, index) + result
+      @read_so_far(past, person, after, run_number + 1)
+        == @read_so_far(past, person, after, run_number) + result
     }
   }
 
   // This lets the run pass over the stays that ended before it began.
-  from = max(after, Size(index * @run_size))
+  from = max(after, Size(run_number * @run_size))
   key = @key_of(person)
-  numbers = if index == @state.seals.size {
+  numbers = if run_number == @state.seals.size {
     @state.room.open_run.inbox(key, stays, from)
-  } else if @unsaved.get(index) is some(full) {
+  } else if @unsaved.get(run_number) is some(full) {
     full.run.inbox(key, stays, from)
   } else {
-    @load_run(index, key).inbox(key, stays, from)
+    @load_run(run_number, key).inbox(key, stays, from)
   }
 
   prove every past: Past {
     if @follows(past) and files_hold(past) {
-      @read_so_far(past, person, after, index + 1)
-        == @read_so_far(past, person, after, index) + numbers
+      @read_so_far(past, person, after, run_number + 1)
+        == @read_so_far(past, person, after, run_number) + numbers
     }
   } by {
-    one_more_run(self, past, person, stays, after, index, numbers)
+    one_more_run(self, past, person, stays, after, run_number, numbers)
   }
 
   numbers
 }
 
-fn Index.load_run(self, index: Size, key: Str) -> Run {
-  RunFile.open(@folder, index, @state.seals[index]).run_for(key)
+fn Index.load_run(self, run_number: Size, key: Str) -> Run {
+  RunFile.open(@folder, run_number, @state.seals[run_number]).run_for(key)
 }
 
 // Where these messages are in the journal.
@@ -408,8 +410,8 @@ pub fn Index.places_of(self, numbers: [Size]) -> List<Place> {
   found
 }
 
-fn Index.places_in(self, index: Size) -> List<Place> {
-  if index == @state.seals.size { return @state.places }
-  if @unsaved.get(index) is some(full) { return full.places }
-  RunFile.open(@folder, index, @state.seals[index]).places()
+fn Index.places_in(self, run_number: Size) -> List<Place> {
+  if run_number == @state.seals.size { return @state.places }
+  if @unsaved.get(run_number) is some(full) { return full.places }
+  RunFile.open(@folder, run_number, @state.seals[run_number]).places()
 }

@@ -116,14 +116,14 @@ fn write_batch(folder: Path, input: [u8]) -> Text {
   claim journal.Turn.commit.calls.size <= 1
 
   var writer = Writer.open(folder), receipts = ""
-  for index, line in syntax.without_byte_order_mark(input).lines() {
+  for at, line in syntax.without_byte_order_mark(input).lines() {
     parsed = syntax.change(line) catch mistake {
-      fail BadLine { number: index + 1, exit: Exit.of_mistake(mistake), message: mistake.message }
+      fail BadLine { number: at + 1, exit: Exit.of_mistake(mistake), message: mistake.message }
     }
 
     change = parsed else continue
     writer.apply(change) catch reason {
-      fail BadLine { number: index + 1, exit: :refused, message: report.refusal(reason) }
+      fail BadLine { number: at + 1, exit: :refused, message: report.refusal(reason) }
     }
 
     receipts.add(report.receipt(writer.room(), change))
@@ -168,7 +168,7 @@ fn main() -> u8 {
       journal.FolderProblem(:not_empty) => stop(:refused, "{options.folder.text()} isn't empty")
       frames.Damaged(damage) => stop(:store_failed, report.damage(damage))
       journal.OldHead(head) => stop(:store_failed, report.old_head(head))
-      store.IndexAhead(index) => stop(:store_failed, report.index_ahead(index))
+      store.IndexAhead(ahead) => stop(:store_failed, report.index_ahead(ahead))
       backup.Problem(:no_store(folder)) => stop(:refused, "there's no store in {folder}")
       backup.Problem(:damaged(path)) => stop(:store_failed, report.damaged_backup(path))
       recovery.Refusal(reason) => stop(:store_failed, report.not_recovered(reason))

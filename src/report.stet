@@ -43,8 +43,8 @@ pub fn groups(room: Mailroom, person: Str?) -> Text {
 // A line for each message, and then one that says where to resume.
 pub fn page(reading: Reading) -> Text {
   var text = ""
-  for index, message in reading.messages {
-    number = reading.page.numbers[index]
+  for at, message in reading.messages {
+    number = reading.page.numbers[at]
     flag = if reading.alerts.has(number) { "!" } else { "" }
     text.add("{number}{flag} {groups_and_text(message)}\n")
   }
@@ -121,8 +121,8 @@ pub fn old_head(head: OldHead) -> Text {
   "{head.path} is older than the journal: the rebuild command brings it up to date"
 }
 
-pub fn index_ahead(index: IndexAhead) -> Text {
-  "{index.path} is ahead of the head and the journal: the rebuild command accepts the loss of later changes"
+pub fn index_ahead(ahead: IndexAhead) -> Text {
+  "{ahead.path} is ahead of the head and the journal: the rebuild command accepts the loss of later changes"
 }
 
 pub fn damaged_backup(path: Str) -> Text { "{path} is damaged: give rebuild --from another backup" }

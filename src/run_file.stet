@@ -11,26 +11,32 @@ import ./run { Run }
 
 const pointers_per_bucket = 1024
 
-// `index` counts the store's runs from 0, and `places` says where each message is in the journal.
-// The seal comes from the journal's fingerprint when the run filled, and is on each of its frames.
-pub data FullRun { index: Size, seal: Seal, run: Run, places: List<Place> }
+// `run_number` counts the store's runs from 0, and `places` says where each message is in the
+// journal. The seal comes from the journal's fingerprint when the run filled, and is on each of its
+// frames.
+pub data FullRun { run_number: Size, seal: Seal, run: Run, places: List<Place> }
 
 // Where each of the other frames starts, counting from the end of this one.
-data Contents { index: Size, offsets_at: Size, logs_at: Size, buckets_at: Starts }
-Contents is Bytes { is_saved = true }
+data Contents { run_number: Size, places_at: Size, logs_at: Size, buckets_at: Starts }
+
+Contents is Bytes {
+  is_saved = true
+  run_number as "index"
+  places_at as "offsets_at"
+}
 
 type Starts = List<Size> where it.size > 0
 
-data Offsets { places: List<Place> = [] }
+data Places { places: List<Place> = [] }
 
-Offsets is Bytes {
+Places is Bytes {
   is_saved = true
   removed = ["offsets"]
 }
 
-fn path_of(folder: Path, index: Size) -> Path { "{folder}/run-{index.zero_pad(6)}" }
+fn path_of(folder: Path, run_number: Size) -> Path { "{folder}/run-{run_number.zero_pad(6)}" }
 
-pub fn exists(folder: Path, index: Size) -> Bool { io.exists(path_of(folder, index)) }
+pub fn exists(folder: Path, run_number: Size) -> Bool { io.exists(path_of(folder, run_number)) }
 
 // Saved runs depend on this, so changing it changes the format.
 fn bucket_of(key: Str, bucket_count: Size) -> Size { Size(Int(crc.crc32c(0, key)) % bucket_count) }
@@ -54,22 +60,22 @@ fn append<T: Bytes<bytes.Anywhere>>(edit body: List<u8>, value: T, seal: Seal) -
 pub fn save(folder: Path, full: FullRun) {
   buckets = buckets_of(full.run.inboxes)
   var body = List<u8>(), start = List<u8>()
-  offsets_at = append(edit body, Offsets { places: full.places }, full.seal)
+  places_at = append(edit body, Places { places: full.places }, full.seal)
   logs_at = append(edit body, full.run.logs, full.seal)
   buckets_at = buckets.map(bucket => append(edit body, bucket, full.seal))
-  contents = Contents { index: full.index, offsets_at, logs_at, buckets_at }
+  contents = Contents { run_number: full.run_number, places_at, logs_at, buckets_at }
   frames.put(edit start, contents, full.seal)
-  io.save(path_of(folder, full.index), start + body)
+  io.save(path_of(folder, full.run_number), start + body)
 }
 
 pub type RunFile { file: io.File, seal: Seal, size: Size, body_start: Size, contents: Contents }
 
-pub fn RunFile.open(folder: Path, index: Size, seal: Seal) -> RunFile {
-  file = frames.open(path_of(folder, index), :run)
+pub fn RunFile.open(folder: Path, run_number: Size, seal: Seal) -> RunFile {
+  file = frames.open(path_of(folder, run_number), :run)
   size = file.size()
   body_start = frames.size_at(file, 0, size) else fail damage_to(file)
   contents = frames.read_at<Contents>(file, 0, size, seal) else fail damage_to(file)
-  if contents.index != index { fail damage_to(file) }
+  if contents.run_number != run_number { fail damage_to(file) }
   RunFile { file, seal, size, body_start, contents }
 }
 
@@ -81,7 +87,7 @@ pub fn RunFile.run_for(self, key: Str) -> Run {
   Run { inboxes: @part<Lists>(bucket_at), logs: @part<Lists>(@contents.logs_at) }
 }
 
-pub fn RunFile.places(self) -> List<Place> { @part<Offsets>(@contents.offsets_at).places }
+pub fn RunFile.places(self) -> List<Place> { @part<Places>(@contents.places_at).places }
 
 fn RunFile.part<T: Bytes<bytes.Anywhere> + Owned>(self, at: Size) -> T {
   frames.read_at<T>(@file, @body_start + at, @size, @seal) else fail damage_to(@file)

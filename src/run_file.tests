@@ -13,7 +13,7 @@ fn sample() -> FullRun {
   }
 
   places = List.filled_by(300, i => Place { offset: Size(i * 50), checksum: u32(i) })
-  FullRun { index: 3, seal: 7, run, places }
+  FullRun { run_number: 3, seal: 7, run, places }
 }
 
 test "each person's part of a run reads back, from a file with many buckets" {
