@@ -13,6 +13,12 @@ pub fn expect_failure(arguments: Str, exit_code: Int, message: Str, input: Str =
     == CommandResult { exit_code, stderr: "crew: {message}\n" }
 }
 
+// Runs a batch. Each of its lines comes with the receipt that it has to get.
+pub fn expect_receipts(lines: [(Text, Text)]) {
+  receipts = crew("batch", input: lines.map(line => line.0).join("\n"))
+  expect receipts == lines.map(line => "{line.1}\n").join("")
+}
+
 pub const damaged_journal = "ship/journal is damaged: rebuild --from BACKUP mends it from a backup"
 
 pub const older_head =

@@ -1,6 +1,8 @@
 // Sending, confirming, closing and listing alerts.
 import server/scenarios { run_command }
-import /src/main { copy_files, crew, expect_failure, spoil, with_machine, with_ship }
+import /src/main {
+  copy_files, crew, expect_failure, expect_receipts, spoil, with_machine, with_ship,
+}
 import /src/syntax
 
 test "an alert is sent like any message, and waits on each recipient" with scenarios {
@@ -120,8 +122,7 @@ const drill_day: List<(Text, Text)> = [
 test "a day of drills is on record, and both kinds of rebuild keep it" with scenarios {
   with_machine(() => {
     _ = crew(each("init --threshold 2", "init --threshold 2 --run-size 2"))
-    receipts = crew("batch", input: drill_day.map(line => line.0).join("\n"))
-    expect receipts == drill_day.map(line => "{line.1}\n").join("")
+    expect_receipts(drill_day)
 
     copy_files("ship", "backup", ["head", "journal"])
     if each(false, true) {

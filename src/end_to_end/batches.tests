@@ -1,6 +1,6 @@
 // How a batch is read, and that it makes all of its changes or none.
 import server/scenarios { run_command }
-import /src/main { crew, expect_failure, journal_bytes, with_ship }
+import /src/main { crew, expect_failure, expect_receipts, journal_bytes, with_ship }
 import /src/syntax
 
 test "a batch acknowledges each line, and one bad line undoes them all" with scenarios {
@@ -90,5 +90,37 @@ test "a batch ignores one byte-order mark, and only at its very start" with scen
     mistake = syntax.Mistake.bad_line.message
     expect_failure("batch", 2, "line 1: {mistake}", input: "\u{feff}\u{feff}send deck a")
     expect_failure("batch", 2, "line 2: {mistake}", input: "\n\u{feff}send deck a")
+  })
+}
+
+test "each line of a batch sees the ones before it, and a rebuild comes to the same store"
+    with scenarios {
+  with_ship(() => {
+    expect_receipts([
+      ("join deck ann bo", "deck: 2 members, by inboxes"),
+      ("join bar cy", "bar: 1 member, by inboxes"),
+      ("send deck,deck a\\b\tc", "sent 1"),
+      ("threshold 1", "threshold 1"),
+      ("send deck Fresh linen", "sent 2"),
+      ("leave bar cy", "bar: 0 members, by inboxes"),
+      ("send bar Anyone there?", "sent 3"),
+      ("alert deck,bar Drill at ten", "sent 4, 2 waiting"),
+      ("mark bo 3", "bo: read through 3"),
+      ("mark bo 1", "bo: read through 3"),
+    ])
+
+    expect crew("inbox ann --limit 2")
+      == "1 deck a\\\\b\\tc\n2 deck Fresh linen\nposition 2, 3 unread, more\n"
+    expect crew("groups") == "bar: 0 members, by inboxes\ndeck: 2 members, by log\n"
+
+    scenarios.write_file("ship/run-000000", "spoilt\n")
+    expect_failure(
+      "unread ann",
+      3,
+      "ship/run-000000 is damaged: the rebuild command makes it again",
+    )
+    expect crew("rebuild") == "indexed 4 messages\n"
+    expect crew("unread ann") == "3\n"
+    expect crew("alerts") == "4 (2 waiting) deck,bar Drill at ten\n"
   })
 }

@@ -1,6 +1,6 @@
 // Giving a person another name.
 import server/scenarios { run_command }
-import /src/main { copy_files, crew, expect_failure, with_ship }
+import /src/main { copy_files, crew, expect_failure, expect_receipts, with_ship }
 import /src/syntax
 
 test "a renamed person goes by the new name, even in the rest of a batch" with scenarios {
@@ -16,7 +16,7 @@ test "a renamed person goes by the new name, even in the rest of a batch" with s
     )
     expect_failure("rename cy c,y", 2, syntax.name_rule)
 
-    lines = [
+    expect_receipts([
       ("rename cy Cy", "Cy: renamed from cy"),
       ("rename ann ann", "ann: renamed from ann"),
       ("rename bo deck", "deck: renamed from bo"),
@@ -24,10 +24,8 @@ test "a renamed person goes by the new name, even in the rest of a batch" with s
       ("join deck dee", "deck: 3 members, by log"),
       ("alert deck,all Drill at ten", "sent 1, 4 waiting"),
       ("confirm ann 1", "ann: confirmed 1"),
-    ]
+    ])
 
-    receipts = crew("batch", input: lines.map(line => line.0).join("\n"))
-    expect receipts == lines.map(line => "{line.1}\n").join("")
     expect crew("who 1")
       == "Cy waiting\nann confirmed\ndeck waiting\ndee waiting\n1: 1 confirmed, 3 waiting, 0 excused\n"
   })
