@@ -1,62 +1,53 @@
 # Notes
 
 ## Rules that must always hold
-1. I see every message that was sent to one of my groups while I belonged to it, and no other.
-2. I see each message once, in the order of sending, even if it went to several of my groups.
-3. A group's size decides how it's delivered to: a small one by pointers in its members' inboxes,
+1. I see every message that was sent to one of my groups while I belonged to it, and no other, even
+   after I've left. I see each once, in the order of sending, even if it went to several of my groups.
+2. A group's size decides how it's delivered to: a small one by pointers in its members' inboxes,
    and a large one by its own log.
-4. Nobody's joining or leaving, and no switch of method, changes my inbox or my unread count.
-5. If I resume from the position that a page gave me, I miss nothing and see nothing twice. My
-   unread count is the number of my messages after my saved position.
-6. A change that was acknowledged survives a crash or a power cut, and any other is made completely
-   or not at all.
-7. A damaged file, or one from another store or copy, is reported. It never shows me a wrong inbox.
-8. An older head or another copy's journal never silently hides or destroys an acknowledged change,
-   even after an interrupted write.
-9. `rebuild --from` gives back exactly the store as it was before the damage, or else refuses and
-   changes nothing. README.md gives the limits, where the surviving files can't show a loss.
-10. `who` names exactly the people whose inboxes have the message, each once, whatever the delivery
-    method, and whoever has come or gone since.
-11. I'm shown as confirmed only by my own confirmation of that alert. It waits on me until I confirm,
-    I sign off or it's closed, and never again after that.
-12. Confirming and closing change nobody's inbox or unread count.
-13. No two people ever have the same name at the same time.
-14. A rename changes no group's size or method, and one that's refused changes nothing.
-15. Under a new name I'm the same person, with the same groups, inbox, saved position and standing on
-    each alert. Whoever takes my old name gets none of those.
-16. A batch never runs two of my lines together because they end in CR.
-17. A few bytes changed, added or dropped in the journal never silently cost me an acknowledged notice,
-    even with a lost or old head, unless README.md gives that limit because the files can't show it.
-18. After a crash or a power cut alone, the store still opens and takes changes with no help from me.
+3. No joining, leaving, switch of method, confirmation or close changes my inbox or my unread count.
+4. If I resume from the position that a page gave me, I miss nothing and see nothing twice. My
+   unread count is the number of my messages after my one saved position.
+5. `who` names exactly the people whose inboxes have the message, each once, whatever the delivery
+   method, and whoever has come or gone since.
+6. I'm shown as confirmed only by my own confirmation of that alert. It waits on me until I confirm,
+   I sign off or it's closed, and never again after that.
+7. No two people ever have the same name at the same time.
+8. Under a new name I'm the same person, with the same groups, inbox, saved position and standing on
+   each alert, so no group's size or method changes. Whoever takes my old name gets none of those.
+9. A change that was acknowledged survives a crash or a power cut, one that's refused changes nothing,
+   and any other is made completely or not at all. After a crash or a power cut alone, the store
+   still opens and takes changes with no help from me.
+10. A file that's damaged, or from another store or copy, is reported, and never shows me a wrong
+    inbox. No such file, and no lost or old head, silently hides or destroys an acknowledged change,
+    even together or after an interrupted write. README.md gives the limits, where the surviving files
+    can't show a loss.
+11. `rebuild --from` gives back exactly the store as it was before the damage, or else refuses and
+    changes nothing, within the same limits.
+12. A batch never runs two of my lines together because they end in CR.
 
 ## Other rules
-- Each person has one saved position, and all of their messages up to it are read. Looking at a page
-  marks nothing.
-- Someone who has left a group keeps the messages that it got while they belonged.
 - No number is printed with thousands commas.
 - Only `join` brings in a new person or group. Any other command refuses a name that it doesn't know,
   apart from the NEW of a `rename`.
-- Every list shows and sorts people by their present names, even for a message from before a rename.
-- Every command refuses an unknown person with "nobody is called NAME". That includes the old name
-  after a rename, which is free for a `join` or a `rename`.
+- Every command refuses an unknown person with "nobody is called NAME".
 - `rename` exits with 2 if either word isn't a valid name, and otherwise with 1 if OLD is unknown or
   someone else is called NEW. Renaming someone to their own name succeeds and changes nothing.
 - A rename alters no message's text and no group's name.
 - Joining a group that you're in, or leaving one that you aren't in, succeeds and changes nothing.
 - A group that has emptied still exists. A message to it gets a number, and reaches nobody.
-- Names are compared exactly, so `Ann` and `ann` are two people. A person and a group may share one.
+- A person and a group may share a name.
 - A message's text has to be UTF-8, and not blank. A group that's named twice in a send counts once.
 - In a batch, blanks before a message's text are dropped. So is one byte-order mark at the very start
   of the input.
 - A stray CR in a batch exits with 2, even on a line that's otherwise blank or at the very end of the
-  input. The last line needs no newline. A text on the command line may have a CR.
+  input. A text on the command line may have a CR.
 - A page shows all the groups that a message went to, including those that the reader wasn't in.
 - Marking an earlier position than the saved one changes nothing. A position beyond the latest
   message is refused, by `mark` and by `inbox --after`.
 - A message's NUMBER is written in digits alone. However many there are, one that's beyond the latest
   message exits with 1.
 - Someone who has signed off is still known, so they can confirm, and `alerts` accepts their name.
-  They can be renamed, and until then their name stays taken.
 - Sending the same text again makes a new message, so look at an inbox before you retry after exit
   code 4 or a crash.
 - If a change is stored but the index can't be saved, the command warns and exits with 0.
