@@ -7,7 +7,7 @@ import io
 import ./backup { Backup }
 import ./frames { Damaged }
 import ./index { Index }
-import ./journal { Entry, FolderProblem, Head, Journal, Prefix, Settings, Unconfirmed }
+import ./journal { Entry, FolderProblem, Head, Journal, Prefix, Unconfirmed }
 import ./mailroom { Change }
 import ./marks
 import ./run_file

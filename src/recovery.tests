@@ -1,5 +1,6 @@
 import system { FakeDisk }
 import ./fixtures { Few, create_ship, files_in, notice, put_files }
+import ./journal { Settings }
 import ./model { Person, Step }
 import ./report
 import ./store { Store, Writer }
