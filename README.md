@@ -179,10 +179,10 @@ A crash or a power cut alone needs no recovery. Otherwise there are three ways:
 - **`rebuild`** checks the whole journal, and makes the index again. It also brings an old head up to
   date, if nothing follows the journal's last mark. It never skips a notice.
 - **`rebuild --from BACKUP`** also mends a damaged journal or head. It puts the backup's committed
-  changes in place of that part of the journal, and keeps the later ones. It only reads the backup,
-  takes its turn like any writer, and needs room for a second journal. If it's interrupted, run it
-  again. If it stops at a head or checkpoint that can't be read, remove that file. **It keeps nothing
-  of what it replaces, even in a wrong folder.**
+  changes in place of that part of the journal, whatever it now holds, and keeps the later ones. It
+  only reads the backup, takes its turn like any writer, and needs room for a second journal. If it's
+  interrupted, run it again. If it stops at a head or checkpoint that can't be read, remove that file.
+  **It keeps nothing of what it replaces, even in a wrong folder.**
 - **To go back to a backup,** and lose what came after it, restore its head and journal, and run
   `rebuild`. New messages then reuse numbers that people may still hold, so an old position can skip
   one, and a late confirmation can count for another alert.
@@ -199,7 +199,7 @@ Lastly, it refuses when the files leave it in doubt. Keep a copy of the store be
 | When | To go on |
 |-|-|
 | The checkpoint shows changes that neither the journal nor the backup has, or a run does when the head and the checkpoint are both lost. | To accept their loss, remove the checkpoint and the runs. |
-| The head is lost or garbled, or a later mark shows that it's old, and the journal has anything beyond the mark of the last commit that would be kept, even an interrupted write. | To accept its loss, cut the journal to the size that the report gives. |
+| The head is lost or garbled, or a later mark shows that it's old, and the journal has anything beyond the mark of the last commit that would be kept, even an interrupted write. With an old head, a plain `rebuild` refuses this too. | To accept its loss, cut the journal to the size that the report gives. |
 | The head is old, and the backup goes further than the journal's last mark that's in its place. | Remove the head. |
 | The head is another copy's, or the journal is and goes further than the backup. | Remove that file. |
 
